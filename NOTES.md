@@ -1,0 +1,38 @@
+# Notes
+
+## Open questions
+The spec is silent on these. Each has the answer that the app gives today.
+
+- **May an organizer play?** Yes. They can't see anyone else's bracket before the lock, and everyone sees each result that they post or correct.
+- **Can a lock be undone?** No. Everyone has seen the brackets by then.
+- **Is there a tiebreaker?** No. Players on equal points share a place, and can share the win.
+- **What does a correction do to later results?** It takes back the later wins of the team that turns out to have lost. The other results stand.
+- **Can a team be renamed once brackets are in?** Yes, until the lock, to fix a spelling or name a replacement. Picks stay with that place in the draw, and each player is told what has changed since they saved.
+- **Who counts as a coworker?** Anyone who can reach the server and confirms an email address. share/joining.stet can make it invitation only.
+
+## Rules that always hold
+
+### Who may see and do what
+- A **visitor** can join or sign in, and sees nothing of any pool.
+- A **player** sees every pool, who has entered it, its results and its history. They enter one bracket in each pool, and can change or withdraw it until the lock.
+- An **organizer** is a player who can also start, edit, lock and delete any pool, post and correct its results, and invite or disable players.
+- An **admin** is an organizer who also gives out roles.
+- Only organizers and admins see email addresses.
+
+### Brackets
+- A bracket names a winner for all seven games, and only advances a team that it picked in the round before.
+- Nobody sees my picks before the lock, not even an organizer or an admin. After it, every player does.
+- Nobody else can enter or change my bracket. It only goes if I withdraw it, or its pool is deleted before the lock.
+- After the lock or the deadline, no bracket is added, changed or withdrawn, even from a screen left open.
+- A locked pool stays locked, and its teams and points stay as they were.
+
+### Results and scores
+- Only an organizer changes a pool, except that it locks by itself at its deadline.
+- No result is posted before the lock, and a game is only won by a team that's in it.
+- Every change to the results is in the pool's history, which nobody can rewrite.
+- A correct pick earns more in each later round.
+- Scores always follow from the results as they stand, so a correction rescores everyone.
+- I'm marked eliminated exactly when no remaining outcome puts me first or tied for first.
+- If I'm told that I can't do without a result, there's no way for me to finish first without it.
+
+## Other rules
