@@ -1,0 +1,71 @@
+// Where an organizer sets up a pool.
+import editing { Draft }
+import router
+import ../../share/scoring { Scoring }
+import ../../share/setup { Setup }
+import ../../src/account
+import ../../src/organizing
+import ./layout { Field, Shell }
+
+view NewPoolScreen() at "/new-pool" in Shell {
+  live is_organizer = await Server.account.is_staff()
+  var draft = Draft<Setup>.blank().preset((edit new) => {
+    for _ in 0..8 { _ = new.teams.add() }
+  })
+
+  <title>"New pool"</title>
+  <h1>"New pool"</h1>
+  if not @is_organizer {
+    <p class="empty">"Only an organizer can start a pool."</p>
+    return
+  }
+  <form
+    class="card setup"
+    edits={edit @draft}
+    key={1}
+    on.submit={
+      _ = await Server.organizing.create(form)
+      router.push("/")
+    }
+  >
+    <SetupFields draft={edit @draft}/>
+    <footer>
+      <button class="primary">"Open the pool"</button>
+      <button type="button" on.click={router.push("/")}>"Cancel"</button>
+    </footer>
+  </form>
+}
+
+view SetupFields(edit draft: Draft<Setup>) {
+  <Field label="Pool name" value={edit @draft.title} placeholder="Spring Cup" required/>
+  <fieldset>
+    <legend>"The draw"</legend>
+    <div class="draw">
+      for game in 0..4 {
+        <div class="stack">
+          <p>"Quarterfinal {game + 1} " <small>"leads to semifinal {game / 2 + 1}"</small></p>
+          for team in 2 * game..2 * game + 2 {
+            <div>
+              <input
+                aria-label="Team {team + 1}"
+                placeholder="Team {team + 1}"
+                value={edit @draft.teams[team]}
+                required
+              />
+            </div>
+          }
+        </div>
+      }
+    </div>
+  </fieldset>
+  <label>
+    "Points for a correct pick"
+    <select value={edit @draft.scoring}>
+      for choice in Scoring.all {
+        <option value={choice.name}>
+          "{choice.label}: {choice.quarterfinal}, then {choice.semifinal}, then {choice.final} for the final"
+        </option>
+      }
+    </select>
+  </label>
+}

@@ -1,0 +1,23 @@
+// What an organizer does to a pool before its games begin.
+import calls
+import unicode
+import server/backend { Staff, Tx }
+import ../share/setup { Setup, TeamNames }
+import ./state { Pool, State }
+
+// Returns the new pool's id.
+export mutation create(_: Staff, edit db: State, edit tx: Tx, setup: Setup) -> Text {
+  check_teams_differ(setup.teams)
+  id = tx.new_id()
+  db.pools.insert(id, Pool { setup })
+  id
+}
+
+fn check_teams_differ(teams: TeamNames) {
+  var seen = Set<Text>()
+  for name in teams {
+    if not seen.add(unicode.name_key(name)) {
+      fail calls.invalid("“{name.trim()}” is in the draw twice. Give each team its own name.")
+    }
+  }
+}

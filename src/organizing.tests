@@ -1,0 +1,60 @@
+import test_tabs { BrowserTab, css }
+import server/scenarios { anonymous, becomes_true, kill, start }
+import ./account { joined, signed_in }
+import ./main { play }
+import ./pools
+
+pub const cup = Setup {
+  title: "Spring Cup",
+  teams: ["Ants", "Bees", "Cats", "Dogs", "Eels", "Foxes", "Goats", "Hawks"],
+}
+
+fn fill_in(tab: BrowserTab, setup: Setup) {
+  tab.type("Pool name", setup.title)
+  for team, name in setup.teams { tab.type("Team {team + 1}", name) }
+}
+
+test "an organizer starts a pool, and it appears on a player's screen" with scenarios, test_tabs {
+  play(() => {
+    (office, ann) = (signed_in("admin").open_tab("/"), joined("ann").open_tab("/"))
+    expect ann.has_text(css(".empty"), "There are no pools yet") and not ann.is_visible("New pool")
+    office.click("New pool")
+    fill_in(office, cup)
+    office.click("Open the pool")
+    expect becomes_true(5s, () => ann.texts(css(".pool-cards h2")) == ["Spring Cup"])
+    expect ann.is_visible("Ants · Bees · Cats · Dogs · Eels · Foxes · Goats · Hawks")
+  })
+}
+
+test "a blank or repeated team is explained, and what was typed stays" with scenarios, test_tabs {
+  play(() => {
+    tab = signed_in("admin").open_tab("/new-pool")
+    fill_in(tab, cup)
+    tab.type("Team 8", " ")
+    tab.click("Open the pool")
+    expect tab.is_visible("Name the team in up to 30 characters.")
+    tab.type("Team 8", "ANTS ")
+    tab.click("Open the pool")
+    expect tab.is_visible("“ANTS” is in the draw twice. Give each team its own name.")
+    expect tab.value("Team 7") == "Goats"
+  })
+}
+
+test "only an organizer starts a pool, and a visitor can't list them" with scenarios {
+  play(() => {
+    expect joined("ann").send(Server.organizing.create(cup)) fails e and e.kind is :forbidden
+    expect anonymous().send(Server.pools.list()) fails e and e.kind is :signed_out
+  })
+}
+
+test "a pool is started once, even if that's sent again after a restart" with scenarios {
+  play(() => {
+    admin = signed_in("admin")
+    same_call = admin.with_header("idempotency-key", "first-pool")
+    id = same_call.send(Server.organizing.create(cup))
+    kill()
+    start([])
+    expect same_call.send(Server.organizing.create(cup)) == id
+    expect admin.send(Server.pools.list()).size == 1
+  })
+}
