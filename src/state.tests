@@ -15,11 +15,11 @@ fn is_allowed(user_id: Str, role: Int = 0, make_edit: fn(edit State)) -> Bool {
 test "only an organizer can set someone else's name" {
   expect is_allowed("ann", current => current.names.put("ann", "Ann"))
   expect not is_allowed("bo", current => current.names.put("ann", "Ann"))
-  expect is_allowed("bo", Role.staff.rank(), current => current.names.put("ann", "Ann"))
+  expect is_allowed("bo", Role.organizer.rank(), current => current.names.put("ann", "Ann"))
 }
 
 test "only an organizer changes a pool" {
-  expect is_allowed("bo", Role.staff.rank(), db => db.pools.put("new", Pool { setup: cup }))
+  expect is_allowed("bo", Role.organizer.rank(), db => db.pools.put("new", Pool { setup: cup }))
   expect not is_allowed("bo", db => db.pools.put("new", Pool { setup: cup }))
   expect not is_allowed("bo", db => db.pools.remove("open"))
 }

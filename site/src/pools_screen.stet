@@ -6,7 +6,7 @@ import ./layout { Shell }
 
 view PoolsScreen() at "/" in Shell {
   live all_pools = await Server.pools.list()
-  live is_organizer = await Server.account.is_staff()
+  live is_organizer = await Server.account.is_organizer()
 
   <header>
     <h1>"Pools"</h1>

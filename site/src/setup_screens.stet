@@ -8,7 +8,7 @@ import ../../src/organizing
 import ./layout { Field, Shell }
 
 view NewPoolScreen() at "/new-pool" in Shell {
-  live is_organizer = await Server.account.is_staff()
+  live is_organizer = await Server.account.is_organizer()
   var draft = Draft<Setup>.blank().preset((edit new) => {
     for _ in 0..8 { _ = new.teams.add() }
   })
