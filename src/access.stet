@@ -2,7 +2,26 @@
 // test the user themselves.
 import calls
 import server/backend { User }
-import ./state { Pool, State }
+import server/private_rows
+import ./state { Entry, Pool, State }
 
 // Everyone who is signed in may see every pool. The newest comes first, and each has its id.
 pub fn pools(db: State, _user: User) -> List<(Text, Pool)> { db.pools.all().reversed().to_list() }
+
+pub fn pool(db: State, _user: User, id: Str) -> Pool {
+  db.pools.get(id) else fail calls.not_found("There's no such pool. It may have been deleted.")
+}
+
+// Who has entered is no secret. These are their ids.
+pub fn entrants(db: State, pool_id: Str) -> List<Text> {
+  db.entries.all().under(pool_id).keys().map(((_, player_id)) => player_id)
+}
+
+// This is the only way to look inside a bracket. It returns none if the user may not.
+pub fn entry(db: State, user: User, pool_id: Str, player_id: Str) -> Entry? {
+  claim if result is not none { player_id == user.id }
+
+  if player_id != user.id { return none }
+  stored = try db.entries.get((pool_id, player_id))
+  copy stored.read(private_rows.read_as(player_id))
+}

@@ -2,7 +2,9 @@ import server/access_test { Customer }
 import server/scenarios { anonymous }
 import server/two_worlds
 import ./account { joined, signed_in }
+import ./brackets { entered, saving }
 import ./main { play }
+import ./organizing { open_cup }
 import ./people { invited }
 
 // This fails if a user can see or change what's another's, or use what's only for staff. It finds
@@ -13,6 +15,7 @@ test "each route keeps users apart" with scenarios {
     :shared("/_calls/account/join"),
     :shared("/_calls/reset/*"),
     :shared("/_calls/pools/*"),
+    :shared_input("/_calls/brackets/*", "id"),  // Anyone may enter any pool.
   ])
 }
 
@@ -31,6 +34,22 @@ test "only organizers can tell what a player's email address is" with scenarios 
   })
 }
 
+test "before the lock, not even an admin can tell what a player has picked" with scenarios {
+  set_time_limit(5m)
+  two_worlds.run(play, worlds => {
+    (admin, id) = open_cup()
+    (ann, bo) = (joined("ann"), entered("bo", id, "ACEG AE A"))
+    _ = worlds.secretly_either(
+      owner: ann,
+      outsiders: [admin, bo, anonymous()],
+      () => ann.post_call(saving(ann, id, "ACEG AE A")),
+      () => ann.post_call(saving(ann, id, "BDFH DH H")),
+    )
+
+    bo.send(saving(bo, id, "BDFH DH H"))
+  })
+}
+
 // List what a lower role may use after `except`, so that a route that's added later is refused too.
 const only_for_admins = """
   /_calls/people/* except /_calls/people/list /_calls/people/invite /_calls/people/withdraw
@@ -44,6 +63,8 @@ fn set_up_users(name: Str) -> Customer {
   expect signed_out.post("/_calls/sign_out", "").status() == 204
   ((clerk, _), (leaver, leaver_id)) =
     (invited("clerk-{name}", :organizer), invited("left-{name}", :organizer))
+  (_, pool_id) = open_cup()
+  for player in [copy user, copy leaver] { player.send(saving(player, pool_id, "ACEG AE A")) }
   Customer {
     people: [user],
     staff: [copy admin, copy clerk],  // They may see every user's data.

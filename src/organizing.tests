@@ -1,5 +1,5 @@
 import test_tabs { BrowserTab, css }
-import server/scenarios { anonymous, becomes_true, kill, start }
+import server/scenarios { TestClient, anonymous, becomes_true, kill, start }
 import ./account { joined, signed_in }
 import ./main { play }
 import ./pools
@@ -7,6 +7,13 @@ import ./pools
 pub const cup = Setup {
   title: "Spring Cup",
   teams: ["Ants", "Bees", "Cats", "Dogs", "Eels", "Foxes", "Goats", "Hawks"],
+}
+
+// Starts a pool, and returns its organizer and its id.
+pub fn open_cup(setup: Setup = cup) -> (TestClient, Text) {
+  admin = signed_in("admin")
+  id = admin.send(Server.organizing.create(setup))
+  (admin, id)
 }
 
 fn fill_in(tab: BrowserTab, setup: Setup) {

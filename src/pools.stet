@@ -1,11 +1,29 @@
 // The pools, as every player sees them.
+import unicode
 import server/backend { User }
 import ../share/setup { Setup }
 import ./access
+import ./account
 import ./state { State }
 
-pub data Pool { key id: Text, setup: Setup }
+// `entrants` has the names of those who have entered, in alphabetical order.
+pub data Pool { key id: Text, setup: Setup, entrants: List<Text>, is_entered: Bool }
+
+fn shown(db: State, user: User, id: Str, saved: state.Pool) -> Pool {
+  player_ids = access.entrants(db, id)
+  names = player_ids.map(player_id => account.name_of(db, player_id))
+  Pool {
+    id,
+    setup: saved.setup,
+    entrants: names.sorted_by(name => unicode.name_key(name)),
+    is_entered: player_ids.has(user.id),
+  }
+}
 
 export query list(user: User, db: State) -> List<Pool> {
-  access.pools(db, user).map(((id, saved)) => Pool { id, setup: saved.setup })
+  access.pools(db, user).map(((id, saved)) => shown(db, user, id, saved))
+}
+
+export query one(user: User, db: State, id: Text) -> Pool {
+  shown(db, user, id, access.pool(db, user, id))
 }

@@ -1,8 +1,10 @@
 // What the server saves, and the rules that it follows. Rows are held in memory, and each change is
 // synced to a log on disk before the reply is sent.
 import server/members
+import server/private_rows { Private }
 import server/saved_state
 import server/store
+import ../share/bracket { Bracket }
 import ../share/setup { Setup }
 import ./roles { Role }
 
@@ -12,10 +14,16 @@ pub type UserName = Text
 
 pub data Pool { setup: Setup }
 
+pub data Entry { picks: Bracket }
+
 pub type State {
   // By user id. Show these to others, and not email addresses.
   pub names: store.Table<Text, UserName> = store.Table(),
   pub pools: store.Table<Text, Pool> = store.Table(),  // by id
+
+  // By the pool's id and the player's. So anyone can tell who has entered, but not what they
+  // picked.
+  pub entries: store.Table<(Text, Text), Private<Entry>> = store.Table(),
 }
 
 pub State is store.Tables
@@ -41,7 +49,7 @@ pub State is saved_state.Stored {
   // This runs after every change, whichever mutation, job or sign-up made it. If a rule is broken,
   // nothing is saved. Each `proved require` shows that no change can break the rule above it.
   fn rules(before: State, after: State, edit tx: saved_state.Tx) {
-    State { names, pools } = after
+    State { names, pools, entries } = after
     is_organizer = tx.role >= Role.organizer.rank()
 
     only_own_name = names.all_changes(before.names, (member_id, _, _) => member_id == tx.user_id)
@@ -50,5 +58,12 @@ pub State is saved_state.Stored {
     by_organizer = pools.all_changes(before.pools, (_, _, _) => is_organizer)
     kept_by_organizer = tx.keeps_rule("only an organizer changes a pool", by_organizer)
     proved require kept_by_organizer
+
+    only_own_bracket = entries.all_changes(before.entries, ((_, player_id), _, entry) => {
+      player_id == tx.user_id and (entry is none or entry?.owner == player_id)
+    })
+
+    kept_own_bracket = tx.keeps_rule("nobody changes someone else's bracket", only_own_bracket)
+    proved require kept_own_bracket
   }
 }

@@ -1,15 +1,22 @@
 // These tests break each rule in `State.rules` on purpose. The mutations never do, so nothing else
 // would notice if a rule were weakened or removed.
+import ../share/bracket { picks }
 import ./organizing { cup }
 
-// Returns whether the rules let `user_id` make this edit, starting from a State with one pool.
+// Returns whether the rules let `user_id` make this edit, starting from a State in which Ann has
+// entered a pool.
 fn is_allowed(user_id: Str, role: Int = 0, make_edit: fn(edit State)) -> Bool {
   var before = State {}
   before.pools.insert("open", Pool { setup: cup })
+  before.entries.insert(("open", "ann"), entry_of("ann", "ACEG AE A"))
   var after = copy before, tx = saved_state.fake_tx(user_id, Moment.epoch(), role)
   make_edit(edit after)
   saved_state.run_rules(before, after, edit tx)
   tx.broken_rule is none  // It's an Error, whose text() is the rule's message, or else its name.
+}
+
+fn entry_of(owner: Str, initials: Str = "BDFH DH H") -> Private<Entry> {
+  Private(owner, Entry { picks: picks(initials) })
 }
 
 test "only an organizer can set someone else's name" {
@@ -22,4 +29,12 @@ test "only an organizer changes a pool" {
   expect is_allowed("bo", Role.organizer.rank(), db => db.pools.put("new", Pool { setup: cup }))
   expect not is_allowed("bo", db => db.pools.put("new", Pool { setup: cup }))
   expect not is_allowed("bo", db => db.pools.remove("open"))
+}
+
+test "nobody changes someone else's bracket" {
+  role = each(Role.player, Role.admin).rank()
+  expect is_allowed("ann", role, db => db.entries.put(("open", "ann"), entry_of("ann")))
+  expect not is_allowed("bo", role, db => db.entries.put(("open", "ann"), entry_of("ann")))
+  expect not is_allowed("bo", role, db => db.entries.put(("open", "bo"), entry_of("ann")))
+  expect not is_allowed("bo", role, db => db.entries.remove(("open", "ann")))
 }

@@ -1,0 +1,41 @@
+// A player's own bracket.
+import calls { Seen }
+import server/backend { Tx, User }
+import server/private_rows { Private }
+import ../share/bracket { Bracket }
+import ../share/scoring { Scoring }
+import ../share/setup { TeamNames }
+import ./access
+import ./state { Entry, State }
+
+// What a player is looking at as they pick. They send it back with a change, which is refused if
+// the teams, the points or their saved bracket are no longer what they saw.
+pub data Sheet { teams: TeamNames, scoring: Scoring, picks: Bracket? }
+
+fn sheet_for(db: State, user: User, id: Str) -> Sheet {
+  setup = access.pool(db, user, id).setup
+  Sheet {
+    teams: setup.teams,
+    scoring: setup.scoring,
+    picks: access.entry(db, user, id, user.id)?.picks,
+  }
+}
+
+export query sheet(user: User, db: State, id: Text) -> Sheet { sheet_for(db, user, id) }
+
+export mutation save(
+  user: User,
+  edit db: State,
+  edit tx: Tx,
+  id: Text,
+  seen: Seen<Sheet>,
+  picks: Bracket,
+) {
+  seen.check_unchanged(sheet_for(db, user, id))
+  db.entries.put((id, tx.user_id), Private(tx.user_id, Entry { picks }))
+}
+
+export mutation withdraw(user: User, edit db: State, edit tx: Tx, id: Text, seen: Seen<Sheet>) {
+  seen.check_unchanged(sheet_for(db, user, id))
+  db.entries.remove((id, tx.user_id))
+}
