@@ -13,7 +13,13 @@ pub const final = 6
 pub type Team = Int where 0 <= it < team_count
 pub type Game = Int where 0 <= it < game_count
 
-pub type Round = quarterfinal | semifinal | final
+pub const games: List<Game> = [0, 1, 2, 3, 4, 5, 6]
+
+pub table Round | title: Str {
+  quarterfinal  | "Quarterfinals"
+  semifinal     | "Semifinals"
+  final         | "Final"
+}
 
 pub table round_of(game: Game) -> Round {
   0..=3 => :quarterfinal

@@ -1,10 +1,11 @@
 @import "stet/look";
 
-@palette { color: #c2410c; gray: warm }
+@palette { color: #1e4fc2 }
 
-:root { --radius: 10px; --font-size: 15px }
+:root { --radius: 10px; --font-size: 15px; --gold: #d49a06 }
 
 h1 { font-weight: 800; letter-spacing: -0.02em }
+hgroup > p { max-width: 60rem }
 h1, h2 { overflow-wrap: anywhere }
 
 /* Signing in */
@@ -21,9 +22,31 @@ fieldset[name=code] { display: contents }
 
 /* The list of pools */
 .pool-cards { display: grid; grid-template-columns: repeat(auto-fill, minmax(min(20rem, 100%), 1fr)); gap: 1rem; padding: 0; list-style: none }
+.pool-cards > li { position: relative; margin: 0 }
+.pool-cards > li:hover { border-color: var(--primary) }
+.pool-cards h2 a { color: inherit; text-decoration: none }
+.pool-cards h2 a::after { content: ""; position: absolute; inset: 0 }
 
 /* Setting up a pool */
 .setup { max-width: 44rem }
 .draw { display: grid; grid-template-columns: repeat(auto-fit, minmax(min(15rem, 100%), 1fr)); gap: 0.75rem; width: 100% }
 .draw > div { --gap: 0.5rem; padding: 0.75rem; border-radius: var(--radius); background: var(--muted) }
 .draw input { width: 100% }
+
+/* Teams */
+.team { display: inline-flex; align-items: baseline; gap: 0.45em; overflow-wrap: anywhere }
+.team::before { content: ""; flex: none; width: 0.7em; height: 0.7em; border-radius: 50%; background: var(--team) }
+.team-0 { --team: #e11d48 }
+.team-1 { --team: #2563eb }
+.team-2 { --team: #eab308 }
+.team-3 { --team: #9333ea }
+.team-4 { --team: #16a34a }
+.team-5 { --team: #f97316 }
+.team-6 { --team: #06b6d4 }
+.team-7 { --team: #78716c }
+
+/* Picking */
+.save-bar { padding: 0.6rem 1rem; border: 1px solid var(--border); border-radius: var(--radius); background: var(--card) }
+@media (width >= 52rem) { .save-bar { position: sticky; bottom: 0.5rem; box-shadow: 0 4px 16px #0002 } }
+.entrants { padding: 0; list-style: none }
+.entrants li { display: flex; align-items: center; gap: 0.5rem; margin: 0; padding: 0.25rem 0.85rem 0.25rem 0.25rem; border: 1px solid var(--border); border-radius: 2rem; overflow-wrap: anywhere }

@@ -1,5 +1,6 @@
 import calls { ExportCall }
-import server/scenarios { TestClient, kill, start }
+import test_tabs { BrowserTab, css }
+import server/scenarios { TestClient, kill, start, wait }
 import ../share/bracket { picks }
 import ./account { joined }
 import ./main { play }
@@ -67,5 +68,67 @@ test "the server refuses a bracket that's incomplete or impossible" with scenari
     }
 
     expect saved_picks(ann, id) is none
+  })
+}
+
+// ## Through the page
+
+// The names of the teams that the board shows as winners, in the order of the games.
+pub fn shown_winners(tab: BrowserTab) -> Text {
+  tab.texts(css(".board [aria-pressed=true]")).join(" ")
+}
+
+fn pick_all(tab: BrowserTab) {
+  for game, name in ["Bees", "Cats", "Eels", "Hawks", "Bees", "Hawks", "Bees"] {
+    expect tab.is_disabled("Save bracket") and tab.is_visible("{game} of 7 picked.")
+    tab.click("{name} in {bracket.game_name(game)}")
+  }
+}
+
+test "a player fills in a bracket, changes it, and withdraws it" with scenarios, test_tabs {
+  play(() => {
+    ((_, id), ann) = (open_cup(), joined("ann"))
+    tab = ann.open_tab("/")
+    tab.click("Spring Cup")
+    expect tab.texts(css(".board h3 small")) == ["1 point", "2 points", "4 points"]
+    pick_all(tab)
+    expect tab.texts(css(".champion strong")) == ["Bees"] and saved_picks(ann, id) is none
+    tab.click("Save bracket")
+    expect tab.is_visible("Your bracket is saved and sealed.")
+    expect saved_picks(ann, id) == picks("BCEH BH B")
+      and tab.texts(css(".entrants .name")) == ["ann"]
+
+    tab.click("Ants in Quarterfinal 1")
+    expect shown_winners(tab) == "Ants Cats Eels Hawks Hawks" and tab.is_disabled("Save bracket")
+    tab.click("Discard changes")
+    expect shown_winners(tab) == "Bees Cats Eels Hawks Bees Hawks Bees"
+
+    tab.click("Withdraw")
+    tab.click("Withdraw it")
+    expect saved_picks(ann, id) is none and shown_winners(tab) == ""
+  })
+}
+
+test "a player is asked before leaving picks that aren't saved" with scenarios, test_tabs {
+  play(() => {
+    (_, id) = open_cup()
+    tab = joined("ann").open_tab("/pools/{id}")
+    pick_all(tab)
+    tab.click("Pools")
+    expect tab.browser_messages() == ["Leave without saving your picks?"]
+    expect tab.is_visible("All 7 picked, but not saved yet.")
+  })
+}
+
+test "a bracket is saved whatever the network does" with scenarios, test_tabs {
+  play(() => {
+    ((_, id), ann) = (open_cup(), joined("ann"))
+    tab = ann.open_tab("/pools/{id}")
+    pick_all(tab)
+    tab.set_network(each(:lost_request(1), :lost_reply(1), :repeat(5s)))
+    tab.click("Save bracket")
+    wait(45s)
+    expect tab.is_visible("Your bracket is saved and sealed.")
+    expect saved_picks(ann, id) == picks("BCEH BH B")
   })
 }

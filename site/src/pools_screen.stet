@@ -30,7 +30,7 @@ view PoolsScreen() at "/" in Shell {
 
 view PoolCard(pool: Pool) {
   <li class="card stack">
-    <h2>{pool.setup.title}</h2>
+    <h2><a href="/pools/{pool.id}">{pool.setup.title}</a></h2>
     <p class="muted">{pool.setup.teams.join(" · ")}</p>
   </li>
 }

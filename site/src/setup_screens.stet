@@ -24,8 +24,8 @@ view NewPoolScreen() at "/new-pool" in Shell {
     edits={edit @draft}
     key={1}
     on.submit={
-      _ = await Server.organizing.create(form)
-      router.push("/")
+      id = await Server.organizing.create(form)
+      router.push("/pools/{id}")
     }
   >
     <SetupFields draft={edit @draft}/>
@@ -43,7 +43,10 @@ view SetupFields(edit draft: Draft<Setup>) {
     <div class="draw">
       for game in 0..4 {
         <div class="stack">
-          <p>"Quarterfinal {game + 1} " <small>"leads to semifinal {game / 2 + 1}"</small></p>
+          <p>
+            "Quarterfinal {game + 1} "
+            <small class="muted">"leads to semifinal {game / 2 + 1}"</small>
+          </p>
           for team in 2 * game..2 * game + 2 {
             <div>
               <input

@@ -1,0 +1,95 @@
+// Where a player fills in their bracket.
+import calls
+import router
+import widgets/dialog
+import ../../share/bracket { Bracket, Game, Team, Winners }
+import ../../src/brackets { Sheet }
+import ../../src/pools { Pool }
+import ./board { Board }
+
+// `unsaved` has the picks on the screen, whenever those differ from what's saved.
+pub view Picker(pool: Pool, sheet: Sheet, edit unsaved: Winners?) {
+  live saved: Winners = sheet.picks else bracket.undecided
+  live picks = @unsaved else @saved
+  live decision = calls.deciding_on(sheet)
+
+  task protect_unsaved_picks {
+    run while @unsaved is not none
+
+    await router.ask_before_leaving("Leave without saving your picks?")
+  }
+
+  fn pick(game: Game, team: Team) {
+    changed = bracket.with_winner(@picks, game, team)
+    @unsaved = if changed == @saved { none } else { changed }
+  }
+
+  action save() {
+    skip if running
+
+    complete = Bracket.of(@picks) else return
+    await Server.brackets.save(pool.id, @decision.seen, complete)
+
+    // They may have gone on picking while that was on its way.
+    if @unsaved == complete { @unsaved = none }
+  }
+
+  action withdraw() {
+    skip if running
+
+    detail = "You can enter again until the pool locks."
+    if await dialog.confirm(
+      "Withdraw your bracket?",
+      detail,
+      accept: "Withdraw it",
+      is_destructive: true,
+    ) {
+      await Server.brackets.withdraw(pool.id, @decision.seen)
+      @unsaved = none
+    }
+  }
+
+  <hgroup>
+    <h2>"Your bracket"</h2>
+    <p>
+      "Pick the winner of every game. Until the lock nobody else can see your picks, not even the organizer."
+    </p>
+  </hgroup>
+  <Board
+    setup={pool.setup}
+    winners={@picks}
+    open_games={bracket.games}
+    on.choose={pick(value.0, value.1)}
+  />
+  <div class="save-bar row">
+    <Progress picks={@picks} is_saved={sheet.picks is not none and @unsaved is none}/>
+    <div class="row end">
+      if @unsaved is not none {
+        <button class="ghost" on.click={@unsaved = none}>"Discard changes"</button>
+      } else if sheet.picks is not none {
+        <button class="ghost" on.click={withdraw()}>"Withdraw"</button>
+      }
+      <button
+        class="primary"
+        disabled={@unsaved is none or not bracket.is_complete(@picks)}
+        on.click={save()}
+      >
+        "Save bracket"
+      </button>
+    </div>
+  </div>
+}
+
+view Progress(picks: Winners, is_saved: Bool) {
+  live count = bracket.decided_count(picks)
+
+  <p role="status" class="status" class.success={is_saved} class.warning={not is_saved}>
+    if is_saved {
+      "Your bracket is saved and sealed."
+    } else if @count == bracket.game_count {
+      "All 7 picked, but not saved yet."
+    } else {
+      "{@count} of 7 picked."
+    }
+  </p>
+}

@@ -1,0 +1,28 @@
+// A pool's main screen.
+import avatar { Avatar }
+import ../../share/bracket { Winners }
+import ../../src/brackets
+import ../../src/pools { Pool }
+import ./picker { Picker }
+import ./pool_layout { PoolLayout }
+
+view PoolScreen(id: Text) at "/pools/{id}" in PoolLayout {
+  live pool = await Server.pools.one(id)
+  live sheet = await Server.brackets.sheet(id)
+  var unsaved: Winners? = none
+
+  <Picker pool={@pool} sheet={@sheet} unsaved={edit @unsaved}/>
+  <Entrants pool={@pool}/>
+}
+
+view Entrants(pool: Pool) {
+  <section>
+    <h2>"Who's in"</h2>
+    if pool.entrants.is_empty() { <p class="muted">"Nobody has entered yet. Be the first."</p> }
+    <ul class="entrants row">
+      for i, name in pool.entrants key i {
+        <li><Avatar name={name}/><span class="name">{name}</span></li>
+      }
+    </ul>
+  </section>
+}
