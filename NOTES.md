@@ -36,3 +36,4 @@ The spec is silent on these. Each has the answer that the app gives today.
 - If I'm told that I can't do without a result, there's no way for me to finish first without it.
 
 ## Other rules
+- An organizer can't lock a pool that nobody has entered.

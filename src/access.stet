@@ -6,10 +6,26 @@ import server/private_rows
 import ./state { Entry, Pool, State }
 
 // Everyone who is signed in may see every pool. The newest comes first, and each has its id.
-pub fn pools(db: State, _user: User) -> List<(Text, Pool)> { db.pools.all().reversed().to_list() }
+pub fn pools(db: State) -> List<(Text, Pool)> { db.pools.all().reversed().to_list() }
 
-pub fn pool(db: State, _user: User, id: Str) -> Pool {
+pub fn pool(db: State, id: Str) -> Pool {
   db.pools.get(id) else fail calls.not_found("There's no such pool. It may have been deleted.")
+}
+
+// Returns a pool for an organizer to change in a way that the lock rules out.
+pub fn unlocked_pool(db: State, id: Str) -> Pool {
+  found = pool(db, id)
+  if found.is_locked() { fail calls.invalid("This pool is already locked.") }
+  found
+}
+
+pub fn check_takes_entries(db: State, id: Str) {
+  // The rules would hold if every bracket were refused, so this says exactly when one is let in.
+  claim succeeds == (db.pools.get(id) is some(found) and found.locked_at is none)
+
+  if pool(db, id).is_locked() {
+    fail calls.invalid("This pool is locked, so brackets can't be entered, changed or withdrawn.")
+  }
 }
 
 // Who has entered is no secret. These are their ids.

@@ -13,7 +13,7 @@ import ./state { Entry, State }
 pub data Sheet { teams: TeamNames, scoring: Scoring, picks: Bracket? }
 
 fn sheet_for(db: State, user: User, id: Str) -> Sheet {
-  setup = access.pool(db, user, id).setup
+  setup = access.pool(db, id).setup
   Sheet {
     teams: setup.teams,
     scoring: setup.scoring,
@@ -31,11 +31,13 @@ export mutation save(
   seen: Seen<Sheet>,
   picks: Bracket,
 ) {
+  access.check_takes_entries(db, id)
   seen.check_unchanged(sheet_for(db, user, id))
   db.entries.put((id, tx.user_id), Private(tx.user_id, Entry { picks }))
 }
 
 export mutation withdraw(user: User, edit db: State, edit tx: Tx, id: Text, seen: Seen<Sheet>) {
+  access.check_takes_entries(db, id)
   seen.check_unchanged(sheet_for(db, user, id))
   db.entries.remove((id, tx.user_id))
 }

@@ -7,7 +7,13 @@ import ./account
 import ./state { State }
 
 // `entrants` has the names of those who have entered, in alphabetical order.
-pub data Pool { key id: Text, setup: Setup, entrants: List<Text>, is_entered: Bool }
+pub data Pool {
+  key id: Text,
+  setup: Setup,
+  entrants: List<Text>,
+  is_entered: Bool,
+  is_locked: Bool,
+}
 
 fn shown(db: State, user: User, id: Str, saved: state.Pool) -> Pool {
   player_ids = access.entrants(db, id)
@@ -17,13 +23,14 @@ fn shown(db: State, user: User, id: Str, saved: state.Pool) -> Pool {
     setup: saved.setup,
     entrants: names.sorted_by(name => unicode.name_key(name)),
     is_entered: player_ids.has(user.id),
+    is_locked: saved.is_locked(),
   }
 }
 
 export query list(user: User, db: State) -> List<Pool> {
-  access.pools(db, user).map(((id, saved)) => shown(db, user, id, saved))
+  access.pools(db).map(((id, saved)) => shown(db, user, id, saved))
 }
 
 export query one(user: User, db: State, id: Text) -> Pool {
-  shown(db, user, id, access.pool(db, user, id))
+  shown(db, user, id, access.pool(db, id))
 }

@@ -4,6 +4,7 @@ import server/http
 import ./account
 import ./account_mail
 import ./brackets
+import ./locking
 import ./organizing
 import ./people
 import ./pools
@@ -21,6 +22,7 @@ pub fn config() -> http.Config {
 pub fn add(edit router: backend.Router) {
   account.add_routes(edit router)
   brackets.add_routes(edit router)
+  locking.add_routes(edit router)
   organizing.add_routes(edit router)
   people.add_routes(edit router)
   pools.add_routes(edit router)

@@ -12,7 +12,9 @@ import ./roles { Role }
 pub type UserName = Text
   where not it.is_blank() and it.char_count() <= 100, "Enter a name of up to 100 characters."
 
-pub data Pool { setup: Setup }
+pub data Pool { setup: Setup, locked_at: Moment? = none }
+
+pub fn Pool.is_locked(self) -> Bool { @locked_at is not none }
 
 pub data Entry { picks: Bracket }
 
@@ -65,5 +67,22 @@ pub State is saved_state.Stored {
 
     kept_own_bracket = tx.keeps_rule("nobody changes someone else's bracket", only_own_bracket)
     proved require kept_own_bracket
+
+    in_time = entries.all_changes(before.entries, ((pool_id, _), _, _) => {
+      before.pools.get(pool_id) is some(pool) and pool.locked_at is none
+    })
+
+    kept_in_time = tx.keeps_rule("no bracket changes after the lock", in_time)
+    proved require kept_in_time
+
+    stays_locked = pools.all_changes(before.pools, (_, old_pool, new_pool) => {
+      was = old_pool else return true
+      was.locked_at is none
+        or (new_pool?.locked_at == was.locked_at and new_pool?.setup == was.setup)
+    })
+
+    kept_locked =
+      tx.keeps_rule("a locked pool keeps its lock, its teams and its points", stays_locked)
+    proved require kept_locked
   }
 }

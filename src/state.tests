@@ -3,12 +3,16 @@
 import ../share/bracket { picks }
 import ./organizing { cup }
 
+const locked_cup = Pool { setup: cup, locked_at: Moment.epoch() }
+
 // Returns whether the rules let `user_id` make this edit, starting from a State in which Ann has
-// entered a pool.
+// entered an open pool and a locked one.
 fn is_allowed(user_id: Str, role: Int = 0, make_edit: fn(edit State)) -> Bool {
   var before = State {}
   before.pools.insert("open", Pool { setup: cup })
   before.entries.insert(("open", "ann"), entry_of("ann", "ACEG AE A"))
+  before.pools.insert("locked", locked_cup)
+  before.entries.insert(("locked", "ann"), entry_of("ann", "ACEG AE A"))
   var after = copy before, tx = saved_state.fake_tx(user_id, Moment.epoch(), role)
   make_edit(edit after)
   saved_state.run_rules(before, after, edit tx)
@@ -37,4 +41,21 @@ test "nobody changes someone else's bracket" {
   expect not is_allowed("bo", role, db => db.entries.put(("open", "ann"), entry_of("ann")))
   expect not is_allowed("bo", role, db => db.entries.put(("open", "bo"), entry_of("ann")))
   expect not is_allowed("bo", role, db => db.entries.remove(("open", "ann")))
+}
+
+test "no bracket changes after the lock" {
+  role = each(Role.player, Role.admin).rank()
+  expect not is_allowed("bo", role, db => db.entries.put(("locked", "bo"), entry_of("bo")))
+  expect not is_allowed("ann", role, db => db.entries.put(("locked", "ann"), entry_of("ann")))
+  expect not is_allowed("ann", role, db => db.entries.remove(("locked", "ann")))
+}
+
+test "a locked pool keeps its lock, its teams and its points" {
+  changed = each(
+    Pool { ..locked_cup, locked_at: none },
+    Pool { ..locked_cup, setup: Setup { ..cup, teams: cup.teams.reversed() } },
+    Pool { ..locked_cup, setup: Setup { ..cup, scoring: :steep } },
+  )
+  expect not is_allowed("bo", Role.admin.rank(), db => db.pools.put("locked", changed))
+  expect not is_allowed("bo", Role.admin.rank(), db => db.pools.remove("locked"))
 }

@@ -11,7 +11,13 @@ view PoolScreen(id: Text) at "/pools/{id}" in PoolLayout {
   live sheet = await Server.brackets.sheet(id)
   var unsaved: Winners? = none
 
-  <Picker pool={@pool} sheet={@sheet} unsaved={edit @unsaved}/>
+  if not @pool.is_locked {
+    <Picker pool={@pool} sheet={@sheet} unsaved={edit @unsaved}/>
+  } else if @unsaved is some(picks) and @sheet.picks != picks {
+    <p class="alert warning" role="alert">
+      "The pool locked before your latest picks were saved, so they don't count."
+    </p>
+  }
   <Entrants pool={@pool}/>
 }
 

@@ -3,6 +3,7 @@ import icons { Icon }
 import ../../src/account
 import ../../src/pools { Pool }
 import ./layout { Shell }
+import ./pool_layout { PoolStatus }
 
 view PoolsScreen() at "/" in Shell {
   live all_pools = await Server.pools.list()
@@ -31,6 +32,7 @@ view PoolsScreen() at "/" in Shell {
 view PoolCard(pool: Pool) {
   <li class="card stack">
     <h2><a href="/pools/{pool.id}">{pool.setup.title}</a></h2>
+    <PoolStatus pool={pool}/>
     <p class="muted">{pool.setup.teams.join(" · ")}</p>
   </li>
 }

@@ -1,0 +1,84 @@
+import calls { ExportCall }
+import tasks
+import test_tabs { css }
+import server/scenarios { TestClient, becomes_true, kill, start }
+import ../share/bracket { picks }
+import ./account { joined }
+import ./brackets { entered, saved_picks, saving, withdrawing }
+import ./main { play }
+import ./organizing { open_cup }
+import ./pools
+
+pub fn locking_now(organizer: TestClient, id: Str) -> ExportCall<()> {
+  Server.locking.lock(id, Seen.of(Int(organizer.send(Server.pools.one(id)).entrants.size)))
+}
+
+const too_late = "This pool is locked, so brackets can't be entered, changed or withdrawn."
+
+test "after the lock, no bracket is entered, changed or withdrawn, even after a restart"
+    with scenarios {
+  play(() => {
+    (admin, id) = open_cup()
+    (ann, bo) = (entered("ann", id, "ACEG AE A"), joined("bo"))
+    admin.send(locking_now(admin, id))
+    kill()
+    start([])
+    for player in [copy ann, bo, admin] {
+      expect player.send(saving(player, id, "BDFH DH H")) fails e and e.message == too_late
+    }
+
+    expect ann.send(withdrawing(ann, id)) fails e and e.message == too_late
+    expect saved_picks(ann, id) == picks("ACEG AE A")
+  })
+}
+
+test "only an organizer locks a pool, once, with the brackets that they were shown" with scenarios {
+  play(() => {
+    (admin, id) = open_cup()
+    stale = locking_now(admin, id)
+    expect admin.send(stale) fails e and e.message.starts_with("Nobody has entered yet")
+    ann = entered("ann", id, "ACEG AE A")
+    expect admin.send(stale) fails e and e.message.starts_with("Someone has just entered")
+    expect ann.send(locking_now(ann, id)) fails e and e.kind is :forbidden
+    admin.send(locking_now(admin, id))
+    expect admin.send(locking_now(admin, id)) fails e and e.message.contains("already locked")
+  })
+}
+
+test "a save that races the lock counts just if the player is told that it was saved"
+    with scenarios {
+  play(() => {
+    (admin, id) = open_cup()
+    players = ["ann", "bo", "cy"].map(name => entered(name, id, "ACEG AE A"))
+    saves = players.map(player => player.new_call(saving(player, id, "BDFH DH H")))
+    requests = saves + [admin.new_call(locking_now(admin, id))]
+    replies = simulate(only: [], () => tasks.map_index(requests.size, i => requests[i].send()))
+    expect admin.send(Server.pools.one(id)).is_locked
+    for i, player in players {
+      expected = if replies[i].contains(too_late) { "ACEG AE A" } else { "BDFH DH H" }
+      expect saved_picks(player, id) == picks(expected)
+    }
+  })
+}
+
+test "a screen that was left open can't save after the lock, and says so"
+    with scenarios, test_tabs {
+  play(() => {
+    (admin, id) = open_cup()
+    ann = entered("ann", id, "ACEG AE A")
+    (tab, office) = (ann.open_tab("/pools/{id}"), admin.open_tab("/pools/{id}"))
+    expect not tab.is_visible("Lock entries")
+    office.click("Lock entries")
+    expect office.has_text(css("dialog"), "You haven't saved a bracket yourself.")
+    tab.click("Eels in Final")
+    tab.set_network(:late_request(2s))
+    tab.click("Save bracket")
+    office.click("Lock and reveal")
+
+    expect becomes_true(10s, () => tab.is_visible(too_late))
+    expect tab.is_visible(
+      "The pool locked before your latest picks were saved, so they don't count."
+    )
+    expect not tab.is_visible("Save bracket") and saved_picks(ann, id) == picks("ACEG AE A")
+  })
+}
