@@ -37,3 +37,4 @@ The spec is silent on these. Each has the answer that the app gives today.
 
 ## Other rules
 - An organizer can't lock a pool that nobody has entered.
+- A deadline is optional, and has to be in the future when it's set.

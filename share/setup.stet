@@ -10,4 +10,10 @@ pub type TeamName = Text
 // They're in the order of the draw: the first plays the second, the third the fourth, and so on.
 pub type TeamNames = List<TeamName> where it.size == 8, "Enter eight teams."
 
-pub data Setup { title: Title, teams: TeamNames, scoring: Scoring = :classic }
+// A pool that has a deadline locks by itself then.
+pub data Setup {
+  title: Title,
+  teams: TeamNames,
+  scoring: Scoring = :classic,
+  deadline: Moment? = none,
+}

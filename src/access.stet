@@ -12,20 +12,18 @@ pub fn pool(db: State, id: Str) -> Pool {
   db.pools.get(id) else fail calls.not_found("There's no such pool. It may have been deleted.")
 }
 
-// Returns a pool for an organizer to change in a way that the lock rules out.
-pub fn unlocked_pool(db: State, id: Str) -> Pool {
+// Returns a pool that's still open, or else refuses with `too_late`. The job that locks a pool at
+// its deadline may run late, so this goes by the clock as well.
+pub fn open_pool(db: State, id: Str, now: Moment, too_late: Str) -> Pool {
+  // The rules would hold if everything were refused, so this says exactly when a pool is open.
+  claim succeeds
+    == (db.pools.get(id) is some(saved)
+      and saved.locked_at is none
+      and not saved.is_past_deadline(now))
+
   found = pool(db, id)
-  if found.is_locked() { fail calls.invalid("This pool is already locked.") }
+  if found.is_locked() or found.is_past_deadline(now) { fail calls.invalid(too_late) }
   found
-}
-
-pub fn check_takes_entries(db: State, id: Str) {
-  // The rules would hold if every bracket were refused, so this says exactly when one is let in.
-  claim succeeds == (db.pools.get(id) is some(found) and found.locked_at is none)
-
-  if pool(db, id).is_locked() {
-    fail calls.invalid("This pool is locked, so brackets can't be entered, changed or withdrawn.")
-  }
 }
 
 // Who has entered is no secret. These are their ids.

@@ -12,6 +12,8 @@ import ./state { Entry, State }
 // the teams, the points or their saved bracket are no longer what they saw.
 pub data Sheet { teams: TeamNames, scoring: Scoring, picks: Bracket? }
 
+const too_late = "This pool is locked, so brackets can't be entered, changed or withdrawn."
+
 fn sheet_for(db: State, user: User, id: Str) -> Sheet {
   setup = access.pool(db, id).setup
   Sheet {
@@ -31,13 +33,13 @@ export mutation save(
   seen: Seen<Sheet>,
   picks: Bracket,
 ) {
-  access.check_takes_entries(db, id)
+  _ = access.open_pool(db, id, tx.now, too_late)
   seen.check_unchanged(sheet_for(db, user, id))
   db.entries.put((id, tx.user_id), Private(tx.user_id, Entry { picks }))
 }
 
 export mutation withdraw(user: User, edit db: State, edit tx: Tx, id: Text, seen: Seen<Sheet>) {
-  access.check_takes_entries(db, id)
+  _ = access.open_pool(db, id, tx.now, too_late)
   seen.check_unchanged(sheet_for(db, user, id))
   db.entries.remove((id, tx.user_id))
 }

@@ -1,12 +1,13 @@
 import calls { ExportCall }
 import tasks
 import test_tabs { css }
-import server/scenarios { TestClient, becomes_true, kill, start }
+import server/scenarios { TestClient, becomes_true, kill, start, wait }
 import ../share/bracket { picks }
+import ../share/setup { Setup }
 import ./account { joined }
 import ./brackets { entered, saved_picks, saving, withdrawing }
 import ./main { play }
-import ./organizing { open_cup }
+import ./organizing { cup, open_cup }
 import ./pools
 
 pub fn locking_now(organizer: TestClient, id: Str) -> ExportCall<()> {
@@ -80,5 +81,21 @@ test "a screen that was left open can't save after the lock, and says so"
       "The pool locked before your latest picks were saved, so they don't count."
     )
     expect not tab.is_visible("Save bracket") and saved_picks(ann, id) == picks("ACEG AE A")
+  })
+}
+
+test "a pool locks at its deadline, even if the server is down then" with scenarios {
+  play(() => {
+    (_, id) = open_cup(Setup { ..cup, deadline: Clock.now() + 1h })
+    ann = entered("ann", id, "BDFH DH H")
+    wait(59m)
+    ann.send(saving(ann, id, "ACEG AE A"))
+
+    is_down = each(false, true)
+    if is_down { kill() }
+    wait(1m)
+    if is_down { start([]) }
+    expect ann.send(saving(ann, id, "BDFH DH H")) fails e and e.message == too_late
+    expect becomes_true(5s, () => ann.send(Server.pools.one(id)).is_locked)
   })
 }

@@ -1,6 +1,6 @@
-import test_tabs { BrowserTab, css }
+import test_tabs { BrowserTab, css, open_blank_tab }
 import server/scenarios { TestClient, anonymous, becomes_true, kill, start }
-import ./account { joined, signed_in }
+import ./account { join_by_form, joined, signed_in }
 import ./main { play }
 import ./pools
 
@@ -63,5 +63,25 @@ test "a pool is started once, even if that's sent again after a restart" with sc
     start([])
     expect same_call.send(Server.organizing.create(cup)) == id
     expect admin.send(Server.pools.list()).size == 1
+  })
+}
+
+test "a deadline has to be ahead, and each person sees it in their own time zone"
+    with scenarios, test_tabs {
+  play(() => {
+    office = signed_in("admin").open_tab("/new-pool")
+    fill_in(office, cup)
+    office.type("Deadline", "2027-02-28T18:00")
+    office.click("Open the pool")
+    expect office.has_text(css("form"), "That deadline has already passed.")
+    office.type("Deadline", "2027-03-05T18:00")
+    office.click("Open the pool")
+    expect office.has_text(css(".pool-status"), "Locks Mar 5, 2027, 6:00")
+
+    tab = open_blank_tab()
+    tab.set_time_zone("Asia/Tokyo")
+    tab.visit("/")
+    join_by_form(tab, "ann")
+    expect tab.has_text(css(".pool-status"), "Locks Mar 6, 2027, 3:00")
   })
 }

@@ -16,12 +16,27 @@ pub data Pool { setup: Setup, locked_at: Moment? = none }
 
 pub fn Pool.is_locked(self) -> Bool { @locked_at is not none }
 
+pub fn Pool.is_past_deadline(self, now: Moment) -> Bool {
+  // The rules and the mutations both call this, so only this claim would notice a mistake in it.
+  claim result == (@setup.deadline is some(due) and due <= now)
+
+  now >= (@setup.deadline else return false)
+}
+
+pub data PoolIndexes { deadline: store.Due }
+
+pub PoolIndexes is store.Indexes<Text, Pool> {
+  fn add_keys(edit self, _id: Text, pool: Pool) {
+    if not pool.is_locked() { @deadline.add(pool.setup.deadline) }
+  }
+}
+
 pub data Entry { picks: Bracket }
 
 pub type State {
   // By user id. Show these to others, and not email addresses.
   pub names: store.Table<Text, UserName> = store.Table(),
-  pub pools: store.Table<Text, Pool> = store.Table(),  // by id
+  pub pools: store.Table<Text, Pool, store.InMemory, PoolIndexes> = store.Table(),  // by id
 
   // By the pool's id and the player's. So anyone can tell who has entered, but not what they
   // picked.
@@ -57,8 +72,14 @@ pub State is saved_state.Stored {
     only_own_name = names.all_changes(before.names, (member_id, _, _) => member_id == tx.user_id)
     tx.guard_rule("only an organizer can set someone else's name", only_own_name or is_organizer)
 
-    by_organizer = pools.all_changes(before.pools, (_, _, _) => is_organizer)
-    kept_by_organizer = tx.keeps_rule("only an organizer changes a pool", by_organizer)
+    by_organizer = pools.all_changes(before.pools, (_, old_pool, new_pool) => {
+      if is_organizer { return true }
+      was = old_pool else return false
+      was.is_past_deadline(tx.now) and new_pool == Pool { ..was, locked_at: tx.now }
+    })
+
+    kept_by_organizer =
+      tx.keeps_rule("only an organizer or its deadline changes a pool", by_organizer)
     proved require kept_by_organizer
 
     only_own_bracket = entries.all_changes(before.entries, ((_, player_id), _, entry) => {
@@ -69,10 +90,12 @@ pub State is saved_state.Stored {
     proved require kept_own_bracket
 
     in_time = entries.all_changes(before.entries, ((pool_id, _), _, _) => {
-      before.pools.get(pool_id) is some(pool) and pool.locked_at is none
+      before.pools.get(pool_id) is some(pool)
+        and pool.locked_at is none
+        and not pool.is_past_deadline(tx.now)
     })
 
-    kept_in_time = tx.keeps_rule("no bracket changes after the lock", in_time)
+    kept_in_time = tx.keeps_rule("no bracket changes after the lock or the deadline", in_time)
     proved require kept_in_time
 
     stays_locked = pools.all_changes(before.pools, (_, old_pool, new_pool) => {

@@ -3,6 +3,7 @@
 import ../share/bracket { picks }
 import ./organizing { cup }
 
+const due_cup = Pool { setup: Setup { ..cup, deadline: Moment.epoch() } }
 const locked_cup = Pool { setup: cup, locked_at: Moment.epoch() }
 
 // Returns whether the rules let `user_id` make this edit, starting from a State in which Ann has
@@ -13,6 +14,7 @@ fn is_allowed(user_id: Str, role: Int = 0, make_edit: fn(edit State)) -> Bool {
   before.entries.insert(("open", "ann"), entry_of("ann", "ACEG AE A"))
   before.pools.insert("locked", locked_cup)
   before.entries.insert(("locked", "ann"), entry_of("ann", "ACEG AE A"))
+  before.pools.insert("due", due_cup)
   var after = copy before, tx = saved_state.fake_tx(user_id, Moment.epoch(), role)
   make_edit(edit after)
   saved_state.run_rules(before, after, edit tx)
@@ -29,7 +31,9 @@ test "only an organizer can set someone else's name" {
   expect is_allowed("bo", Role.organizer.rank(), current => current.names.put("ann", "Ann"))
 }
 
-test "only an organizer changes a pool" {
+test "only an organizer or its deadline changes a pool" {
+  expect is_allowed("", db => db.pools.put("due", Pool { ..due_cup, locked_at: Moment.epoch() }))
+  expect not is_allowed("", db => db.pools.put(each("open", "due"), locked_cup))
   expect is_allowed("bo", Role.organizer.rank(), db => db.pools.put("new", Pool { setup: cup }))
   expect not is_allowed("bo", db => db.pools.put("new", Pool { setup: cup }))
   expect not is_allowed("bo", db => db.pools.remove("open"))
@@ -43,9 +47,13 @@ test "nobody changes someone else's bracket" {
   expect not is_allowed("bo", role, db => db.entries.remove(("open", "ann")))
 }
 
-test "no bracket changes after the lock" {
+test "no bracket changes after the lock or the deadline" {
   role = each(Role.player, Role.admin).rank()
-  expect not is_allowed("bo", role, db => db.entries.put(("locked", "bo"), entry_of("bo")))
+  expect not is_allowed(
+    "bo",
+    role,
+    db => db.entries.put((each("locked", "due"), "bo"), entry_of("bo")),
+  )
   expect not is_allowed("ann", role, db => db.entries.put(("locked", "ann"), entry_of("ann")))
   expect not is_allowed("ann", role, db => db.entries.remove(("locked", "ann")))
 }

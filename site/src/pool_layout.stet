@@ -1,4 +1,5 @@
 // What all of a pool's screens share.
+import locale
 import ../../src/account
 import ../../src/pools { Pool }
 import ./layout { Shell }
@@ -27,5 +28,8 @@ pub view PoolStatus(pool: Pool) {
       <span class="badge success">"Open for picks"</span>
     }
     <span>{pool.entrants.size.with_noun("bracket", "brackets")}</span>
+    if not pool.is_locked and pool.setup.deadline is some(deadline) {
+      <span>"Locks {locale.date_time(deadline)}"</span>
+    }
   </p>
 }

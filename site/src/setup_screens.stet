@@ -71,4 +71,10 @@ view SetupFields(edit draft: Draft<Setup>) {
       }
     </select>
   </label>
+  <div>
+    <Field label="Deadline" type="datetime-local" value={edit @draft.deadline}/>
+    <small class="muted">
+      "The pool locks by itself then, in your time zone. Leave it blank to lock it by hand."
+    </small>
+  </div>
 }
