@@ -24,7 +24,7 @@ The spec is silent on these. Each has the answer that the app gives today.
 - Nobody sees my picks before the lock, not even an organizer or an admin. After it, every player does.
 - Nobody else can enter or change my bracket. It only goes if I withdraw it, or its pool is deleted before the lock.
 - After the lock or the deadline, no bracket is added, changed or withdrawn, even from a screen left open.
-- A locked pool stays locked, and its teams and points stay as they were.
+- A locked pool stays locked, and its teams and points stay as they were. It can only be deleted if nobody entered it.
 
 ### Results and scores
 - Only an organizer changes a pool, except that it locks by itself at its deadline.
@@ -38,3 +38,5 @@ The spec is silent on these. Each has the answer that the app gives today.
 ## Other rules
 - An organizer can't lock a pool that nobody has entered.
 - A deadline is optional, and has to be in the future when it's set.
+- A pool's teams have different names, whatever their case. Once a bracket is in, an edit can't move a team to another place in the draw.
+- A bracket isn't saved or withdrawn if the teams, the points or the saved bracket have changed since the player saw them. They're told, and can press again.

@@ -15,6 +15,10 @@ pub fn Scoring.points(self, round: Round) -> Int {
   }
 }
 
+pub fn Scoring.summary(self) -> Text {
+  "{@quarterfinal}, then {@semifinal}, then {@final} for the final"
+}
+
 // Whichever is chosen, every correct pick earns something, and more in each later round.
 claim every scoring: Scoring {
   0 < scoring.points(:quarterfinal) < scoring.points(:semifinal) < scoring.points(:final)

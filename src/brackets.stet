@@ -25,6 +25,13 @@ fn sheet_for(db: State, user: User, id: Str) -> Sheet {
 
 export query sheet(user: User, db: State, id: Text) -> Sheet { sheet_for(db, user, id) }
 
+// Says what an organizer has changed since the user saved their bracket, in a sentence for each.
+export query changes_since_saved(user: User, db: State, id: Text) -> List<Text> {
+  pool = access.pool(db, id)
+  entry = access.entry(db, user, id, user.id) else return []
+  pool.setup.changes_since(entry.setup)
+}
+
 export mutation save(
   user: User,
   edit db: State,
@@ -33,9 +40,9 @@ export mutation save(
   seen: Seen<Sheet>,
   picks: Bracket,
 ) {
-  _ = access.open_pool(db, id, tx.now, too_late)
+  pool = access.open_pool(db, id, tx.now, too_late)
   seen.check_unchanged(sheet_for(db, user, id))
-  db.entries.put((id, tx.user_id), Private(tx.user_id, Entry { picks }))
+  db.entries.put((id, tx.user_id), Private(tx.user_id, Entry { picks, setup: pool.setup }))
 }
 
 export mutation withdraw(user: User, edit db: State, edit tx: Tx, id: Text, seen: Seen<Sheet>) {

@@ -1,8 +1,9 @@
 // What an organizer does to a pool before its games begin.
-import calls
+import calls { Edit, Seen }
 import unicode
 import server/backend { Staff, Tx }
-import ../share/setup { Setup }
+import ../share/setup { Setup, TeamNames }
+import ./access
 import ./state { Pool, State }
 
 // Returns the new pool's id.
@@ -11,6 +12,49 @@ export mutation create(_: Staff, edit db: State, edit tx: Tx, setup: Setup) -> T
   id = tx.new_id()
   db.pools.insert(id, Pool { setup })
   id
+}
+
+export mutation update(
+  _: Staff,
+  edit db: State,
+  edit tx: Tx,
+  id: Text,
+  change: Edit<Setup>,
+) -> Setup {
+  var pool = access.open_pool(db, id, tx.now, "This pool is locked, so it can't be edited.")
+  setup = change.over(pool.setup)
+  check_setup(setup, tx.now)
+  if db.entries.count_under(id) > 0 { check_none_moved(pool.setup.teams, setup.teams) }
+  pool.setup = setup
+  db.pools.put(id, pool)
+  setup
+}
+
+// `seen` is how many brackets the organizer was told would go with the pool.
+export mutation delete(_: Staff, edit db: State, edit tx: Tx, id: Text, seen: Seen<Int>) {
+  count = db.entries.count_under(id)
+  if count > 0 {
+    _ = access.open_pool(db, id, tx.now, "This pool is locked, so its brackets can't be deleted.")
+    seen.check_unchanged(
+      count,
+      "Someone has just entered or withdrawn. Check who's in, and try again.",
+    )
+    for key in db.entries.all().under(id).keys() { db.entries.remove(key) }
+  }
+
+  db.pools.remove(id)
+}
+
+// Picks belong to places in the draw, so moving a team would hand its backers another one.
+fn check_none_moved(before: TeamNames, after: TeamNames) {
+  old_keys = before.map(name => unicode.name_key(name))
+  for team, name in after {
+    if old_keys.find(unicode.name_key(name)) is some(place) and place != team {
+      fail calls.invalid(
+        "Brackets are already in, so “{name}” can't move to another place in the draw."
+      )
+    }
+  }
 }
 
 fn check_setup(setup: Setup, now: Moment) {

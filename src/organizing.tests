@@ -1,6 +1,8 @@
 import test_tabs { BrowserTab, css, open_blank_tab }
-import server/scenarios { TestClient, anonymous, becomes_true, kill, start }
+import server/scenarios { TestClient, anonymous, becomes_true, kill, start, wait }
 import ./account { join_by_form, joined, signed_in }
+import ./brackets { entered, saved_picks, saving }
+import ./locking { locking_now }
 import ./main { play }
 import ./pools
 
@@ -83,5 +85,67 @@ test "a deadline has to be ahead, and each person sees it in their own time zone
     tab.visit("/")
     join_by_form(tab, "ann")
     expect tab.has_text(css(".pool-status"), "Locks Mar 6, 2027, 3:00")
+  })
+}
+
+test "a team can be renamed but not moved, and those who have entered are told"
+    with scenarios, test_tabs {
+  play(() => {
+    (admin, id) = open_cup()
+    ann = entered("ann", id, "ACEG AE A")
+    (office, stale) = (admin.open_tab("/pools/{id}"), saving(ann, id, "BDFH DH H"))
+    office.click("Edit")
+    office.type("Team 1", "Bees")
+    office.type("Team 2", "Wasps")
+    office.click("Save changes")
+    expect office.has_text(css("form"), "“Bees” can't move to another place in the draw.")
+    office.type("Team 1", "Ants")
+    office.type("Points for a correct pick", "steep")
+    office.click("Save changes")
+
+    expect ann.send(stale) fails e and e.code == "changed_elsewhere"
+    expect ann.open_tab("/pools/{id}").has_text(
+      css(".alert"),
+      "bracket. “Bees” is now “Wasps”. Correct picks now earn 1, then 3, then 9 for the final.",
+    )
+  })
+}
+
+test "deleting a pool takes its brackets, and no other pool's" with scenarios, test_tabs {
+  play(() => {
+    ((admin, id), (_, other_id)) = (open_cup(), open_cup(Setup { ..cup, title: "Fall Cup" }))
+    ann = entered("ann", id, "ACEG AE A")
+    ann.send(saving(ann, other_id, "ACEG AE A"))
+    expect admin.send(Server.organizing.delete(id, Seen.of(0))) fails e
+      and e.code == "changed_elsewhere"
+    (office, tab) = (admin.open_tab("/pools/{id}"), ann.open_tab("/pools/{id}"))
+    office.click("Delete")
+    office.click("Delete the pool")
+    expect office.texts(css(".pool-cards h2")) == ["Fall Cup"]
+    expect becomes_true(5s, () => tab.is_visible("There's no such pool. It may have been deleted."))
+    expect saved_picks(ann, other_id) is not none
+  })
+}
+
+test "a player can't edit or delete a pool, and nobody can once it's locked" with scenarios {
+  play(() => {
+    (admin, id) = open_cup()
+    ann = entered("ann", id, "ACEG AE A")
+    editing = Server.organizing.update(id, Edit.of(cup, Setup { ..cup, scoring: :steep }))
+    deleting = Server.organizing.delete(id, Seen.of(1))
+    expect ann.send(editing) fails e and e.kind is :forbidden
+    expect ann.send(deleting) fails e and e.kind is :forbidden
+    admin.send(locking_now(admin, id))
+    expect admin.send(editing) fails e and e.message.starts_with("This pool is locked")
+    expect admin.send(deleting) fails e and e.message.starts_with("This pool is locked")
+  })
+}
+
+test "a pool that reached its deadline with nobody in it can be deleted" with scenarios {
+  play(() => {
+    (admin, id) = open_cup(Setup { ..cup, deadline: Clock.now() + 1m })
+    wait(2m)
+    admin.send(Server.organizing.delete(id, Seen.of(0)))
+    expect admin.send(Server.pools.list()).is_empty()
   })
 }

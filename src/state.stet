@@ -31,7 +31,8 @@ pub PoolIndexes is store.Indexes<Text, Pool> {
   }
 }
 
-pub data Entry { picks: Bracket }
+// `setup` is the pool's as it was when the bracket was saved, so its player can be told of changes.
+pub data Entry { picks: Bracket, setup: Setup }
 
 pub type State {
   // By user id. Show these to others, and not email addresses.
@@ -82,7 +83,8 @@ pub State is saved_state.Stored {
       tx.keeps_rule("only an organizer or its deadline changes a pool", by_organizer)
     proved require kept_by_organizer
 
-    only_own_bracket = entries.all_changes(before.entries, ((_, player_id), _, entry) => {
+    only_own_bracket = entries.all_changes(before.entries, ((pool_id, player_id), _, entry) => {
+      if entry is none and not pools.has(pool_id) { return true }  // It went with its pool.
       player_id == tx.user_id and (entry is none or entry?.owner == player_id)
     })
 
@@ -98,8 +100,11 @@ pub State is saved_state.Stored {
     kept_in_time = tx.keeps_rule("no bracket changes after the lock or the deadline", in_time)
     proved require kept_in_time
 
-    stays_locked = pools.all_changes(before.pools, (_, old_pool, new_pool) => {
+    stays_locked = pools.all_changes(before.pools, (id, old_pool, new_pool) => {
       was = old_pool else return true
+
+      // A pool may reach its deadline with nobody in it, and can then be deleted.
+      if new_pool is none and before.entries.count_under(id) == 0 { return true }
       was.locked_at is none
         or (new_pool?.locked_at == was.locked_at and new_pool?.setup == was.setup)
     })

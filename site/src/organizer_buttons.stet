@@ -1,8 +1,10 @@
 // What an organizer can do to a pool from any of its screens.
 import calls
 import icons { Icon }
+import router
 import widgets/dialog
 import ../../src/locking
+import ../../src/organizing
 import ../../src/pools { Pool }
 
 pub view OrganizerButtons(pool: Pool) {
@@ -21,8 +23,27 @@ pub view OrganizerButtons(pool: Pool) {
     }
   }
 
+  action delete() {
+    skip if running
+
+    detail = "It has {@count.with_noun("bracket", "brackets")}. This can't be undone."
+    if await dialog.confirm(
+      "Delete {pool.setup.title}?",
+      detail,
+      accept: "Delete the pool",
+      is_destructive: true,
+    ) {
+      await Server.organizing.delete(pool.id, @decision.seen)
+      router.push("/")
+    }
+  }
+
   <div class="row">
+    if not pool.is_locked or @count == 0 {
+      <button class="ghost" on.click={delete()}>"Delete"</button>
+    }
     if not pool.is_locked {
+      <a class="button ghost" href="/edit-pool/{pool.id}">"Edit"</a>
       <button disabled={@count == 0} on.click={lock()}>
         <Icon name={icons.lock}/>"Lock entries"
       </button>

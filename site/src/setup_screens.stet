@@ -5,6 +5,7 @@ import ../../share/scoring { Scoring }
 import ../../share/setup { Setup }
 import ../../src/account
 import ../../src/organizing
+import ../../src/pools
 import ./layout { Field, Shell }
 
 view NewPoolScreen() at "/new-pool" in Shell {
@@ -32,6 +33,39 @@ view NewPoolScreen() at "/new-pool" in Shell {
     <footer>
       <button class="primary">"Open the pool"</button>
       <button type="button" on.click={router.push("/")}>"Cancel"</button>
+    </footer>
+  </form>
+}
+
+view EditPoolScreen(id: Text) at "/edit-pool/{id}" in Shell {
+  live is_organizer = await Server.account.is_organizer()
+  live pool = await Server.pools.one(id)
+  var draft = Draft.of(@pool.setup)
+
+  <title>"Edit {@pool.setup.title}"</title>
+  <h1>"Edit {@pool.setup.title}"</h1>
+  if not @is_organizer or @pool.is_locked {
+    <p class="empty">"Only an organizer can edit a pool, and only until it locks."</p>
+    return
+  }
+  <form
+    class="card setup"
+    edits={edit @draft}
+    key={id}
+    on.submit={
+      await Server.organizing.update(id, form)
+      router.push("/pools/{id}")
+    }
+  >
+    if not @pool.entrants.is_empty() {
+      <p class="alert warning">
+        "Brackets are already in. A team that you rename keeps its picks, and each player will be told what you changed."
+      </p>
+    }
+    <SetupFields draft={edit @draft}/>
+    <footer>
+      <button class="primary">"Save changes"</button>
+      <button type="button" on.click={router.push("/pools/{id}")}>"Cancel"</button>
     </footer>
   </form>
 }
@@ -65,9 +99,7 @@ view SetupFields(edit draft: Draft<Setup>) {
     "Points for a correct pick"
     <select value={edit @draft.scoring}>
       for choice in Scoring.all {
-        <option value={choice.name}>
-          "{choice.label}: {choice.quarterfinal}, then {choice.semifinal}, then {choice.final} for the final"
-        </option>
+        <option value={choice.name}>"{choice.label}: {choice.summary()}"</option>
       }
     </select>
   </label>
