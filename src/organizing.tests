@@ -1,6 +1,7 @@
 import test_tabs { BrowserTab, css, open_blank_tab }
+import time
 import server/scenarios { TestClient, anonymous, becomes_true, kill, start, wait }
-import ./account { join_by_form, joined, signed_in }
+import ./account { joined, sign_in_by_form, signed_in }
 import ./brackets { entered, saved_picks, saving }
 import ./locking { locking_now }
 import ./main { play }
@@ -68,10 +69,13 @@ test "a pool is started once, even if that's sent again after a restart" with sc
   })
 }
 
-test "a deadline has to be ahead, and each person sees it in their own time zone"
+test "a deadline has to be ahead, and is read and shown in the person's time zone"
     with scenarios, test_tabs {
   play(() => {
-    office = signed_in("admin").open_tab("/new-pool")
+    office = open_blank_tab()
+    office.set_time_zone("Asia/Tokyo")
+    office.visit("/new-pool")
+    sign_in_by_form(office, "admin", "a-password")
     fill_in(office, cup)
     office.type("Deadline", "2027-02-28T18:00")
     office.click("Open the pool")
@@ -79,12 +83,8 @@ test "a deadline has to be ahead, and each person sees it in their own time zone
     office.type("Deadline", "2027-03-05T18:00")
     office.click("Open the pool")
     expect office.has_text(css(".pool-status"), "Locks Mar 5, 2027, 6:00")
-
-    tab = open_blank_tab()
-    tab.set_time_zone("Asia/Tokyo")
-    tab.visit("/")
-    join_by_form(tab, "ann")
-    expect tab.has_text(css(".pool-status"), "Locks Mar 6, 2027, 3:00")
+    saved = signed_in("admin").send(Server.pools.list())
+    expect saved[0].setup.deadline == time.parse("2027-03-05T09:00:00Z")
   })
 }
 
