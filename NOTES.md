@@ -40,3 +40,4 @@ The spec is silent on these. Each has the answer that the app gives today.
 - A deadline is optional, and has to be in the future when it's set.
 - A pool's teams have different names, whatever their case. Once a bracket is in, an edit can't move a team to another place in the draw.
 - A bracket isn't saved or withdrawn if the teams, the points or the saved bracket have changed since the player saw them. They're told, and can press again.
+- A game's result can be posted once both of its teams are known, and can be taken back at any time. A later result that doesn't depend on it stays.

@@ -55,6 +55,9 @@ pub fn is_playing(winners: [Team?; game_count], game: Game, team: Team) -> Bool 
   top == team or bottom == team
 }
 
+// Whether both of a game's teams are known.
+pub fn is_ready(winners: Winners, game: Game) -> Bool { sides(winners, game) is (some(_), some(_)) }
+
 pub fn is_consistent(winners: [Team?; game_count]) -> Bool {
   for game in 0..game_count {
     if winners[game] is some(team) and not is_playing(winners, game, team) { return false }

@@ -50,3 +50,13 @@ fieldset[name=code] { display: contents }
 @media (width >= 52rem) { .save-bar { position: sticky; bottom: 0.5rem; box-shadow: 0 4px 16px #0002 } }
 .entrants { padding: 0; list-style: none }
 .entrants li { display: flex; align-items: center; gap: 0.5rem; margin: 0; padding: 0.25rem 0.85rem 0.25rem 0.25rem; border: 1px solid var(--border); border-radius: 2rem; overflow-wrap: anywhere }
+
+/* A pool's header */
+.pool-status { --gap: 0.25rem 0.9rem }
+.pool-links { display: flex; gap: clamp(1rem, 4vw, 1.75rem); overflow-x: auto; border-bottom: 1px solid var(--border) }
+.pool-links a { padding-block: 0.5rem; border-bottom: 3px solid transparent; color: var(--muted-foreground); font-weight: 600; text-decoration: none; white-space: nowrap }
+.pool-links a:hover, .pool-links [aria-current] { color: var(--foreground) }
+.pool-links [aria-current] { border-color: var(--primary) }
+
+/* Results */
+.game .link { min-height: 0; font-size: inherit }

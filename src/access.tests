@@ -15,6 +15,7 @@ test "each route keeps users apart" with scenarios {
     :shared("/_calls/account/join"),
     :shared("/_calls/reset/*"),
     :shared("/_calls/pools/*"),
+    :shared("/_calls/results/history"),
     :shared_input("/_calls/brackets/*", "id"),  // Anyone may enter any pool.
   ])
 }
@@ -68,7 +69,9 @@ fn set_up_users(name: Str) -> Customer {
   Customer {
     people: [user],
     staff: [copy admin, copy clerk],  // They may see every user's data.
-    staff_only: ["/_calls/people/*", "/_calls/organizing/*", "/_calls/locking/*"],
+    staff_only: [
+      "/_calls/people/*", "/_calls/organizing/*", "/_calls/locking/*", "/_calls/results/post",
+    ],
     refused: [(signed_out, "/_calls/account/my_name"), (clerk, only_for_admins)],
     leavers: [(leaver, admin.new_call(Server.people.set_disabled(leaver_id, true)))],
   }

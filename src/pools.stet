@@ -1,6 +1,7 @@
 // The pools, as every player sees them.
 import unicode
 import server/backend { User }
+import ../share/bracket { Winners }
 import ../share/setup { Setup }
 import ./access
 import ./account
@@ -13,6 +14,7 @@ pub data Pool {
   entrants: List<Text>,
   is_entered: Bool,
   is_locked: Bool,
+  results: Winners,
 }
 
 fn shown(db: State, user: User, id: Str, saved: state.Pool) -> Pool {
@@ -24,6 +26,7 @@ fn shown(db: State, user: User, id: Str, saved: state.Pool) -> Pool {
     entrants: names.sorted_by(name => unicode.name_key(name)),
     is_entered: player_ids.has(user.id),
     is_locked: saved.is_locked(),
+    results: saved.results(),
   }
 }
 

@@ -4,7 +4,7 @@ import server/members
 import server/private_rows { Private }
 import server/saved_state
 import server/store
-import ../share/bracket { Bracket }
+import ../share/bracket { Bracket, Winners }
 import ../share/setup { Setup }
 import ./roles { Role }
 
@@ -12,7 +12,14 @@ import ./roles { Role }
 pub type UserName = Text
   where not it.is_blank() and it.char_count() <= 100, "Enter a name of up to 100 characters."
 
-pub data Pool { setup: Setup, locked_at: Moment? = none }
+// All of the results, as they stood after an organizer's change.
+pub data Posting { at: Moment, organizer_id: Text, results: Winners }
+
+// The results are only kept in the history, so none can change unrecorded. Scores aren't kept at
+// all, so none can be left behind by a correction.
+pub data Pool { setup: Setup, locked_at: Moment? = none, history: List<Posting> = [] }
+
+pub fn Pool.results(self) -> Winners { @history.last()?.results else bracket.undecided }
 
 pub fn Pool.is_locked(self) -> Bool { @locked_at is not none }
 
@@ -112,5 +119,21 @@ pub State is saved_state.Stored {
     kept_locked =
       tx.keeps_rule("a locked pool keeps its lock, its teams and its points", stays_locked)
     proved require kept_locked
+
+    lock_comes_first = pools.all_new_values(
+      before.pools,
+      pool => pool.locked_at is not none or pool.history.is_empty(),
+      is_in_order => is_in_order,
+    )
+    kept_lock_first = tx.keeps_rule("no result is posted before the lock", lock_comes_first)
+    proved require kept_lock_first
+
+    only_grows = pools.all_changes(before.pools, (_, old_pool, new_pool) => {
+      (some(was), some(now)) = (old_pool, new_pool) else return true
+      was.history.size <= now.history.size and now.history[..was.history.size] == was.history
+    })
+
+    kept_history = tx.keeps_rule("nobody rewrites a pool's history", only_grows)
+    proved require kept_history
   }
 }

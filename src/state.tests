@@ -1,10 +1,17 @@
 // These tests break each rule in `State.rules` on purpose. The mutations never do, so nothing else
 // would notice if a rule were weakened or removed.
-import ../share/bracket { picks }
+import ../share/bracket { picks, winners }
 import ./organizing { cup }
 
 const due_cup = Pool { setup: Setup { ..cup, deadline: Moment.epoch() } }
-const locked_cup = Pool { setup: cup, locked_at: Moment.epoch() }
+
+const first_result = Posting {
+  at: Moment.epoch(),
+  organizer_id: "bo",
+  results: winners("A... .. ."),
+}
+
+const locked_cup = Pool { setup: cup, locked_at: Moment.epoch(), history: [first_result] }
 
 // Returns whether the rules let `user_id` make this edit, starting from a State in which Ann has
 // entered an open pool and a locked one.
@@ -66,4 +73,17 @@ test "a locked pool keeps its lock, its teams and its points" {
   )
   expect not is_allowed("bo", Role.admin.rank(), db => db.pools.put("locked", changed))
   expect not is_allowed("bo", Role.admin.rank(), db => db.pools.remove("locked"))
+}
+
+test "no result is posted before the lock" {
+  early = Pool { setup: cup, history: [first_result] }
+  expect not is_allowed("bo", Role.admin.rank(), db => db.pools.put(each("open", "new"), early))
+}
+
+test "nobody rewrites a pool's history" {
+  correction = Posting { ..first_result, results: winners("B... .. .") }
+  corrected = Pool { ..locked_cup, history: [first_result, correction] }
+  expect is_allowed("bo", Role.admin.rank(), db => db.pools.put("locked", corrected))
+  rewritten = each(Pool { ..locked_cup, history: [correction] }, Pool { ..locked_cup, history: [] })
+  expect not is_allowed("bo", Role.admin.rank(), db => db.pools.put("locked", rewritten))
 }

@@ -8,6 +8,7 @@ import ./people_screen
 import ./pool_screen
 import ./pools_screen
 import ./reset_screens
+import ./results_screen
 import ./setup_screens
 import ./sign_in { SignInForm }
 

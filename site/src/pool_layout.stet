@@ -1,5 +1,7 @@
 // What all of a pool's screens share.
 import locale
+import router
+import ../../share/bracket
 import ../../src/account
 import ../../src/pools { Pool }
 import ./layout { Shell }
@@ -17,15 +19,32 @@ pub view PoolLayout(id: Text, children: view()) at "/pools/{id}" in Shell {
     </hgroup>
     if @is_organizer { <OrganizerButtons pool={@pool}/> }
   </header>
+  if @pool.is_locked { <PoolLinks id={id}/> }
   children()
+}
+
+view PoolLinks(id: Str) {
+  live section = router.segments().get(2) else ""
+
+  <nav class="pool-links" aria-label="This pool">
+    <a href="/pools/{id}" aria-current={if @section == "" { "page" }}>
+      "Standings"
+    </a>
+    <a href="/pools/{id}/results" aria-current={if @section == "results" { "page" }}>
+      "Results"
+    </a>
+  </nav>
 }
 
 pub view PoolStatus(pool: Pool) {
   <p class="row pool-status">
-    if pool.is_locked {
-      <span class="badge primary">"Locked"</span>
-    } else {
+    if not pool.is_locked {
       <span class="badge success">"Open for picks"</span>
+    } else if bracket.is_complete(pool.results) {
+      <span class="badge">"Finished"</span>
+    } else {
+      <span class="badge primary">"Locked"</span>
+      <span>"{bracket.decided_count(pool.results)} of 7 games played"</span>
     }
     <span>{pool.entrants.size.with_noun("bracket", "brackets")}</span>
     if not pool.is_locked and pool.setup.deadline is some(deadline) {
