@@ -1,5 +1,5 @@
-// What a correct pick is worth.
-import ./bracket { Round }
+// What a correct pick is worth, and what a bracket scores.
+import ./bracket { Bracket, Game, Round, Winners }
 
 pub table Scoring | label: Str   | quarterfinal: u8 | semifinal: u8 | final: u8 {
   classic         | "Classic"    | 1                | 2             | 4
@@ -22,4 +22,14 @@ pub fn Scoring.summary(self) -> Text {
 // Whichever is chosen, every correct pick earns something, and more in each later round.
 claim every scoring: Scoring {
   0 < scoring.points(:quarterfinal) < scoring.points(:semifinal) < scoring.points(:final)
+}
+
+pub fn Scoring.earned(self, picks: Bracket, results: Winners, game: Game) -> Int {
+  claim if results[game] is none { result == 0 }
+
+  if picks[game] == results[game] { @points(bracket.round_of(game)) } else { 0 }
+}
+
+pub fn Scoring.score(self, picks: Bracket, results: Winners) -> Int {
+  bracket.games.sum(game => @earned(picks, results, game))
 }
