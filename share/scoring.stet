@@ -31,5 +31,15 @@ pub fn Scoring.earned(self, picks: Bracket, results: Winners, game: Game) -> Int
 }
 
 pub fn Scoring.score(self, picks: Bracket, results: Winners) -> Int {
+  // The claims about who can win all call this, so they wouldn't notice a mistake in it.
+  claim result
+    == @quarterfinal * correct(picks, results, [0, 1, 2, 3])
+      + @semifinal * correct(picks, results, [4, 5])
+      + @final * correct(picks, results, [6])
+
   bracket.games.sum(game => @earned(picks, results, game))
+}
+
+spec fn correct(picks: Bracket, results: Winners, games: [Game]) -> Int {
+  games.count(game => results[game] is some(winner) and picks[game] == winner)
 }
