@@ -60,3 +60,16 @@ fieldset[name=code] { display: contents }
 
 /* Results */
 .game .link { min-height: 0; font-size: inherit }
+
+/* Standings */
+.winner-banner { display: flex; align-items: center; gap: 1rem; padding: 1.25rem 1.5rem; border: 2px solid var(--gold); border-radius: var(--radius); background: color-mix(in oklab, var(--gold) 14%, var(--card)); font-size: 1.35rem }
+.winner-banner svg { flex: none; width: 2.5rem; height: 2.5rem; color: var(--gold) }
+.standings tr:has(.me) { --row-background: color-mix(in oklab, var(--primary) 7%, var(--card)) }
+.place { display: inline-grid; place-items: center; min-width: 1.75rem; height: 1.75rem; border-radius: 1rem; background: var(--muted); font-weight: 700 }
+.place.first { background: #f5c542; color: #3b2a00 }
+.player { display: inline-flex; align-items: center; gap: 0.5rem; max-width: min(18rem, 100%); color: inherit; font-weight: 600; text-decoration: none; vertical-align: middle }
+.player .name { overflow: hidden; text-overflow: ellipsis; color: var(--primary-text) }
+.player:hover .name { text-decoration: underline }
+.ways { display: inline-grid; grid-template-columns: 4.5rem minmax(4.5rem, auto); align-items: center; gap: 0.6rem; font-variant-numeric: tabular-nums; text-align: start; white-space: nowrap }
+.bar { height: 0.5rem; overflow: hidden; border-radius: 1rem; background: var(--border) }
+.bar > span { display: block; height: 100%; background: var(--primary) }

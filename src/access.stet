@@ -33,9 +33,12 @@ pub fn entrants(db: State, pool_id: Str) -> List<Text> {
 
 // This is the only way to look inside a bracket. It returns none if the user may not.
 pub fn entry(db: State, user: User, pool_id: Str, player_id: Str) -> Entry? {
-  claim if result is not none { player_id == user.id }
+  claim if result is not none and player_id != user.id {
+    db.pools.get(pool_id)?.locked_at is not none
+  }
 
-  if player_id != user.id { return none }
+  is_revealed = db.pools.get(pool_id) is some(found) and found.is_locked()
+  if player_id != user.id and not is_revealed { return none }
   stored = try db.entries.get((pool_id, player_id))
   copy stored.read(private_rows.read_as(player_id))
 }

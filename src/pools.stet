@@ -3,6 +3,7 @@ import unicode
 import server/backend { User }
 import ../share/bracket { Winners }
 import ../share/setup { Setup }
+import ../share/standings { Player }
 import ./access
 import ./account
 import ./state { State }
@@ -36,4 +37,16 @@ export query list(user: User, db: State) -> List<Pool> {
 
 export query one(user: User, db: State, id: Text) -> Pool {
   shown(db, user, id, access.pool(db, id))
+}
+
+// Everyone's brackets, once the pool is locked. The page works out the standings from these.
+export query players(user: User, db: State, id: Text) -> List<Player> {
+  if not access.pool(db, id).is_locked() { return [] }
+  access.entrants(db, id).map(player_id => Player {
+    id: player_id,
+    name: account.name_of(db, player_id),
+    is_me: player_id == user.id,
+    picks: access.entry(db, user, id, player_id)?.picks
+      else panic("the lock reveals every bracket"),
+  })
 }

@@ -1,13 +1,18 @@
-// A pool's main screen.
+// A pool's main screen. It has the player's own bracket until the lock, and then the standings.
 import avatar { Avatar }
+import icons { Icon }
+import locale
 import ../../share/bracket { Winners }
+import ../../share/standings { Player, Standings }
 import ../../src/brackets
 import ../../src/pools { Pool }
 import ./picker { Picker }
 import ./pool_layout { PoolLayout }
+import ./standings_table { StandingsTable }
 
 view PoolScreen(id: Text) at "/pools/{id}" in PoolLayout {
   live pool = await Server.pools.one(id)
+  live players = await Server.pools.players(id)
   live sheet = await Server.brackets.sheet(id)
   live changes = await Server.brackets.changes_since_saved(id)
   var unsaved: Winners? = none
@@ -19,12 +24,15 @@ view PoolScreen(id: Text) at "/pools/{id}" in PoolLayout {
   }
   if not @pool.is_locked {
     <Picker pool={@pool} sheet={@sheet} unsaved={edit @unsaved}/>
-  } else if @unsaved is some(picks) and @sheet.picks != picks {
+    <Entrants pool={@pool}/>
+    return
+  }
+  if @unsaved is some(picks) and @sheet.picks != picks {
     <p class="alert warning" role="alert">
       "The pool locked before your latest picks were saved, so they don't count."
     </p>
   }
-  <Entrants pool={@pool}/>
+  <Race pool={@pool} players={@players}/>
 }
 
 view Entrants(pool: Pool) {
@@ -37,4 +45,23 @@ view Entrants(pool: Pool) {
       }
     </ul>
   </section>
+}
+
+view Race(pool: Pool, players: List<Player>) {
+  live current = Standings(pool.setup.scoring, players, pool.results)
+
+  if @current.is_final() { <WinnerBanner current={@current}/> }
+  <StandingsTable pool={pool} standings={@current}/>
+}
+
+view WinnerBanner(current: Standings) {
+  live names = current.rows.filter(row => row.place == 1).map(row => row.player.name)
+
+  top = current.rows.first() else return
+  verb = if @names.size == 1 { "wins the pool" } else { "share the win" }
+
+  <h2 class="winner-banner">
+    <Icon name={icons.trophy}/>
+    "{locale.list(@names)} {verb} with {top.points.with_noun("point", "points")}"
+  </h2>
 }

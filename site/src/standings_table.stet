@@ -1,0 +1,111 @@
+// Everyone's place, points and prospects.
+import avatar { Avatar }
+import fields
+import extra/data_table
+import ../../share/bracket { Team }
+import ../../share/forecast { Verdict }
+import ../../share/standings { Standing, Standings }
+import ../../src/pools { Pool }
+import ./board { TeamLabel }
+
+data Row {
+  id: Text,
+  name: Text,
+  is_me: Bool,
+  place: Int,
+  points: Int,
+  best: Int,
+  champion: Team,
+  ways: Int,
+  verdict: Verdict,
+}
+
+Row is fields.Fields
+
+fn Row.new(standing: Standing) -> Row {
+  Standing { player, place, points, best, ways, verdict } = standing
+  champion = player.picks[bracket.final] else panic("a bracket has every pick")
+  Row {
+    id: player.id,
+    name: player.name,
+    is_me: player.is_me,
+    place,
+    points,
+    best,
+    champion,
+    ways,
+    verdict,
+  }
+}
+
+pub view StandingsTable(pool: Pool, standings: Standings) {
+  live columns = [
+    data_table.column("place", "Place", width: 90),
+    data_table.column("name", "Player", cell_class: "card-top"),
+    data_table.column("points", "Points"),
+    data_table.column("best", "Best possible"),
+    data_table.column("champion", "Champion"),
+    data_table.column("ways", "Ways to finish first"),
+    data_table.column("verdict", "Outlook", cell_class: "card-top"),
+  ]
+  live rows = standings.rows.map(standing => Row(standing))
+  live table = data_table.table(@rows, row => row.id, @columns)
+
+  <data_table.Table
+    table={@table}
+    label="Standings"
+    empty="Nobody entered this pool."
+    class="standings"
+  >
+    view cell(row, field) {
+      match field {
+        "place" => <span class="place" class.first={row.place == 1 and row.points > 0}>
+          {row.place}
+        </span>
+        "name" => <PlayerLink pool_id={pool.id} row={row}/>
+        "points" => <strong class="points">{row.points}</strong>
+        "champion" => <TeamLabel teams={pool.setup.teams} team={row.champion}/>
+        "ways" => <WaysBar ways={row.ways} total={standings.outcome_count()}/>
+        "verdict" => <VerdictBadge verdict={row.verdict} is_final={standings.is_final()}/>
+        else => "{@table.cell_text(row, field)}"
+      }
+    }
+  </data_table.Table>
+  if @table.page_count > 1 { <data_table.Footer table={@table}/> }
+}
+
+view PlayerLink(pool_id: Str, row: Row) {
+  <a
+    class="player"
+    class.me={row.is_me}
+    href="/pools/{pool_id}/players/{row.id}"
+    aria-label="{row.name}'s bracket"
+  >
+    <Avatar name={row.name}/>
+    <span class="name">{row.name}</span>
+    if row.is_me { <small class="muted">"you"</small> }
+  </a>
+}
+
+pub view WaysBar(ways: Int, total: Int) {
+  <span class="ways">
+    <span class="bar"><span style.width="{(100 * ways).ceil_div(total)}%"></span></span>
+    "{ways} of {total}"
+  </span>
+}
+
+view VerdictBadge(verdict: Verdict, is_final: Bool) {
+  (label, tone) = badge(verdict, is_final)
+
+  <span class="badge {tone}">{label}</span>
+}
+
+table badge(verdict: Verdict, is_final: Bool) -> (Literal, Literal) {
+  :sure_to_win   | true  => ("Winner", "success")
+  :sure_to_win   | false => ("Clinched", "success")
+  :sure_of_first | true  => ("Joint winner", "success")
+  :sure_of_first | false => ("Clinched a share", "success")
+  :can_win       | _     => ("In the running", "primary")
+  :can_only_tie  | _     => ("Can still tie", "warning")
+  :eliminated    | _     => ("Eliminated", "muted")
+}
