@@ -9,6 +9,7 @@
 //     ed   BDEH BE E    1     3      7      1      1      3      7*     1      1
 import test_tabs { BrowserTab, css }
 import server/scenarios { TestClient, becomes_true, kill, start }
+import ./account { signed_in }
 import ./brackets { entered }
 import ./locking { locking_now }
 import ./main { play }
@@ -84,5 +85,43 @@ test "players who finish level share the win" with scenarios, test_tabs {
     expect column(tab, ".points") == "7, 7, 6, 5, 2"
     expect column(tab, ".badge") == "Joint winner, Joint winner, Eliminated, Eliminated, Eliminated"
     expect tab.is_visible("bo and ed share the win with 7 points")
+  })
+}
+
+test "each player is told where they stand, and what they can't do without"
+    with scenarios, test_tabs {
+  play(() => {
+    (admin, _, id) = after_quarterfinals()
+    ann = signed_in("ann").open_tab("/pools/{id}")
+    expect ann.is_visible("You can still win")
+      and ann.texts(css(".outlook dd")) == ["1 of 5", "4", "3 of 8"]
+    expect ann.texts(css(".needs li"))
+      == ["Ants must win Semifinal 1", "Goats must not win the Final"]
+    expect ann.is_visible("That's enough for at least a share of first.")
+
+    ed = signed_in("ed").open_tab("/pools/{id}")
+    expect ed.is_visible("You can still tie for first") and not ed.is_visible("Tied in place")
+    expect ed.texts(css(".needs li"))
+      == ["Cats must win Semifinal 1", "Eels must win Semifinal 2", "Eels must win the Final"]
+
+    di = signed_in("di").open_tab("/pools/{id}")
+    expect di.is_visible("You are eliminated") and di.count(css(".needs li")) == 0
+    expect di.is_visible("Tied in place")
+      and di.texts(css(".outlook dd")) == ["2 of 5", "3", "0 of 8"]
+    expect admin.open_tab("/pools/{id}")
+      .is_visible("You didn't enter this pool, but you can follow along.")
+  })
+}
+
+test "a player who can't be passed is told so before the final" with scenarios, test_tabs {
+  play(() => {
+    (admin, _, id) = after_quarterfinals()
+    post_all(admin, id, "ACEG AE .")
+    ann = signed_in("ann").open_tab("/pools/{id}")
+    expect ann.is_visible("You have won") and column(ann, "tr:has(.me) .badge") == "Clinched"
+    post_all(admin, id, "ACEG CE .")
+    bo = signed_in("bo").open_tab("/pools/{id}")
+    expect bo.is_visible("You have a share of first place")
+    expect column(bo, "tr:has(.me) .badge") == "Clinched a share"
   })
 }

@@ -6,6 +6,7 @@ import ../../share/bracket { Winners }
 import ../../share/standings { Player, Standings }
 import ../../src/brackets
 import ../../src/pools { Pool }
+import ./outlook { Outlook }
 import ./picker { Picker }
 import ./pool_layout { PoolLayout }
 import ./standings_table { StandingsTable }
@@ -51,6 +52,13 @@ view Race(pool: Pool, players: List<Player>) {
   live current = Standings(pool.setup.scoring, players, pool.results)
 
   if @current.is_final() { <WinnerBanner current={@current}/> }
+  if @current.rows.first_where(row => row.player.is_me) is some(mine) {
+    <Outlook teams={pool.setup.teams} current={@current} standing={mine}>
+      <a href="/pools/{pool.id}/players/{mine.player.id}">"See your bracket in full"</a>
+    </Outlook>
+  } else {
+    <p class="muted">"You didn't enter this pool, but you can follow along."</p>
+  }
   <StandingsTable pool={pool} standings={@current}/>
 }
 
