@@ -73,3 +73,14 @@ fieldset[name=code] { display: contents }
 .ways { display: inline-grid; grid-template-columns: 4.5rem minmax(4.5rem, auto); align-items: center; gap: 0.6rem; font-variant-numeric: tabular-nums; text-align: start; white-space: nowrap }
 .bar { height: 0.5rem; overflow: hidden; border-radius: 1rem; background: var(--border) }
 .bar > span { display: block; height: 100%; background: var(--primary) }
+
+/* A player's bracket */
+.game:has(.mark.right) { --tone: light-dark(#15803d, #4ade80) }
+.game:has(.mark.wrong) { --tone: light-dark(#b91c1c, #f87171) }
+.game:has(.mark.wrong) [aria-pressed=true] .team, .board:has(.final .mark.wrong) .champion strong { text-decoration: line-through }
+.board:has(.final .mark.wrong) .champion { filter: grayscale(1) }
+.mark.right, .mark.wrong { color: var(--tone); font-weight: 700 }
+.next-games { display: grid; grid-template-columns: repeat(auto-fill, minmax(min(22rem, 100%), 1fr)); gap: 0.75rem }
+.next-games .card { --gap: 0.4rem; padding: 0.85rem 1rem }
+.next-games p { display: flex; justify-content: space-between; gap: 0.75rem }
+.favored { font-weight: 700 }

@@ -10,7 +10,7 @@
 import test_tabs { BrowserTab, css }
 import server/scenarios { TestClient, becomes_true, kill, start }
 import ./account { signed_in }
-import ./brackets { entered }
+import ./brackets { entered, shown_winners }
 import ./locking { locking_now }
 import ./main { play }
 import ./organizing { open_cup }
@@ -123,5 +123,29 @@ test "a player who can't be passed is told so before the final" with scenarios, 
     bo = signed_in("bo").open_tab("/pools/{id}")
     expect bo.is_visible("You have a share of first place")
     expect column(bo, "tr:has(.me) .badge") == "Clinched a share"
+  })
+}
+
+test "anyone can open a bracket, and see its marks and its ways to win" with scenarios, test_tabs {
+  play(() => {
+    (_, ann, id) = after_quarterfinals()
+    tab = ann.open_tab("/pools/{id}")
+    tab.click("bo's bracket")
+    expect tab.is_visible("bo can still win")
+      and shown_winners(tab) == "Ants Cats Eels Hawks Cats Eels Cats"
+    expect tab.texts(css(".next-games .team")) == ["Ants", "Cats", "Eels", "Goats"]
+    expect tab.texts(css(".next-games .ways")) == ["0 of 4", "3 of 4", "2 of 4", "1 of 4"]
+    expect tab.texts(css(".favored .team")) == ["Cats", "Eels"]
+    expect tab.texts(css(".ways-table th")) == ["Semifinal 1", "Semifinal 2", "Final", "Finish"]
+    expect tab.texts(css(".ways-table td")).chunks(4).map(cells => cells.join(" ")) == [
+      "Cats Eels Cats Outright win",
+      "Cats Goats Cats Outright win",
+      "Cats Eels Eels Tie with ed",
+    ]
+
+    tab.click("Standings")
+    tab.click("ed's bracket")
+    expect tab.texts(css(".mark"))
+      == ["Ants won", "Cats won", "+1", "Goats won", "Already out", "To play", "To play"]
   })
 }

@@ -5,6 +5,7 @@ import site
 import ./layout { Doorway }
 import ./account_screen
 import ./people_screen
+import ./player_screen
 import ./pool_screen
 import ./pools_screen
 import ./reset_screens

@@ -27,7 +27,7 @@ view PoolLinks(id: Str) {
   live section = router.segments().get(2) else ""
 
   <nav class="pool-links" aria-label="This pool">
-    <a href="/pools/{id}" aria-current={if @section == "" { "page" }}>
+    <a href="/pools/{id}" aria-current={if @section is "" | "players" { "page" }}>
       "Standings"
     </a>
     <a href="/pools/{id}/results" aria-current={if @section == "results" { "page" }}>
