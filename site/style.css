@@ -46,8 +46,8 @@ fieldset[name=code] { display: contents }
 .team-7 { --team: #78716c }
 
 /* Picking */
-.save-bar { padding: 0.6rem 1rem; border: 1px solid var(--border); border-radius: var(--radius); background: var(--card) }
-@media (width >= 52rem) { .save-bar { position: sticky; bottom: 0.5rem; box-shadow: 0 4px 16px #0002 } }
+.board-bar { padding: 0.6rem 1rem; border: 1px solid var(--border); border-radius: var(--radius); background: var(--card) }
+@media (width >= 52rem) { .board-bar { position: sticky; bottom: 0.5rem; box-shadow: 0 4px 16px #0002 } }
 .entrants { padding: 0; list-style: none }
 .entrants li { display: flex; align-items: center; gap: 0.5rem; margin: 0; padding: 0.25rem 0.85rem 0.25rem 0.25rem; border: 1px solid var(--border); border-radius: 2rem; overflow-wrap: anywhere }
 
@@ -76,6 +76,7 @@ fieldset[name=code] { display: contents }
 
 /* A player's bracket */
 .game:has(.mark.right) { --tone: light-dark(#15803d, #4ade80) }
+.game:has(.mark.played) { --tone: var(--muted-foreground) }
 .game:has(.mark.wrong) { --tone: light-dark(#b91c1c, #f87171) }
 .game:has(.mark.wrong) [aria-pressed=true] .team, .board:has(.final .mark.wrong) .champion strong { text-decoration: line-through }
 .board:has(.final .mark.wrong) .champion { filter: grayscale(1) }

@@ -149,3 +149,30 @@ test "anyone can open a bracket, and see its marks and its ways to win" with sce
       == ["Ants won", "Cats won", "+1", "Goats won", "Already out", "To play", "To play"]
   })
 }
+
+test "a player tries out results, which saves nothing and gives way to a real one"
+    with scenarios, test_tabs {
+  play(() => {
+    (admin, ann, id) = after_quarterfinals()
+    tab = ann.open_tab("/pools/{id}")
+    tab.click("What if?")
+    expect tab.is_disabled("Bees in Quarterfinal 1")
+      and tab.is_visible("4 players could still finish first.")
+    tab.click("Goats in Semifinal 2")
+    tab.click("Goats in Final")
+    expect tab.is_visible("cy would win.")
+    expect column(tab, ".name") == "cy, ann, bo, di, ed"
+      and column(tab, ".points") == "8, 4, 3, 3, 1"
+    expect ann.send(Server.pools.one(id)).results == bracket.winners("ACEG .. .")
+
+    tab.click("Start over")
+    for target in ["Cats in Semifinal 1", "Eels in Semifinal 2", "Eels in Final"] {
+      tab.click(target)
+    }
+
+    expect tab.is_visible("bo and ed would share the win.")
+    admin.send(posting(admin, id, 4, 0))
+    expect becomes_true(5s, () => shown_winners(tab) == "Ants Cats Eels Goats Ants")
+    expect tab.is_visible("ann and cy could still finish first.")
+  })
+}

@@ -12,6 +12,7 @@ import ./reset_screens
 import ./results_screen
 import ./setup_screens
 import ./sign_in { SignInForm }
+import ./what_if_screen
 
 // The page's settings, which an ordinary app leaves as they are.
 const config = site.Config {}

@@ -61,7 +61,7 @@ pub view Picker(pool: Pool, sheet: Sheet, edit unsaved: Winners?) {
     open_games={bracket.games}
     on.choose={pick(value.0, value.1)}
   />
-  <div class="save-bar row">
+  <div class="board-bar row">
     <Progress picks={@picks} is_saved={sheet.picks is not none and @unsaved is none}/>
     <div class="row end">
       if @unsaved is not none {

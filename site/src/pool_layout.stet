@@ -33,6 +33,9 @@ view PoolLinks(id: Str) {
     <a href="/pools/{id}/results" aria-current={if @section == "results" { "page" }}>
       "Results"
     </a>
+    <a href="/pools/{id}/what-if" aria-current={if @section == "what-if" { "page" }}>
+      "What if?"
+    </a>
   </nav>
 }
 
