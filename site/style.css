@@ -12,6 +12,7 @@ h1, h2 { overflow-wrap: anywhere }
 .masthead { display: grid; justify-items: center; gap: 0.25rem; margin-top: 6vh; text-align: center }
 .masthead svg { width: 3rem; height: 3rem; color: var(--primary-text) }
 .masthead svg + p { font-size: 2rem; font-weight: 800; letter-spacing: -0.03em; color: var(--foreground) }
+.refusal { justify-items: center; padding: 4rem 1rem; text-align: center }
 .sign-in { width: 100%; max-width: 24rem; margin-inline: auto }
 .signed-out { visibility: hidden }
 .sign-in-again { width: 26rem; border: 0; background: none; box-shadow: none }
@@ -21,11 +22,14 @@ h1, h2 { overflow-wrap: anywhere }
 fieldset[name=code] { display: contents }
 
 /* The list of pools */
-.pool-cards { display: grid; grid-template-columns: repeat(auto-fill, minmax(min(20rem, 100%), 1fr)); gap: 1rem; padding: 0; list-style: none }
-.pool-cards > li { position: relative; margin: 0 }
+.pool-cards { display: grid; grid-template-columns: repeat(auto-fill, minmax(min(26rem, 100%), 1fr)); gap: 1rem; padding: 0; list-style: none }
+.pool-cards > li { position: relative; margin: 0; border-top: 4px solid var(--primary) }
 .pool-cards > li:hover { border-color: var(--primary) }
-.pool-cards h2 a { color: inherit; text-decoration: none }
+.pool-cards h2 a { font-size: 1.3rem; color: inherit; text-decoration: none }
 .pool-cards h2 a::after { content: ""; position: absolute; inset: 0 }
+.matchups { padding: 0.5rem 0.85rem; border-radius: var(--radius); background: var(--muted) }
+.matchups li { display: grid; grid-template-columns: 1fr auto 1fr; gap: 1rem; margin: 0; padding-block: 0.2rem }
+.next-step { display: flex; align-items: center; gap: 0.35rem; margin-top: auto; color: var(--primary-text); font-weight: 600 }
 
 /* Setting up a pool */
 .setup { max-width: 44rem }
@@ -67,12 +71,25 @@ fieldset[name=code] { display: contents }
 .standings tr:has(.me) { --row-background: color-mix(in oklab, var(--primary) 7%, var(--card)) }
 .place { display: inline-grid; place-items: center; min-width: 1.75rem; height: 1.75rem; border-radius: 1rem; background: var(--muted); font-weight: 700 }
 .place.first { background: #f5c542; color: #3b2a00 }
-.player { display: inline-flex; align-items: center; gap: 0.5rem; max-width: min(18rem, 100%); color: inherit; font-weight: 600; text-decoration: none; vertical-align: middle }
+.player { display: inline-flex; align-items: center; gap: 0.5rem; max-width: 15rem; color: inherit; font-weight: 600; text-decoration: none; vertical-align: middle }
 .player .name { overflow: hidden; text-overflow: ellipsis; color: var(--primary-text) }
 .player:hover .name { text-decoration: underline }
 .ways { display: inline-grid; grid-template-columns: 4.5rem minmax(4.5rem, auto); align-items: center; gap: 0.6rem; font-variant-numeric: tabular-nums; text-align: start; white-space: nowrap }
 .bar { height: 0.5rem; overflow: hidden; border-radius: 1rem; background: var(--border) }
 .bar > span { display: block; height: 100%; background: var(--primary) }
+.player .muted { font-size: 0.85rem; font-weight: 400 }
+
+/* When it's over, the best possible score and the ways to finish first say nothing new. */
+.standings.finished tr > :is(:nth-child(4), :nth-child(6)) { display: none }
+
+/* A phone has room for the place, the name, the points and the outlook. The rest is a tap away. */
+@media (width < 60rem) { .standings tr > :nth-child(5) { display: none } }
+@media (width < 46rem) {
+  .standings tr > :is(:nth-child(4), :nth-child(6)), .standings .avatar, .standings th svg, .player .muted { display: none }
+  .standings :is(th, td) { padding-inline: 0.4rem }
+  .standings .badge { margin-inline: 0; font-size: 0.75rem }
+  .player { max-width: 28vw }
+}
 
 /* A player's bracket */
 .game:has(.mark.right) { --tone: light-dark(#15803d, #4ade80) }
@@ -85,3 +102,5 @@ fieldset[name=code] { display: contents }
 .next-games .card { --gap: 0.4rem; padding: 0.85rem 1rem }
 .next-games p { display: flex; justify-content: space-between; gap: 0.75rem }
 .favored { font-weight: 700 }
+.ways-table td { min-width: 0; font-size: 0.875rem }
+.ways-table .team { overflow-wrap: normal }

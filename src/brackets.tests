@@ -89,6 +89,7 @@ test "a player fills in a bracket, changes it, and withdraws it" with scenarios,
   play(() => {
     ((_, id), ann) = (open_cup(), joined("ann"))
     tab = ann.open_tab("/")
+    expect tab.is_visible("Fill in your bracket")
     tab.click("Spring Cup")
     expect tab.texts(css(".board h3 small")) == ["1 point", "2 points", "4 points"]
     pick_all(tab)
@@ -97,6 +98,7 @@ test "a player fills in a bracket, changes it, and withdraws it" with scenarios,
     expect tab.is_visible("Your bracket is saved and sealed.")
     expect saved_picks(ann, id) == picks("BCEH BH B")
       and tab.texts(css(".entrants .name")) == ["ann"]
+    expect ann.open_tab("/").is_visible("You're in. Review your picks")
 
     tab.click("Ants in Quarterfinal 1")
     expect shown_winners(tab) == "Ants Cats Eels Hawks Hawks" and tab.is_disabled("Save bracket")

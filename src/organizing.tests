@@ -32,7 +32,8 @@ test "an organizer starts a pool, and it appears on a player's screen" with scen
     fill_in(office, cup)
     office.click("Open the pool")
     expect becomes_true(5s, () => ann.texts(css(".pool-cards h2")) == ["Spring Cup"])
-    expect ann.is_visible("Ants · Bees · Cats · Dogs · Eels · Foxes · Goats · Hawks")
+    expect ann.texts(css(".matchups li"))
+      == ["Ants vs Bees", "Cats vs Dogs", "Eels vs Foxes", "Goats vs Hawks"]
   })
 }
 

@@ -85,6 +85,7 @@ test "players who finish level share the win" with scenarios, test_tabs {
     expect column(tab, ".points") == "7, 7, 6, 5, 2"
     expect column(tab, ".badge") == "Joint winner, Joint winner, Eliminated, Eliminated, Eliminated"
     expect tab.is_visible("bo and ed share the win with 7 points")
+    expect tab.is_visible("You finished 1 point behind")
   })
 }
 
@@ -100,13 +101,13 @@ test "each player is told where they stand, and what they can't do without"
     expect ann.is_visible("That's enough for at least a share of first.")
 
     ed = signed_in("ed").open_tab("/pools/{id}")
-    expect ed.is_visible("You can still tie for first") and not ed.is_visible("Tied in place")
+    expect ed.is_visible("You can still tie for first") and not ed.is_visible("Place (tied)")
     expect ed.texts(css(".needs li"))
       == ["Cats must win Semifinal 1", "Eels must win Semifinal 2", "Eels must win the Final"]
 
     di = signed_in("di").open_tab("/pools/{id}")
     expect di.is_visible("You are eliminated") and di.count(css(".needs li")) == 0
-    expect di.is_visible("Tied in place")
+    expect di.is_visible("Place (tied)")
       and di.texts(css(".outlook dd")) == ["2 of 5", "3", "0 of 8"]
     expect admin.open_tab("/pools/{id}")
       .is_visible("You didn't enter this pool, but you can follow along.")

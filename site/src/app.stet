@@ -2,7 +2,7 @@
 // import that file here.
 import calls { CallError }
 import site
-import ./layout { Doorway }
+import ./layout { Layout, Welcome }
 import ./account_screen
 import ./people_screen
 import ./player_screen
@@ -19,12 +19,14 @@ const config = site.Config {}
 
 // This takes a screen's place if there's no such address, or if a query that the screen awaits is
 // refused.
-view ErrorPage(error: CallError) at else in Doorway {
+view ErrorPage(error: CallError) at else in Layout {
   // If a session has just ended, the layout is already offering a sign-in.
   if error.kind is :signed_out and not Server.session_ended {
-    <SignInForm/>
+    <Welcome><SignInForm/></Welcome>
   } else {
-    <h1>{error.message}</h1>
-    <a href="/">"Go to the pools"</a>
+    <div class="stack refusal">
+      <h1>{error.message}</h1>
+      <p><a href="/">"Go to the pools"</a></p>
+    </div>
   }
 }

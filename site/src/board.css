@@ -10,7 +10,7 @@ h3 small { font-size: inherit; font-weight: 500; color: var(--muted-foreground) 
 
 .contender { display: flex; align-items: center; justify-content: space-between; gap: 0.25rem; width: 100%; min-height: 2.4rem; padding: 0.25rem 0.75rem; border-top: 1px solid var(--border); border-radius: 0; outline-offset: -2px; text-align: start; white-space: normal }
 .contender:disabled { opacity: 1; cursor: default }
-.contender:enabled:hover { background: var(--accent) }
+.contender:enabled:hover:not([aria-pressed=true]) { background: var(--accent) }
 .contender[aria-pressed=true] { font-weight: 700; background: color-mix(in oklab, var(--tone, var(--primary)) 14%, var(--card)) }
 .contender :global(svg) { flex: none; color: var(--tone, var(--primary-text)) }
 .beaten, .waiting { color: var(--muted-foreground) }

@@ -20,7 +20,11 @@ pub view Layout(children: view()) {
 }
 
 // Goes around the screens that need no account.
-pub view Doorway(children: view()) in Layout {
+pub view Doorway(children: view()) in Layout { <Welcome>children()</Welcome> }
+
+// The sign-in form draws this itself, since it appears in the layout of the screen that was
+// refused.
+pub view Welcome(children: view()) {
   <main class="flow narrow">
     <hgroup class="masthead">
       <Icon name={icons.trophy}/>

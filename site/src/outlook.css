@@ -6,6 +6,7 @@
 .summary { gap: 1rem; color: white; background: linear-gradient(120deg, color-mix(in oklab, var(--panel) 70%, black), var(--panel)) }
 h2 { font-size: 1.75rem; font-weight: 800; letter-spacing: -0.02em; line-height: 1.15; color: inherit }
 dl { display: flex; flex-wrap: wrap; gap: 0.5rem clamp(1.25rem, 4vw, 2.5rem); margin: 0 }
+dd small { display: inline }
 dt, dd small { font-size: 0.85rem; font-weight: 400; color: #fffc }
 dd { margin: 0; font-size: 1.9rem; font-weight: 700; line-height: 1.2 }
 

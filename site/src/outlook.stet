@@ -1,26 +1,22 @@
 // Where one player stands, and what has to happen for them to win.
 import icons { Icon }
+import locale
+import ../../share/bracket
 import ../../share/forecast { Verdict }
 import ../../share/needs { Need, Needs, needs_of }
 import ../../share/setup { TeamNames }
 import ../../share/standings { Standing, Standings }
-import ../../share/bracket
 
 pub view Outlook(teams: TeamNames, current: Standings, standing: Standing, children: view()) {
   live player = standing.player
-  live headline = if @player.is_me {
-    "You {news(standing.verdict).0}"
-  } else {
-    "{@player.name} {news(standing.verdict).1}"
-  }
 
   <div class="outlook {standing.verdict.name}">
     <div class="summary">
-      <h2>{@headline}</h2>
+      <h2>{headline(current, standing)}</h2>
       <dl>
         <div>
           <dt>
-            if current.is_shared(standing.place) { "Tied in place" } else { "Place" }
+            if current.is_shared(standing.place) { "Place (tied)" } else { "Place" }
           </dt>
           <dd>{standing.place} <small>" of {current.rows.size}"</small></dd>
         </div>
@@ -53,6 +49,17 @@ pub view Outlook(teams: TeamNames, current: Standings, standing: Standing, child
   </div>
 }
 
+fn headline(current: Standings, standing: Standing) -> Text {
+  who = if standing.player.is_me { "You" } else { standing.player.name }
+  gap = current.rows[0].points - standing.points
+  if current.is_final() and gap > 0 {
+    return "{who} finished {gap.with_noun("point", "points")} behind"
+  }
+
+  (for_me, for_them) = news(standing.verdict)
+  "{who} {if standing.player.is_me { for_me } else { for_them }}"
+}
+
 // A headline's ending, after "You" and after someone's name.
 table news(verdict: Verdict) -> (Literal, Literal) {
   :sure_to_win   => ("have won", "has won")
@@ -69,7 +76,9 @@ view NeedList(teams: TeamNames, found: Needs) {
     return
   }
   <ul class="needs">
-    for i, need in found.list key i { <NeedItem teams={teams} need={need}/> }
+    for game in bracket.games {
+      <GameNeeds teams={teams} in_game={found.list.filter(need => need.game == game)}/>
+    }
   </ul>
   <p class="muted">
     if found.are_enough {
@@ -80,14 +89,16 @@ view NeedList(teams: TeamNames, found: Needs) {
   </p>
 }
 
-view NeedItem(teams: TeamNames, need: Need) {
-  live game = if need.game == bracket.final { "the Final" } else { bracket.game_name(need.game) }
+// A game has either one team that must win it, or any number that must not.
+view GameNeeds(teams: TeamNames, in_game: List<Need>) {
+  first = in_game.first() else return
+  game = if first.game == bracket.final { "the Final" } else { bracket.game_name(first.game) }
 
-  <li class.against={not need.must_win}>
-    <Icon name={if need.must_win { icons.target } else { icons.ban }}/>
+  <li class.against={not first.must_win}>
+    <Icon name={if first.must_win { icons.target } else { icons.ban }}/>
     <span>
-      <strong>{teams[need.team]}</strong>
-      if need.must_win { " must win {@game}" } else { " must not win {@game}" }
+      <strong>{locale.list(in_game.map(need => Text(teams[need.team])))}</strong>
+      if first.must_win { " must win {game}" } else { " must not win {game}" }
     </span>
   </li>
 }

@@ -1,7 +1,9 @@
 // The first screen, which lists the pools.
 import icons { Icon }
+import ../../share/bracket
 import ../../src/account
 import ../../src/pools { Pool }
+import ./board { TeamLabel }
 import ./layout { Shell }
 import ./pool_layout { PoolStatus }
 
@@ -33,6 +35,21 @@ view PoolCard(pool: Pool) {
   <li class="card stack">
     <h2><a href="/pools/{pool.id}">{pool.setup.title}</a></h2>
     <PoolStatus pool={pool}/>
-    <p class="muted">{pool.setup.teams.join(" · ")}</p>
+    <ul class="matchups">
+      for game in 0..4 {
+        <li>
+          <TeamLabel teams={pool.setup.teams} team={2 * game}/>
+          <span class="muted">" vs "</span>
+          <TeamLabel teams={pool.setup.teams} team={2 * game + 1}/>
+        </li>
+      }
+    </ul>
+    <p class="next-step">{next_step(pool)} <Icon name={icons.arrow_right}/></p>
   </li>
+}
+
+fn next_step(pool: Pool) -> Literal {
+  if bracket.is_complete(pool.results) { return "See who won" }
+  if pool.is_locked { return "See the standings" }
+  if pool.is_entered { "You're in. Review your picks" } else { "Fill in your bracket" }
 }

@@ -4,6 +4,7 @@ import fields
 import extra/data_table
 import ../../share/bracket { Team }
 import ../../share/forecast { Verdict }
+import ../../share/setup { TeamNames }
 import ../../share/standings { Standing, Standings }
 import ../../src/pools { Pool }
 import ./board { TeamLabel }
@@ -16,13 +17,14 @@ data Row {
   points: Int,
   best: Int,
   champion: Team,
+  champion_name: Text,
   ways: Int,
   verdict: Verdict,
 }
 
 Row is fields.Fields
 
-fn Row.new(standing: Standing) -> Row {
+fn Row.new(standing: Standing, teams: TeamNames) -> Row {
   Standing { player, place, points, best, ways, verdict } = standing
   champion = player.picks[bracket.final] else panic("a bracket has every pick")
   Row {
@@ -33,6 +35,7 @@ fn Row.new(standing: Standing) -> Row {
     points,
     best,
     champion,
+    champion_name: teams[champion],
     ways,
     verdict,
   }
@@ -40,15 +43,15 @@ fn Row.new(standing: Standing) -> Row {
 
 pub view StandingsTable(pool: Pool, standings: Standings) {
   live columns = [
-    data_table.column("place", "Place", width: 90),
-    data_table.column("name", "Player", cell_class: "card-top"),
+    data_table.column("place", "Place", sortable: false),
+    data_table.column("name", "Player"),
     data_table.column("points", "Points"),
     data_table.column("best", "Best possible"),
-    data_table.column("champion", "Champion"),
+    data_table.column("champion_name", "Picked to win"),
     data_table.column("ways", "Ways to finish first"),
-    data_table.column("verdict", "Outlook", cell_class: "card-top"),
+    data_table.column("verdict", "Outlook"),
   ]
-  live rows = standings.rows.map(standing => Row(standing))
+  live rows = standings.rows.map(standing => Row(standing, pool.setup.teams))
   live table = data_table.table(@rows, row => row.id, @columns)
 
   <data_table.Table
@@ -56,6 +59,8 @@ pub view StandingsTable(pool: Pool, standings: Standings) {
     label="Standings"
     empty="Nobody entered this pool."
     class="standings"
+    class.finished={standings.is_final()}
+    cards={false}
   >
     view cell(row, field) {
       match field {
@@ -64,7 +69,7 @@ pub view StandingsTable(pool: Pool, standings: Standings) {
         </span>
         "name" => <PlayerLink pool_id={pool.id} row={row}/>
         "points" => <strong class="points">{row.points}</strong>
-        "champion" => <TeamLabel teams={pool.setup.teams} team={row.champion}/>
+        "champion_name" => <TeamLabel teams={pool.setup.teams} team={row.champion}/>
         "ways" => <WaysBar ways={row.ways} total={standings.outcome_count()}/>
         "verdict" => <VerdictBadge verdict={row.verdict} is_final={standings.is_final()}/>
         else => "{@table.cell_text(row, field)}"
@@ -83,7 +88,7 @@ view PlayerLink(pool_id: Str, row: Row) {
   >
     <Avatar name={row.name}/>
     <span class="name">{row.name}</span>
-    if row.is_me { <small class="muted">"you"</small> }
+    if row.is_me { <span class="muted">"you"</span> }
   </a>
 }
 

@@ -16,8 +16,13 @@ pub view WaysTable(teams: TeamNames, current: Standings, player: Player) {
 
   // A game's column has its number for a field.
   live columns = @unplayed.map(
-    game => data_table.column("{game}", bracket.game_name(game), has_data: false)
-  ) + [data_table.column("finish", "Finish")]
+    game => data_table.column(
+      "{game}",
+      bracket.game_name(game),
+      cell_class: "wrap",
+      has_data: false,
+    )
+  ) + [data_table.column("finish", "Finish", cell_class: "wrap")]
   live rows = current.forecast.ways_to_win(player.picks).map(way => Row {
     winners: way.outcome.filter_map(winner => winner),
     finish: finish_in(way, current, player),
