@@ -1,11 +1,15 @@
+import calls { Edit }
 import server/access_test { Customer }
 import server/scenarios { anonymous }
 import server/two_worlds
+import ../share/setup { Setup }
 import ./account { joined, signed_in }
-import ./brackets { entered, saving }
+import ./brackets { entered, saving, withdrawing }
+import ./locking { locking_now }
 import ./main { play }
-import ./organizing { open_cup }
+import ./organizing { cup, open_cup }
 import ./people { invited }
+import ./results { post_all, posting }
 
 // This fails if a user can see or change what's another's, or use what's only for staff. It finds
 // each export by itself. What the whole office is meant to share is listed here.
@@ -32,6 +36,12 @@ test "only organizers can tell what a player's email address is" with scenarios 
       () => admin.post_call(Server.people.invite("Ann", "ann@example.com", :player)),
       () => admin.post_call(Server.people.invite("Ann", "amy@example.com", :player)),
     )
+
+    (_, id) = open_cup()
+    bo.send(saving(bo, id, "ACEG AE A"))
+    expect bo.send(locking_now(bo, id)) fails _
+    expect bo.send(posting(bo, id, 0, 0)) fails _
+    bo.send(withdrawing(bo, id))
   })
 }
 
@@ -48,6 +58,7 @@ test "before the lock, not even an admin can tell what a player has picked" with
     )
 
     bo.send(saving(bo, id, "BDFH DH H"))
+    expect admin.send(posting(admin, id, 0, 0)) fails _
   })
 }
 
@@ -64,8 +75,18 @@ fn set_up_users(name: Str) -> Customer {
   expect signed_out.post("/_calls/sign_out", "").status() == 204
   ((clerk, _), (leaver, leaver_id)) =
     (invited("clerk-{name}", :organizer), invited("left-{name}", :organizer))
-  (_, pool_id) = open_cup()
+  setup = Setup { ..cup, teams: [Text(name)] + cup.teams[1..], deadline: Clock.now() + 720h }
+  (_, pool_id) = open_cup(setup)
   for player in [copy user, copy leaver] { player.send(saving(player, pool_id, "ACEG AE A")) }
+  _ = admin.send(Server.organizing.update(pool_id, Edit.of(setup, Setup {
+    ..setup,
+    teams: cup.teams,
+  })))
+
+  (_, locked_id) = open_cup()
+  user.send(saving(user, locked_id, "BDFH DH H"))
+  admin.send(locking_now(admin, locked_id))
+  post_all(admin, locked_id, "A... .. .")
   Customer {
     people: [user],
     staff: [copy admin, copy clerk],  // They may see every user's data.

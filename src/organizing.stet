@@ -39,10 +39,10 @@ export mutation delete(_: Staff, edit db: State, edit tx: Tx, id: Text, seen: Se
       count,
       "Someone has just entered or withdrawn. Check who's in, and try again.",
     )
-    for key in db.entries.all().under(id).keys() { db.entries.remove(key) }
   }
 
   db.pools.remove(id)
+  for key in db.entries.all().under(id).keys() { db.entries.remove(key) }
 }
 
 // Picks belong to places in the draw, so moving a team would hand its backers another one.

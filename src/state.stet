@@ -6,6 +6,7 @@ import server/saved_state
 import server/store
 import ../share/bracket { Bracket, Winners }
 import ../share/setup { Setup }
+import ./pool_rules
 import ./roles { Role }
 
 // A form shows the message that follows each `where`.
@@ -46,8 +47,7 @@ pub type State {
   pub names: store.Table<Text, UserName> = store.Table(),
   pub pools: store.Table<Text, Pool, store.InMemory, PoolIndexes> = store.Table(),  // by id
 
-  // By the pool's id and the player's. So anyone can tell who has entered, but not what they
-  // picked.
+  // By the pool's id and the player's, so only the picks are secret, and not who has entered.
   pub entries: store.Table<(Text, Text), Private<Entry>> = store.Table(),
 }
 
@@ -60,8 +60,7 @@ pub const store_options: saved_state.Options = saved_state.Options {
   members: members.Options {
     token_transport: :cookie,
     names: :confirmed_emails,
-    // So that an admin who leaves can be removed by another. Any admin can then demote or disable
-    // the rest, so say that in your README.
+    // So that an admin who leaves can be removed by another.
     top_role: Role.admin.rank(),
   },
 }
@@ -74,66 +73,46 @@ pub State is saved_state.Stored {
   // This runs after every change, whichever mutation, job or sign-up made it. If a rule is broken,
   // nothing is saved. Each `proved require` shows that no change can break the rule above it.
   fn rules(before: State, after: State, edit tx: saved_state.Tx) {
-    State { names, pools, entries } = after
+    State { names, pools: _, entries: _ } = after
     is_organizer = tx.role >= Role.organizer.rank()
 
     only_own_name = names.all_changes(before.names, (member_id, _, _) => member_id == tx.user_id)
     tx.guard_rule("only an organizer can set someone else's name", only_own_name or is_organizer)
 
-    by_organizer = pools.all_changes(before.pools, (_, old_pool, new_pool) => {
-      if is_organizer { return true }
-      was = old_pool else return false
-      was.is_past_deadline(tx.now) and new_pool == Pool { ..was, locked_at: tx.now }
-    })
-
-    kept_by_organizer =
-      tx.keeps_rule("only an organizer or its deadline changes a pool", by_organizer)
-    proved require kept_by_organizer
-
-    only_own_bracket = entries.all_changes(before.entries, ((pool_id, player_id), _, entry) => {
-      if entry is none and not pools.has(pool_id) { return true }  // It went with its pool.
-      player_id == tx.user_id and (entry is none or entry?.owner == player_id)
-    })
-
-    kept_own_bracket = tx.keeps_rule("nobody changes someone else's bracket", only_own_bracket)
-    proved require kept_own_bracket
-
-    in_time = entries.all_changes(before.entries, ((pool_id, _), _, _) => {
-      before.pools.get(pool_id) is some(pool)
-        and pool.locked_at is none
-        and not pool.is_past_deadline(tx.now)
-    })
-
-    kept_in_time = tx.keeps_rule("no bracket changes after the lock or the deadline", in_time)
-    proved require kept_in_time
-
-    stays_locked = pools.all_changes(before.pools, (id, old_pool, new_pool) => {
-      was = old_pool else return true
-
-      // A pool may reach its deadline with nobody in it, and can then be deleted.
-      if new_pool is none and before.entries.count_under(id) == 0 { return true }
-      was.locked_at is none
-        or (new_pool?.locked_at == was.locked_at and new_pool?.setup == was.setup)
-    })
-
-    kept_locked =
-      tx.keeps_rule("a locked pool keeps its lock, its teams and its points", stays_locked)
-    proved require kept_locked
-
-    lock_comes_first = pools.all_new_values(
-      before.pools,
-      pool => pool.locked_at is not none or pool.history.is_empty(),
-      is_in_order => is_in_order,
+    kept_organizer = tx.keeps_rule(
+      "only an organizer or its deadline changes a pool",
+      is_organizer or pool_rules.only_locks_overdue_pools(before, after, tx.now),
     )
-    kept_lock_first = tx.keeps_rule("no result is posted before the lock", lock_comes_first)
-    proved require kept_lock_first
+    proved require kept_organizer
 
-    only_grows = pools.all_changes(before.pools, (_, old_pool, new_pool) => {
-      (some(was), some(now)) = (old_pool, new_pool) else return true
-      was.history.size <= now.history.size and now.history[..was.history.size] == was.history
-    })
+    kept_owner = tx.keeps_rule(
+      "nobody changes someone else's bracket",
+      pool_rules.only_changes_own_brackets(before, after, tx.user_id),
+    )
+    proved require kept_owner
 
-    kept_history = tx.keeps_rule("nobody rewrites a pool's history", only_grows)
+    kept_brackets = tx.keeps_rule(
+      "no bracket changes after the lock or the deadline",
+      pool_rules.changes_brackets_in_time(before, after, tx.now),
+    )
+    proved require kept_brackets
+
+    kept_locks = tx.keeps_rule(
+      "a locked pool keeps its lock, its teams and its points",
+      pool_rules.keeps_locks(before, after),
+    )
+    proved require kept_locks
+
+    kept_order = tx.keeps_rule(
+      "no result is posted before the lock",
+      pool_rules.posts_only_after_lock(before, after),
+    )
+    proved require kept_order
+
+    kept_history = tx.keeps_rule(
+      "nobody rewrites a pool's history",
+      pool_rules.only_adds_to_history(before, after),
+    )
     proved require kept_history
   }
 }

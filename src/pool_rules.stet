@@ -1,0 +1,49 @@
+// The rules about pools and brackets. `State.rules` holds every change to each of them.
+import ./state { Pool, State }
+
+pub fn only_locks_overdue_pools(before: State, after: State, now: Moment) -> Bool {
+  after.pools.all_changes(before.pools, (_, old_pool, new_pool) => {
+    was = old_pool else return false
+    was.is_past_deadline(now) and new_pool == Pool { ..was, locked_at: now }
+  })
+}
+
+pub fn only_changes_own_brackets(before: State, after: State, user_id: Str) -> Bool {
+  after.entries.all_changes(before.entries, ((pool_id, player_id), _, entry) => {
+    if entry is none and not after.pools.has(pool_id) { return true }  // It went with its pool.
+    player_id == user_id and (entry is none or entry?.owner == player_id)
+  })
+}
+
+pub fn changes_brackets_in_time(before: State, after: State, now: Moment) -> Bool {
+  after.entries.all_changes(before.entries, ((pool_id, _), _, _) => {
+    pool = before.pools.get(pool_id) else return false
+    pool.locked_at is none and not pool.is_past_deadline(now)
+  })
+}
+
+pub fn keeps_locks(before: State, after: State) -> Bool {
+  after.pools.all_changes(before.pools, (id, old_pool, new_pool) => {
+    was = old_pool else return true
+    if was.locked_at is none { return true }
+
+    // A pool may reach its deadline with nobody in it, and can then be deleted.
+    pool = new_pool else return before.entries.count_under(id) == 0
+    pool.locked_at == was.locked_at and pool.setup == was.setup
+  })
+}
+
+pub fn posts_only_after_lock(before: State, after: State) -> Bool {
+  after.pools.all_new_values(
+    before.pools,
+    pool => pool.locked_at is not none or pool.history.is_empty(),
+    is_in_order => is_in_order,
+  )
+}
+
+pub fn only_adds_to_history(before: State, after: State) -> Bool {
+  after.pools.all_changes(before.pools, (_, old_pool, new_pool) => {
+    (some(was), some(pool)) = (old_pool, new_pool) else return true
+    was.history.size <= pool.history.size and pool.history[..was.history.size] == was.history
+  })
+}
