@@ -10,10 +10,11 @@
 import test_tabs { BrowserTab, css }
 import server/scenarios { TestClient, becomes_true, kill, start }
 import ./account { signed_in }
-import ./brackets { entered, shown_winners }
+import ./brackets { entered, saving, shown_winners }
 import ./locking { locking_now }
 import ./main { play }
-import ./organizing { open_cup }
+import ./organizing { cup, open_cup }
+import ./people { invited }
 import ./results { post_all, posting }
 
 // Returns the organizer, Ann and the id of the pool above.
@@ -175,5 +176,47 @@ test "a player tries out results, which saves nothing and gives way to a real on
     admin.send(posting(admin, id, 4, 0))
     expect becomes_true(5s, () => shown_winners(tab) == "Ants Cats Eels Goats Ants")
     expect tab.is_visible("ann and cy could still finish first.")
+  })
+}
+
+test "going straight to a player's address shows nothing before the lock"
+    with scenarios, test_tabs {
+  play(() => {
+    ((admin, id), (ann, ann_id)) = (open_cup(), invited("ann"))
+    ann.send(saving(ann, id, "ACEG AE A"))
+    for screen in ["players/{ann_id}", Text("what-if")] {
+      tab = admin.open_tab("/pools/{id}/{screen}")
+      expect tab.is_visible("Brackets are sealed until the lock.") and shown_winners(tab) == ""
+    }
+  })
+}
+
+test "a pool that nobody entered still has standings, to its end" with scenarios, test_tabs {
+  play(() => {
+    (admin, id) = open_cup(Setup { ..cup, deadline: Clock.now() + 1m })
+    tab = admin.open_tab("/pools/{id}")
+    expect becomes_true(2m, () => tab.is_visible("Nobody entered this pool."))
+    post_all(admin, id, "ACEG AE A")
+    tab.click("What if?")
+    expect tab.is_visible("Finished") and tab.is_visible("Nobody entered this pool.")
+  })
+}
+
+test "with other points and more players than fit a page, everyone is scored"
+    with scenarios, test_tabs {
+  set_time_limit(2m)
+  play(() => {
+    (admin, id) = open_cup(Setup { ..cup, scoring: :steep })
+    for number in 0..25 { _ = entered("fan{number}", id, "ACEG AE A") }
+    admin.send(saving(admin, id, "BDFH DH H"))
+    admin.send(locking_now(admin, id))
+    tab = admin.open_tab("/pools/{id}")
+    expect tab.texts(css(".needs li")) == ["Ants must not win the Final"]
+    expect tab.is_visible("That isn't enough by itself, since other games matter too.")
+
+    post_all(admin, id, "ACEH AH A")
+    expect becomes_true(5s, () => tab.texts(css(".points")) == List.filled(25, Text("15")))
+    tab.click("Next page")
+    expect column(tab, ".place") == "26" and column(tab, ".points") == "4"
   })
 }
