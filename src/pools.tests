@@ -218,5 +218,36 @@ test "with other points and more players than fit a page, everyone is scored"
     expect becomes_true(5s, () => tab.texts(css(".points")) == List.filled(25, Text("15")))
     tab.click("Next page")
     expect column(tab, ".place") == "26" and column(tab, ".points") == "4"
+
+    tab.click("See your bracket in full")
+    expect tab.texts(css(".outlook dd")) == ["26 of 26", "4"]
+    expect tab.texts(css(".board h3 small")) == ["1 point", "3 points", "9 points"]
+    post_all(admin, id, "ACEH AH .")
+    tab.visit("/pools/{id}/what-if")
+    expect tab.texts(css(".points")) == List.filled(25, Text("6"))
+    tab.click("fan0's bracket")
+    expect tab.texts(css(".ways-table td")) == ["Ants", "Tie with 24 others"]
+  })
+}
+
+test "neither team is favored in a game that makes no difference" with scenarios, test_tabs {
+  play(() => {
+    (_, ann, id) = after_quarterfinals()
+    tab = ann.open_tab("/pools/{id}")
+    tab.click("cy's bracket")
+    expect tab.texts(css(".next-games .ways")) == ["1 of 4", "1 of 4", "0 of 4", "2 of 4"]
+    expect tab.texts(css(".favored .team")) == ["Goats"]
+  })
+}
+
+test "the newest pool is listed first, and each has its own entrants" with scenarios, test_tabs {
+  play(() => {
+    ((admin, id), _) = (open_cup(), open_cup(Setup { ..cup, title: "Fall Cup" }))
+    for name in ["cy", "ann", "Bo"] { _ = entered(name, id, "ACEG AE A") }
+    tab = admin.open_tab("/")
+    expect tab.texts(css(".pool-cards h2")) == ["Fall Cup", "Spring Cup"]
+    expect tab.texts(css(".pool-status > :last-child")) == ["0 brackets", "3 brackets"]
+    tab.click("Spring Cup")
+    expect tab.texts(css(".entrants .name")) == ["ann", "Bo", "cy"]
   })
 }
