@@ -41,3 +41,8 @@ The spec is silent on these. Each has the answer that the app gives today.
 - A pool's teams have different names, whatever their case. Once a bracket is in, an edit can't move a team to another place in the draw.
 - A bracket isn't saved or withdrawn if the teams, the points or the saved bracket have changed since the player saw them. They're told, and can press again.
 - A game's result can be posted once both of its teams are known, and can be taken back at any time. A later result that doesn't depend on it stays.
+- Picks count only once all seven are made and saved. A player is asked before leaving unsaved picks, and is told if the pool locks on them.
+- A pool's points are 1, 2 and 4 by round, or 2, 3 and 4, or 1, 3 and 9. A pick is correct if that team wins that game, whoever it beats.
+- "Ways to finish first" counts outcomes, ties included. It isn't a probability.
+- A disabled player's brackets stay in their pools.
+- "What if?" saves nothing, and starts over whenever a real result changes.
