@@ -32,7 +32,7 @@ One function can open a saved bracket, which the compiler checks. It's proved to
 
 ## What's only tested
 
-- That no reply hints at a sealed bracket. A test changes one player's picks and compares all that an admin, a rival and a visitor are sent. Whoever can read the server's disk can read the brackets.
+- That no reply hints at a sealed bracket. A test changes one player's picks and compares what an admin, a rival and a visitor are sent. It can't make two calls succeed, which are posting a result and resetting a password. Whoever can read the server's disk can read the brackets.
 - That a change saves what was asked for, that an impossible bracket is refused, and that a pool does lock at its deadline.
 - That the page passes the right brackets and results to the proved code, and shows its answers correctly, after a correction too.
 - Places, best possible scores, counts of ways to win, whether a win is outright or a tie, that no needed result is missed, and whether those needed are enough. All but places are compared with a separate, slow model.
