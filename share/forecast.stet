@@ -14,6 +14,13 @@ pub spec fn Contest.is_way_to_win(self, picks: Bracket, outcome: Bracket) -> Boo
   }
 }
 
+// It's a way to win in which no second bracket has as many points.
+pub spec fn Contest.is_outright_win(self, picks: Bracket, outcome: Bracket) -> Bool {
+  @is_way_to_win(picks, outcome)
+    and @brackets.count(rival => @scoring.score(rival, outcome) >= @scoring.score(picks, outcome))
+      == 1
+}
+
 // Players on equal points share a place, so two in first are followed by one in third.
 pub fn Contest.place(self, picks: Bracket) -> Int {
   points = @scoring.score(picks, @results)
@@ -29,8 +36,22 @@ fn Contest.ending(self, outcome: Bracket) -> Ending {
   Ending { outcome, top_score, leader_count: scores.count(score => score == top_score) }
 }
 
+proof fn lone_leader_wins_outright(contest: Contest, picks: Bracket, outcome: Bracket) {
+  require contest.brackets.has(picks) and contest.is_way_to_win(picks, outcome)
+  claim (contest.ending(outcome).leader_count == 1) == contest.is_outright_win(picks, outcome)
+
+  mine = contest.scoring.score(picks, outcome)
+  prove contest.ending(outcome).top_score == mine
+  count_same(
+    contest.brackets,
+    rival => contest.scoring.score(rival, outcome) == mine,
+    rival => contest.scoring.score(rival, outcome) >= mine,
+  )
+}
+
 // The endings are worked out once, and then serve for every player.
 pub type Forecast { pub readonly contest: Contest, pub readonly endings: List<Ending> }
+  claim not @endings.is_empty()
   claim every ending in @endings {
     outcomes.agrees(ending.outcome, @contest.results) and ending == @contest.ending(ending.outcome)
   }
@@ -53,7 +74,28 @@ pub fn Forecast.ways_to_win(self, picks: Bracket) -> List<Ending> {
     }
   }
 
-  @endings.filter(ending => @contest.scoring.score(picks, ending.outcome) >= ending.top_score)
+  claim result.size == @endings.count(ending => @contest.is_way_to_win(picks, ending.outcome))
+  claim if @contest.brackets.has(picks) {
+    every way in result {
+      (way.leader_count == 1) == @contest.is_outright_win(picks, way.outcome)
+    }
+  }
+
+  ways =
+    @endings.filter(ending => @contest.scoring.score(picks, ending.outcome) >= ending.top_score)
+  prove every way in ways {
+    @contest.is_way_to_win(picks, way.outcome) and way == @contest.ending(way.outcome)
+  }
+
+  prove every way in ways {
+    if @contest.brackets.has(picks) {
+      (way.leader_count == 1) == @contest.is_outright_win(picks, way.outcome)
+    }
+  } by {
+    lone_leader_wins_outright(@contest, picks, way.outcome)
+  }
+
+  ways
 }
 
 // The most points that these picks can end with.
@@ -69,15 +111,28 @@ pub fn Forecast.verdict(self, picks: Bracket) -> Verdict {
   claim (result is :eliminated)
     == every outcome: Bracket { not @contest.is_way_to_win(picks, outcome) }
 
-  // Nobody is told that they're safe while something could still put another player above them.
-  claim if result is :sure_to_win | :sure_of_first {
-    every outcome: Bracket {
-      if outcomes.agrees(outcome, @contest.results) { @contest.is_way_to_win(picks, outcome) }
+  // A player is told that they're safe just when nothing could still put another above them.
+  claim (result is :sure_to_win | :sure_of_first) == every outcome: Bracket {
+    if outcomes.agrees(outcome, @contest.results) { @contest.is_way_to_win(picks, outcome) }
+  }
+
+  // They're told that they have won, or still can, only of a win that nobody shares.
+  claim if @contest.brackets.has(picks) {
+    (result is :sure_to_win) == every outcome: Bracket {
+      if outcomes.agrees(outcome, @contest.results) { @contest.is_outright_win(picks, outcome) }
     }
+  }
+
+  claim if @contest.brackets.has(picks) and result is :can_win | :can_only_tie {
+    (result is :can_win) == any outcome: Bracket { @contest.is_outright_win(picks, outcome) }
   }
 
   ways = @ways_to_win(picks)
   outright = ways.count(way => way.leader_count == 1)
+  prove (ways.size == @endings.size)
+    == every ending in @endings { @contest.is_way_to_win(picks, ending.outcome) }
+  prove (outright == ways.size) == every way in ways { way.leader_count == 1 }
+  prove (outright > 0) == any way in ways { way.leader_count == 1 }
   if ways.is_empty() { return :eliminated }
   if ways.size < @endings.size {
     return if outright > 0 { :can_win } else { :can_only_tie }

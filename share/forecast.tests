@@ -20,6 +20,12 @@ test "a player who can only draw level isn't eliminated" {
   expect verdicts(["ACEG AE A", "ADEH AE A"], ".C.. .. .") == [:sure_of_first, :can_only_tie]
 }
 
+test "two players with the same bracket can share first, but neither can win outright" {
+  entries: [Str] = ["ACEG AE A", "ACEG AE A", "BDFH DH H"]
+  expect verdicts(entries, ".... .. .") == [:can_only_tie, :can_only_tie, :can_win]
+  expect verdicts(entries, "ACEG AE A") == [:sure_of_first, :sure_of_first, :eliminated]
+}
+
 test "a player with plenty of points to come is eliminated if the leader would get them too" {
   entries: [Str] = ["ACEG AE A", "ADEG AE A"]
   expect verdicts(entries, ".C.. .. .") == [:sure_to_win, :eliminated]

@@ -19,6 +19,9 @@ pub fn remaining(results: Winners) -> List<Bracket> {
     if agrees(outcome, results) { result.has(outcome) }
   }
 
+  claim not result.is_empty()
+
+  prove agrees(played_out(results), results)
   all = List.filled_by(outcome_count, number => numbered(number))
   prove every outcome: Bracket { all[number_of(outcome)] == outcome } by { is_numbered(outcome) }
   all.filter(outcome => agrees(outcome, results))
@@ -33,6 +36,15 @@ fn numbered(number: Size) -> Bracket {
   }
 
   winners
+}
+
+// One way to finish: the top side wins each game that's left.
+spec fn played_out(results: Winners) -> Bracket {
+  claim agrees(result, results)
+
+  (a, b, c, d) = (results[0] else 0, results[1] else 2, results[2] else 4, results[3] else 6)
+  (left, right) = (results[4] else a, results[5] else c)
+  [some(a), some(b), some(c), some(d), some(left), some(right), some(results[6] else left)]
 }
 
 spec fn number_of(outcome: Bracket) -> Size {
