@@ -1,5 +1,7 @@
 // Who can still finish first. This works through every remaining outcome, of which there are at
 // most 128.
+part proofs/forecast
+
 import ./bracket { Bracket, Winners }
 import ./outcomes
 import ./scoring { Scoring }
@@ -21,6 +23,16 @@ pub spec fn Contest.is_outright_win(self, picks: Bracket, outcome: Bracket) -> B
       == 1
 }
 
+// Some remaining outcome gives these picks that many points, and none gives them more.
+pub spec fn Contest.is_best_score(self, picks: Bracket, points: Int) -> Bool {
+  (any outcome: Bracket {
+    outcomes.agrees(outcome, @results) and @scoring.score(picks, outcome) == points
+  })
+    and every outcome: Bracket {
+      if outcomes.agrees(outcome, @results) { @scoring.score(picks, outcome) <= points }
+    }
+}
+
 // Players on equal points share a place, so two in first are followed by one in third.
 pub fn Contest.place(self, picks: Bracket) -> Int {
   points = @scoring.score(picks, @results)
@@ -34,19 +46,6 @@ fn Contest.ending(self, outcome: Bracket) -> Ending {
   scores = @brackets.map(picks => @scoring.score(picks, outcome))
   top_score = scores.max() else 0
   Ending { outcome, top_score, leader_count: scores.count(score => score == top_score) }
-}
-
-proof fn lone_leader_wins_outright(contest: Contest, picks: Bracket, outcome: Bracket) {
-  require contest.brackets.has(picks) and contest.is_way_to_win(picks, outcome)
-  claim (contest.ending(outcome).leader_count == 1) == contest.is_outright_win(picks, outcome)
-
-  mine = contest.scoring.score(picks, outcome)
-  prove contest.ending(outcome).top_score == mine
-  count_same(
-    contest.brackets,
-    rival => contest.scoring.score(rival, outcome) == mine,
-    rival => contest.scoring.score(rival, outcome) >= mine,
-  )
 }
 
 // The endings are worked out once, and then serve for every player.
@@ -100,6 +99,8 @@ pub fn Forecast.ways_to_win(self, picks: Bracket) -> List<Ending> {
 
 // The most points that these picks can end with.
 pub fn Forecast.best_score(self, picks: Bracket) -> Int {
+  claim @contest.is_best_score(picks, result)
+
   scores = @endings.map(ending => @contest.scoring.score(picks, ending.outcome))
   scores.max() else panic("consistent results always leave an outcome")
 }

@@ -1,10 +1,11 @@
-// Compares the forecast with a slow model, which plays out every tournament in initials and scores
-// it by itself. This covers the figures that have no claims.
+// Compares the forecast and the standings with a slow model, which plays out every tournament in
+// initials and scores it by itself. So it doesn't share a mistake that's in a claim too.
 import random
 import ./bracket { picks, winners }
 import ./forecast { Contest, Forecast, Verdict }
 import ./needs { Need, needs_of }
 import ./scoring { Scoring }
+import ./standings { Player, Standing, Standings }
 
 // The teams stand in a line. Each game takes the next two, and its winner joins the end.
 fn all_tournaments() -> List<Text> {
@@ -87,5 +88,48 @@ test "no need is missed, and needs are only called enough when they are" (
   expect found.are_enough == (allowed == wins)
   for end in allowed {
     for game in bracket.games { expect wins.any(win => win[game] == end[game]) }
+  }
+}
+
+// The same pool with two more players, who copy the first one's bracket, or all of it but the
+// final. Brackets that are drawn at random seldom tie.
+fn Model.with_copycats(self) -> Model {
+  alike = tournaments.filter(entry => entry[..6] == @mine[..6])
+  Model { ..self, rivals: @rivals + alike }
+}
+
+fn Model.standing(self, player: Player) -> Standing {
+  scores = ([@mine] + @rivals).map(entry => @points(entry, @results)).sorted().reversed()
+  points = @points(@mine, @results)
+  Standing {
+    player,
+    place: 1 + (scores.find(points) else panic("their own score is listed")),
+    points,
+    best: @ends().map(end => @points(@mine, end)).max() else panic("a tournament has an end"),
+    ways: @wins_by(0).size,
+    verdict: @verdict(),
+  }
+}
+
+test "the standings have one row for each player, which matches the model's" (
+  scoring: Scoring,
+  seed: u64,
+  has_copycats: Bool,
+) {
+  drawn = random_model(scoring, seed)
+  model = if has_copycats { drawn.with_copycats() } else { drawn }
+  entries = [model.mine] + model.rivals
+  players = List.filled_by(entries.size, i => Player {
+    id: "{i}",
+    name: "Sam",
+    is_me: i == 0,
+    picks: picks(entries[i]),
+  })
+
+  rows = copy Standings(scoring, players, winners(model.results)).rows
+  expect rows.size == players.size and rows == rows.sorted_by(row => (-row.points, -row.ways))
+  for i, player in players {
+    theirs = Model { ..model, mine: entries[i], rivals: entries[..i] + entries[i + 1..] }
+    expect rows.filter(row => row.player.id == player.id) == [theirs.standing(player)]
   }
 }
