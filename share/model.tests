@@ -91,6 +91,21 @@ test "no need is missed, and needs are only called enough when they are" (
   }
 }
 
+// The page puts a game's needs in one sentence, which says either "must win" or "must not win".
+test "each need is still in doubt, and a team that must win is its game's only one" (
+  scoring: Scoring,
+  seed: u64,
+) {
+  model = random_model(scoring, seed)
+  found = needs_of(model.real_forecast(), picks(model.mine))
+  for need in found.list {
+    expect model.ends().any(end => not need.is_met(picks(end)))
+    if need.must_win {
+      expect found.list.count(other => other.game == need.game) == 1
+    }
+  }
+}
+
 // The same pool with two more players, who copy the first one's bracket, or all of it but the
 // final. Brackets that are drawn at random seldom tie.
 fn Model.with_copycats(self) -> Model {

@@ -1,6 +1,9 @@
 // The results that a player can't do without.
+part proofs/needs
+
 import ./bracket { Bracket, Game, Team }
-import ./forecast { Forecast }
+import ./forecast { Contest, Ending, Forecast }
+import ./outcomes
 
 // That a team wins a game, or that it doesn't.
 pub data Need { game: Game, team: Team, must_win: Bool }
@@ -18,23 +21,105 @@ pub fn needs_of(forecast: Forecast, picks: Bracket) -> Needs {
     }
   }
 
+  // No need is missed: any other follows from those that are listed, and the results so far.
+  spec is_in_running = any outcome: Bracket { forecast.contest.is_way_to_win(picks, outcome) }
+  claim every need: Need {
+    if is_in_running and is_essential(need, forecast.contest, picks) {
+      every outcome: Bracket {
+        if meets_all(outcome, result.list, forecast.contest) { need.is_met(outcome) }
+      }
+    }
+  }
+
+  claim result.are_enough
+    == (is_in_running and every outcome: Bracket {
+      if meets_all(outcome, result.list, forecast.contest) {
+        forecast.contest.is_way_to_win(picks, outcome)
+      }
+    })
+
   ways = forecast.ways_to_win(picks)
   if ways.is_empty() { return Needs { list: [], are_enough: false } }
 
   var list = List<Need>(), left = copy forecast.endings
-  for need in candidates() {
+  all = candidates()
+  for at, need in all {
+    invariant every ending in left { meets_all(ending.outcome, list, forecast.contest) }
+    invariant every ending in forecast.endings {
+      if meets_all(ending.outcome, list, forecast.contest) { left.has(ending) }
+    }
+
+    invariant left.count(ending => forecast.contest.is_way_to_win(picks, ending.outcome))
+      == ways.size
+    invariant every listed in list {
+      every way in ways { listed.is_met(way.outcome) }
+    }
+
+    invariant every tried in all[..at] {
+      if ways.all(way => tried.is_met(way.outcome)) {
+        every ending in left { tried.is_met(ending.outcome) }
+      }
+    }
+
     is_needed = ways.all(way => need.is_met(way.outcome))
     if is_needed and left.any(ending => not need.is_met(ending.outcome)) {
       list.push(need)
+      proof keeps_every_way(left, need, forecast.contest, picks)
       left.retain(ending => need.is_met(ending.outcome))
+    }
+  }
+
+  prove (left.size == ways.size)
+    == every ending in left { forecast.contest.is_way_to_win(picks, ending.outcome) }
+  prove every outcome: Bracket {
+    if meets_all(outcome, list, forecast.contest) {
+      any ending in left { ending.outcome == outcome }
     }
   }
 
   Needs { list, are_enough: left.size == ways.size }
 }
 
+// A player who is in the running, and has no needs, is told "No single result can end this run."
+pub proof fn survives_any_one_result(
+  now: Forecast,
+  next: Forecast,
+  picks: Bracket,
+  game: Game,
+  team: Team,
+) {
+  require now.verdict(picks) is not :eliminated and needs_of(now, picks).list.is_empty()
+  require now.contest.results[game] is none and bracket.is_playing(now.contest.results, game, team)
+  require next.contest
+    == Contest { ..now.contest, results: bracket.with_winner(now.contest.results, game, team) }
+  claim next.verdict(picks) is not :eliminated
+
+  end = next.endings[0].outcome
+  loses = Need { game, team, must_win: false }
+  prove outcomes.agrees(end, now.contest.results) and not loses.is_met(end)
+  prove not is_essential(loses, now.contest, picks)
+  prove every way: Bracket {
+    if now.contest.is_way_to_win(picks, way) and way[game] == team {
+      next.contest.is_way_to_win(picks, way)
+    }
+  }
+}
+
+spec fn is_essential(need: Need, contest: Contest, picks: Bracket) -> Bool {
+  every outcome: Bracket {
+    if contest.is_way_to_win(picks, outcome) { need.is_met(outcome) }
+  }
+}
+
+// `outcome` can still happen, and meets each of these needs.
+spec fn meets_all(outcome: Bracket, list: [Need], contest: Contest) -> Bool {
+  outcomes.agrees(outcome, contest.results) and every need in list { need.is_met(outcome) }
+}
+
 // Wins come first, since "the Ants must win" says more plainly that the Bees must not.
 fn candidates() -> List<Need> {
+  claim every need: Need { result.has(need) }
+
   var all = List<Need>()
   for must_win in [true, false] {
     for game in bracket.games {

@@ -115,6 +115,24 @@ test "each player is told where they stand, and what they can't do without"
   })
 }
 
+// Ann and Bo differ in two quarterfinals, and either of those brings Ann level.
+test "a player needs nothing until a result leaves them just one way back"
+    with scenarios, test_tabs {
+  play(() => {
+    (admin, id) = open_cup()
+    (ann, _) = (entered("ann", id, "ADEH AE A"), entered("bo", id, "ACEG AE A"))
+    admin.send(locking_now(admin, id))
+    tab = ann.open_tab("/pools/{id}")
+    expect tab.is_visible("You can still win")
+    expect tab.is_visible("Nothing yet. No single result can end this run.")
+
+    admin.send(posting(admin, id, 1, 2))
+    expect becomes_true(5s, () => tab.is_visible("You can still tie for first"))
+    expect tab.texts(css(".needs li")) == ["Hawks must win Quarterfinal 4"]
+    expect not tab.is_visible("Nothing yet. No single result can end this run.")
+  })
+}
+
 test "a player who can't be passed is told so before the final" with scenarios, test_tabs {
   play(() => {
     (admin, _, id) = after_quarterfinals()
