@@ -36,6 +36,13 @@ export query list(user: User, db: State) -> List<Pool> {
 }
 
 export query one(user: User, db: State, id: Text) -> Pool {
+  claim succeeds == db.pools.has(id)
+  claim if succeeds and db.pools.row(id) is some(saved) {
+    result.setup == saved.setup
+      and result.results == saved.results()
+      and result.is_locked == (saved.locked_at is not none)
+  }
+
   shown(db, user, id, access.pool(db, id))
 }
 

@@ -4,7 +4,7 @@ import server/backend { Staff, Tx, User }
 import ../share/bracket { Game, Team, Winners }
 import ./access
 import ./account
-import ./state { Posting, State }
+import ./state { Pool, Posting, State }
 
 // Posts or corrects a game's result, or takes it back if `winner` is none. `seen` has the results
 // that the organizer was looking at.
@@ -17,6 +17,24 @@ export mutation post(
   game: Game,
   winner: Team?,
 ) {
+  spec before = (old db).pools.row(id)
+  claim succeeds == (before is some(was) and is_valid_posting(was, seen.value, game, winner))
+
+  // The history gains just this posting, unless the game already had that result.
+  claim if succeeds and before is some(was) {
+    corrected = bracket.with_winner(was.results(), game, winner)
+    posting = Posting { at: tx.now, organizer_id: tx.user_id, results: corrected }
+    db.pools.row(id) is some(saved)
+      and saved.results() == corrected
+      and if was.results()[game] == winner {
+        saved.history == was.history
+      } else {
+        saved.history == was.history + [posting]
+      }
+  }
+
+  claim db.pools.differs_only_at((old db).pools, id) and identical(db.entries, (old db).entries)
+
   var pool = access.pool(db, id)
   if not pool.is_locked() {
     fail calls.invalid("Lock the entries before you post a result.")
@@ -33,6 +51,15 @@ export mutation post(
   results = bracket.with_winner(current, game, winner)
   pool.history.push(Posting { at: tx.now, organizer_id: tx.user_id, results })
   db.pools.put(id, pool)
+}
+
+// Any result may be taken back, and either team may be named the winner once both are known.
+spec fn is_valid_posting(pool: Pool, seen: Winners, game: Game, winner: Team?) -> Bool {
+  (top, bottom) = bracket.sides(seen, game)
+  pool.locked_at is not none
+    and seen == pool.results()
+    and (winner is none
+      or (top is not none and bottom is not none and (winner == top or winner == bottom)))
 }
 
 pub data ResultChange { game: Game, from: Team?, to: Team? }

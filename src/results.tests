@@ -60,6 +60,17 @@ test "an organizer posts, corrects and takes back results, and players see each 
   })
 }
 
+test "a correction is saved for its own pool, and posting it again records nothing" with scenarios {
+  play(() => {
+    ((admin, ann, id), (_, other_id)) = (locked_cup(), open_cup())
+    post_all(admin, id, "ACEG AE A")
+    for _ in 0..2 { admin.send(posting(admin, id, 0, 1)) }
+    expect ann.send(Server.pools.one(id)).results == winners("BCEG .E .")
+    expect ann.send(Server.results.history(id)).size == 7 + 1
+    expect ann.send(Server.pools.one(other_id)).results == bracket.undecided
+  })
+}
+
 test "no result is posted before the lock, or by a player" with scenarios {
   play(() => {
     ((admin, ann, id), (_, open_id)) = (locked_cup(), open_cup())

@@ -20,7 +20,15 @@ pub data Posting { at: Moment, organizer_id: Text, results: Winners }
 // all, so none can be left behind by a correction.
 pub data Pool { setup: Setup, locked_at: Moment? = none, history: List<Posting> = [] }
 
-pub fn Pool.results(self) -> Winners { @history.last()?.results else bracket.undecided }
+pub fn Pool.results(self) -> Winners {
+  claim if @history.is_empty() {
+    every winner in result { winner is none }
+  } else {
+    result == @history[@history.size - 1].results
+  }
+
+  @history.last()?.results else bracket.undecided
+}
 
 pub fn Pool.is_locked(self) -> Bool { @locked_at is not none }
 
