@@ -2,7 +2,7 @@
 // test the user themselves.
 import calls
 import server/backend { User }
-import server/private_rows
+import server/private_rows { Private }
 import ./state { Entry, Pool, State }
 
 // Everyone who is signed in may see every pool. The newest comes first, and each has its id.
@@ -28,6 +28,14 @@ pub fn open_pool(db: State, id: Str, now: Moment, too_late: Str) -> Pool {
 
 // Who has entered is no secret. These are their ids.
 pub fn entrants(db: State, pool_id: Str) -> List<Text> {
+  claim every player_id: Text {
+    result.has(player_id) == db.entries.has((pool_id, player_id))
+  }
+
+  claim every i, a in result {
+    every j, b in result { i == j or a != b }
+  }
+
   db.entries.all().under(pool_id).keys().map(((_, player_id)) => player_id)
 }
 
@@ -35,6 +43,15 @@ pub fn entrants(db: State, pool_id: Str) -> List<Text> {
 pub fn entry(db: State, user: User, pool_id: Str, player_id: Str) -> Entry? {
   claim if result is not none and player_id != user.id {
     db.pools.get(pool_id)?.locked_at is not none
+  }
+
+  // It's the bracket that was asked for, and is only withheld from others before the lock.
+  claim if result is some(found) {
+    db.entries.row((pool_id, player_id)) == Private(player_id, found)
+  }
+
+  claim if player_id == user.id or db.pools.get(pool_id)?.locked_at is not none {
+    (result is not none) == (db.entries.row((pool_id, player_id))?.owner == player_id)
   }
 
   is_revealed = db.pools.get(pool_id) is some(found) and found.is_locked()

@@ -15,6 +15,12 @@ pub fn only_changes_own_brackets(before: State, after: State, user_id: Str) -> B
   })
 }
 
+pub fn files_brackets_by_owner(before: State, after: State) -> Bool {
+  after.entries.all_changes(before.entries, ((_, player_id), _, entry) => {
+    entry is none or entry?.owner == player_id
+  })
+}
+
 pub fn changes_brackets_in_time(before: State, after: State, now: Moment) -> Bool {
   after.entries.all_changes(before.entries, ((pool_id, _), _, _) => {
     pool = before.pools.get(pool_id) else return false

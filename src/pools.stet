@@ -48,6 +48,29 @@ export query one(user: User, db: State, id: Text) -> Pool {
 
 // Everyone's brackets, once the pool is locked. The page works out the standings from these.
 export query players(user: User, db: State, id: Text) -> List<Player> {
+  spec is_locked = db.pools.row(id)?.locked_at is not none
+  claim succeeds == db.pools.has(id)
+
+  // Each entrant is listed once, with the picks that they saved.
+  claim if succeeds {
+    every player_id: Text {
+      (any player in result { player.id == player_id })
+        == (is_locked and db.entries.has((id, player_id)))
+    }
+  }
+
+  claim if succeeds {
+    every i, a in result {
+      every j, b in result { i == j or a.id != b.id }
+    }
+  }
+
+  claim if succeeds {
+    every player in result {
+      player.is_me == (player.id == user.id) and db.has_picks(id, player.id, player.picks)
+    }
+  }
+
   if not access.pool(db, id).is_locked() { return [] }
   access.entrants(db, id).map(player_id => Player {
     id: player_id,

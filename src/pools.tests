@@ -45,6 +45,21 @@ test "nobody's bracket is revealed before the lock, and everyone's is after" wit
   })
 }
 
+test "a locked pool lists each entrant once, with their latest picks for that pool" with scenarios {
+  play(() => {
+    ((admin, id), (_, other_id)) = (open_cup(), open_cup())
+    (ann, bo) = (entered("ann", id, "ACEG AE A"), entered("bo", id, "BDFH DH H"))
+    _ = entered("cy", other_id, "ACEG CG C")
+    ann.send(saving(ann, id, "ACEG AE E"))
+    bo.send(saving(bo, other_id, "BDFH BF B"))
+    admin.send(locking_now(admin, id))
+    listed = bo.send(Server.pools.players(id)).sorted_by(it => it.name[..])
+    expect listed.map(it => "{it.name} {it.is_me}") == ["ann false", "bo true"]
+    expect listed.map(it => it.picks) == [bracket.picks("ACEG AE E"), bracket.picks("BDFH DH H")]
+    expect ann.send(Server.pools.players(other_id)).is_empty()
+  })
+}
+
 test "the standings show each player's figures, after a restart too" with scenarios, test_tabs {
   play(() => {
     (_, ann, id) = after_quarterfinals()

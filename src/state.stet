@@ -61,6 +61,19 @@ pub type State {
 
 pub State is store.Tables
 
+// These are the picks that this player has saved in this pool. Saying so doesn't need a Reader.
+pub spec fn State.has_picks(self, pool_id: Str, player_id: Str, picks: Bracket) -> Bool {
+  any entry: Entry {
+    entry.picks == picks and @entries.row((pool_id, player_id)) == Private(player_id, entry)
+  }
+}
+
+// The claims that use `has_picks` would say little if two sealed brackets could compare as equal.
+pub proof fn has_one_bracket(db: State, pool_id: Str, player_id: Str, a: Bracket, b: Bracket) {
+  require db.has_picks(pool_id, player_id, a) and db.has_picks(pool_id, player_id, b)
+  claim a == b
+}
+
 pub const database = saved_state.Database<State>.new()
 
 // Users sign in with an email address that they've shown is theirs. Their session is in a cookie.
@@ -122,5 +135,15 @@ pub State is saved_state.Stored {
       pool_rules.only_adds_to_history(before, after),
     )
     proved require kept_history
+  }
+
+  // A new release also tests these on the rows that are already saved.
+  fn invariants(before: State, after: State, edit checks: saved_state.Checks) {
+    // Otherwise `access.entry` couldn't open it, and its pool would have no standings.
+    kept_filing = checks.keeps_rule(
+      "a bracket is filed under its owner",
+      pool_rules.files_brackets_by_owner(before, after),
+    )
+    proved require kept_filing
   }
 }

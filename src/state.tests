@@ -87,3 +87,10 @@ test "nobody rewrites a pool's history" {
   rewritten = each(Pool { ..locked_cup, history: [correction] }, Pool { ..locked_cup, history: [] })
   expect not is_allowed("bo", Role.admin.rank(), db => db.pools.put("locked", rewritten))
 }
+
+test "a bracket is filed under its owner" {
+  owner = each("ann", "bo")
+  var stored = State {}
+  stored.entries.insert(("open", "ann"), entry_of(owner))
+  expect pool_rules.files_brackets_by_owner(State {}, stored) == (owner == "ann")
+}
