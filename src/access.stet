@@ -16,10 +16,7 @@ pub fn pool(db: State, id: Str) -> Pool {
 // its deadline may run late, so this goes by the clock as well.
 pub fn open_pool(db: State, id: Str, now: Moment, too_late: Str) -> Pool {
   // The rules would hold if everything were refused, so this says exactly when a pool is open.
-  claim succeeds
-    == (db.pools.get(id) is some(saved)
-      and saved.locked_at is none
-      and not saved.is_past_deadline(now))
+  claim succeeds == db.is_open(id, now)
 
   found = pool(db, id)
   if found.is_locked() or found.is_past_deadline(now) { fail calls.invalid(too_late) }

@@ -23,7 +23,24 @@ fn sheet_for(db: State, user: User, id: Str) -> Sheet {
   }
 }
 
-export query sheet(user: User, db: State, id: Text) -> Sheet { sheet_for(db, user, id) }
+// The sheet has the pool's teams and points as they are now, and the bracket that's saved, if any.
+spec fn Sheet.is_current(self, db: State, id: Str, player_id: Str) -> Bool {
+  db.pools.row(id) is some(pool)
+    and @teams == pool.setup.teams
+    and @scoring == pool.setup.scoring
+    and if @picks is some(picks) {
+      db.has_picks(id, player_id, picks)
+    } else {
+      db.entries.row((id, player_id))?.owner != player_id
+    }
+}
+
+export query sheet(user: User, db: State, id: Text) -> Sheet {
+  claim succeeds == db.pools.has(id)
+  claim if succeeds { result.is_current(db, id, user.id) }
+
+  sheet_for(db, user, id)
+}
 
 // Says what an organizer has changed since the user saved their bracket, in a sentence for each.
 export query changes_since_saved(user: User, db: State, id: Text) -> List<Text> {
@@ -40,12 +57,22 @@ export mutation save(
   seen: Seen<Sheet>,
   picks: Bracket,
 ) {
+  claim succeeds == ((old db).is_open(id, tx.now) and seen.value.is_current(old db, id, user.id))
+  claim if succeeds { db.has_picks(id, tx.user_id, picks) }
+  claim db.entries.differs_only_at((old db).entries, (id, tx.user_id))
+  claim identical(db.pools, (old db).pools)
+
   pool = access.open_pool(db, id, tx.now, too_late)
   seen.check_unchanged(sheet_for(db, user, id))
   db.entries.put((id, tx.user_id), Private(tx.user_id, Entry { picks, setup: pool.setup }))
 }
 
 export mutation withdraw(user: User, edit db: State, edit tx: Tx, id: Text, seen: Seen<Sheet>) {
+  claim succeeds == ((old db).is_open(id, tx.now) and seen.value.is_current(old db, id, user.id))
+  claim if succeeds { not db.entries.has((id, tx.user_id)) }
+  claim db.entries.differs_only_at((old db).entries, (id, tx.user_id))
+  claim identical(db.pools, (old db).pools)
+
   _ = access.open_pool(db, id, tx.now, too_late)
   seen.check_unchanged(sheet_for(db, user, id))
   db.entries.remove((id, tx.user_id))

@@ -61,6 +61,10 @@ pub type State {
 
 pub State is store.Tables
 
+pub spec fn State.is_open(self, pool_id: Str, now: Moment) -> Bool {
+  @pools.row(pool_id) is some(pool) and pool.locked_at is none and not pool.is_past_deadline(now)
+}
+
 // These are the picks that this player has saved in this pool. Saying so doesn't need a Reader.
 pub spec fn State.has_picks(self, pool_id: Str, player_id: Str, picks: Bracket) -> Bool {
   any entry: Entry {
