@@ -7,6 +7,12 @@ import ./state { database, State }
 
 // `seen` is how many brackets the organizer was told they'd be locking in.
 export mutation lock(_: Staff, edit db: State, edit tx: Tx, id: Text, seen: Seen<Int>) {
+  claim succeeds
+    == ((old db).is_open(id, tx.now)
+      and 0 < seen.value
+      and seen.value == (old db).entries.count_in(:under(id)))
+  claim if succeeds { has_locked(old db, db, id, tx.now) }
+
   var pool = access.open_pool(db, id, tx.now, "This pool is already locked.")
   count = access.entrants(db, id).size
   if count == 0 {
@@ -27,7 +33,20 @@ pub fn lock_at_deadlines() {
 }
 
 fn lock_overdue(edit db: State, edit tx: Tx, id: Str) {
+  spec is_overdue = (old db).pools.row(id) is some(was)
+    and was.locked_at is none
+    and was.is_past_deadline((old tx).now)
+  claim if is_overdue { has_locked(old db, db, id, tx.now) } else { identical(db, old db) }
+
   pool = db.pools.get(id) else return
   if pool.is_locked() or not pool.is_past_deadline(tx.now) { return }
   db.pools.put(id, state.Pool { ..pool, locked_at: tx.now })
+}
+
+// The pool has been locked as it stood, and no other pool or bracket has changed.
+spec fn has_locked(before: State, after: State, id: Str, now: Moment) -> Bool {
+  before.pools.row(id) is some(was)
+    and after.pools.row(id) == state.Pool { ..was, locked_at: now }
+    and after.pools.differs_only_at(before.pools, id)
+    and identical(after.entries, before.entries)
 }

@@ -1,6 +1,7 @@
 import calls { ExportCall }
 import tasks
 import test_tabs { css }
+import server/saved_state
 import server/scenarios { TestClient, becomes_true, kill, start, wait }
 import ../share/bracket { picks }
 import ../share/setup { Setup }
@@ -98,4 +99,18 @@ test "a pool locks at its deadline, even if the server is down then" with scenar
     expect ann.send(saving(ann, id, "BDFH DH H")) fails e and e.message == too_late
     expect becomes_true(5s, () => ann.send(Server.pools.one(id)).is_locked)
   })
+}
+
+// A scene's job is never late, so this calls the mutation itself.
+test "a bracket is saved up to the deadline and not at it, though nothing has locked the pool" {
+  (deadline, lateness) = (Moment.epoch() + 1h, each(-1ms, 0ms, 1ms))
+  var db = State {}, tx = saved_state.fake_tx("ann", deadline + lateness)
+  db.pools.insert("cup", state.Pool { setup: Setup { ..cup, deadline } })
+  ann = backend.fake_user("ann")
+  seen = Seen.of(brackets.sheet(ann, db, "cup"))
+  brackets.save(ann, edit db, edit tx, "cup", seen, picks("ACEG AE A")) catch calls.CallError(e) {
+    expect e.message == too_late
+  }
+
+  expect (brackets.sheet(ann, db, "cup").picks is not none) == (lateness < 0ms)
 }

@@ -8,6 +8,10 @@ import ./state { Pool, State }
 
 // Returns the new pool's id.
 export mutation create(_: Staff, edit db: State, edit tx: Tx, setup: Setup) -> Text {
+  claim if succeeds {
+    db.pools.row(result) == Pool { setup } and db.is_open(result, tx.now)
+  }
+
   check_setup(setup, tx.now)
   id = tx.new_id()
   db.pools.insert(id, Pool { setup })
@@ -21,6 +25,10 @@ export mutation update(
   id: Text,
   change: Edit<Setup>,
 ) -> Setup {
+  // So a deadline that has passed can't be put off, even if its pool is yet to be locked.
+  claim if succeeds { (old db).is_open(id, tx.now) and db.is_open(id, tx.now) }
+  claim if succeeds { db.pools.row(id)?.setup == result }
+
   var pool = access.open_pool(db, id, tx.now, "This pool is locked, so it can't be edited.")
   setup = change.over(pool.setup)
   check_setup(setup, tx.now)
@@ -32,6 +40,14 @@ export mutation update(
 
 // `seen` is how many brackets the organizer was told would go with the pool.
 export mutation delete(_: Staff, edit db: State, edit tx: Tx, id: Text, seen: Seen<Int>) {
+  claim if succeeds {
+    not db.pools.has(id) and db.pools.differs_only_at((old db).pools, id)
+  }
+
+  claim if succeeds {
+    every player_id: Text { not db.entries.has((id, player_id)) }
+  }
+
   count = db.entries.count_under(id)
   if count > 0 {
     _ = access.open_pool(db, id, tx.now, "This pool is locked, so its brackets can't be deleted.")
