@@ -53,3 +53,11 @@ pub fn only_adds_to_history(before: State, after: State) -> Bool {
     was.history.size <= pool.history.size and pool.history[..was.history.size] == was.history
   })
 }
+
+pub fn signs_new_postings(before: State, after: State, user_id: Str, now: Moment) -> Bool {
+  after.pools.all_changes(before.pools, (_, old_pool, new_pool) => {
+    pool = new_pool else return true
+    old_count = min(old_pool?.history.size else 0, pool.history.size)
+    pool.history[old_count..].all(posting => posting.organizer_id == user_id and posting.at == now)
+  })
+}

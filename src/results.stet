@@ -67,6 +67,14 @@ pub data HistoryItem { key number: Int, at: Moment, organizer: Text, changes: Li
 
 // The newest comes first.
 export query history(_: User, db: State, id: Text) -> List<HistoryItem> {
+  claim succeeds == db.pools.has(id)
+  claim if succeeds and db.pools.row(id) is some(pool) {
+    result.size == pool.history.size and every i, posting in pool.history {
+      item = result[result.size - 1 - i]
+      item.at == posting.at and item.organizer == account.name_of(db, posting.organizer_id)
+    }
+  }
+
   var items = List<HistoryItem>(), previous = bracket.undecided
   for number, posting in access.pool(db, id).history {
     organizer = account.name_of(db, posting.organizer_id)

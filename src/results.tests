@@ -1,7 +1,7 @@
 import calls { ExportCall }
 import tasks
 import test_tabs { css }
-import server/scenarios { TestClient, becomes_true }
+import server/scenarios { TestClient, becomes_true, wait }
 import ../share/bracket { winners }
 import ./brackets { entered, shown_winners }
 import ./locking { locking_now }
@@ -68,6 +68,20 @@ test "a correction is saved for its own pool, and posting it again records nothi
     expect ann.send(Server.pools.one(id)).results == winners("BCEG .E .")
     expect ann.send(Server.results.history(id)).size == 7 + 1
     expect ann.send(Server.pools.one(other_id)).results == bracket.undecided
+  })
+}
+
+test "the history says who posted each result, and when" with scenarios {
+  play(() => {
+    ((admin, ann, id), (olga, _)) = (locked_cup(), invited("olga", :organizer))
+    start = Clock.now()
+    wait(1m)
+    admin.send(posting(admin, id, 0, 0))
+    wait(2m)
+    olga.send(posting(olga, id, 0, 1))
+    items = ann.send(Server.results.history(id))
+    expect items.map(item => item.organizer) == ["olga", "Admin"]
+    expect items.map(item => (item.at - start).ms() / 60_000) == [3, 1]
   })
 }
 

@@ -139,6 +139,12 @@ pub State is saved_state.Stored {
       pool_rules.only_adds_to_history(before, after),
     )
     proved require kept_history
+
+    kept_signatures = tx.keeps_rule(
+      "a posting says who made it, and when",
+      pool_rules.signs_new_postings(before, after, tx.user_id, tx.now),
+    )
+    proved require kept_signatures
   }
 
   // A new release also tests these on the rows that are already saved.

@@ -88,6 +88,23 @@ test "nobody rewrites a pool's history" {
   expect not is_allowed("bo", Role.admin.rank(), db => db.pools.put("locked", rewritten))
 }
 
+test "a posting says who made it, and when" {
+  honest = Posting { ..first_result, organizer_id: "cy" }
+  forged = each(
+    first_result,
+    Posting { ..honest, at: honest.at - 1ms },
+    Posting { ..honest, at: honest.at + 1ms },
+  )
+  expect may_cy_save_history("locked", [first_result, honest])
+  expect not may_cy_save_history("locked", [first_result, forged])
+  expect not may_cy_save_history("locked", [first_result, forged, honest])
+  expect not may_cy_save_history("new", [forged])
+}
+
+fn may_cy_save_history(id: Str, history: List<Posting>) -> Bool {
+  is_allowed("cy", Role.admin.rank(), db => db.pools.put(id, Pool { ..locked_cup, history }))
+}
+
 test "a bracket is filed under its owner" {
   owner = each("ann", "bo")
   var stored = State {}
