@@ -33,6 +33,8 @@ pub fn entrants(db: State, pool_id: Str) -> List<Text> {
     every j, b in result { i == j or a != b }
   }
 
+  claim result.strictly_sorted((a, b) => a < b)
+
   db.entries.all().under(pool_id).keys().map(((_, player_id)) => player_id)
 }
 

@@ -20,15 +20,19 @@ pub data Pool {
 
 fn shown(db: State, user: User, id: Str, saved: state.Pool) -> Pool {
   player_ids = access.entrants(db, id)
-  names = player_ids.map(player_id => account.name_of(db, player_id))
   Pool {
     id,
     setup: saved.setup,
-    entrants: names.sorted_by(name => unicode.name_key(name)),
+    entrants: sorted_names(db, player_ids),
     is_entered: player_ids.has(user.id),
     is_locked: saved.is_locked(),
     results: saved.results(),
   }
+}
+
+fn sorted_names(db: State, player_ids: [Text]) -> List<Text> {
+  names = player_ids.map(player_id => account.name_of(db, player_id))
+  names.sorted_by(name => unicode.name_key(name))
 }
 
 export query list(user: User, db: State) -> List<Pool> {
