@@ -45,7 +45,13 @@ export mutation delete(_: Staff, edit db: State, edit tx: Tx, id: Text, seen: Se
   }
 
   claim if succeeds {
-    every player_id: Text { not db.entries.has((id, player_id)) }
+    db.entries.has_same_origin((old db).entries) and every key: (Text, Text) {
+      if key.0 == id {
+        not db.entries.has(key)
+      } else {
+        identical(db.entries.row(key), (old db).entries.row(key))
+      }
+    }
   }
 
   count = db.entries.count_under(id)
@@ -58,7 +64,13 @@ export mutation delete(_: Staff, edit db: State, edit tx: Tx, id: Text, seen: Se
   }
 
   db.pools.remove(id)
-  for key in db.entries.all().under(id).keys() { db.entries.remove(key) }
+  for key in db.entries.all().under(id).keys() {
+    invariant every kept: (Text, Text) {
+      kept.0 == id or identical(db.entries.row(kept), (old db).entries.row(kept))
+    }
+
+    db.entries.remove(key)
+  }
 }
 
 // Picks belong to places in the draw, so moving a team would hand its backers another one.

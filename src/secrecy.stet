@@ -1,28 +1,36 @@
 // Proves that what a user is told doesn't depend on someone else's sealed bracket. It makes the
 // same call in two worlds that differ only in that bracket. The server never runs this code.
-import server/backend { User }
+import calls { Edit, Seen }
+import server/backend { Staff, Tx, User }
+import ../share/bracket { Bracket, Game, Team, Winners }
+import ../share/setup { Setup }
 import ../share/standings { Player }
 import ./access
 import ./account
 import ./brackets { Sheet }
+import ./locking
+import ./organizing
 import ./pools { Pool }
 import ./results { HistoryItem }
 import ./state { State }
 
-// The id of a bracket's pool, and of its player.
-pub data Secret { pool_id: Text, player_id: Text }
+// Two states that are the same, apart from what's inside this player's bracket in this pool.
+pub type Worlds { pool_id: Text, player_id: Text, one: State, other: State, tx: Tx }
+  claim differ_only_inside((@pool_id, @player_id), @one, @other)
 
-// The worlds are the same, apart from what's inside this one bracket.
-spec fn Secret.is_only_difference(self, one: State, other: State) -> Bool {
-  key = (@pool_id, @player_id)
-  identical(one.names, other.names)
-    and identical(one.pools, other.pools)
-    and one.entries.differs_only_at(other.entries, key)
-    and one.entries.has(key) == other.entries.has(key)
+spec fn differ_only_inside(secret: (Text, Text), one: State, other: State) -> Bool {
+  State { names, pools: saved_pools, entries } = one  // A new table has to be listed here.
+  identical(names, other.names)
+    and identical(saved_pools, other.pools)
+    and entries.has_same_origin(other.entries)
+    and entries.has(secret) == other.entries.has(secret)
+    and every key: (Text, Text) {
+      key == secret or identical(entries.row(key), other.entries.row(key))
+    }
 }
 
-spec fn Secret.is_hidden_from(self, user: User, db: State) -> Bool {
-  user.id != @player_id and db.pools.row(@pool_id)?.locked_at is none
+spec fn Worlds.is_hidden_from(self, user: User) -> Bool {
+  user.id != @player_id and @one.pools.row(@pool_id)?.locked_at is none
 }
 
 // A refusal could give the secret away too.
@@ -31,6 +39,8 @@ type Answer<T, E> = replied(T) | refused(E)
 fn answer<T, E>(call: fn() -> T fails E) -> Answer<T, E> {
   :replied(call() catch refusal { return :refused(refusal) })
 }
+
+// ## Queries
 
 // Every query that's given the State. Add a case for each new one.
 pub type Query =
@@ -63,49 +73,155 @@ fn Query.reply(self, user: User, db: State) -> Reply {
   }
 }
 
-pub fn no_query_tells(
-  secret: Secret,
-  one: State,
-  other: State,
-  user: User,
-  asked: Query,
-) -> ProofOnly<Bool> fails nothing {
-  proved require secret.is_only_difference(one, other) and secret.is_hidden_from(user, one)
+pub fn Worlds.no_query_tells(self, user: User, asked: Query) -> ProofOnly<Bool> fails nothing {
+  proved require @is_hidden_from(user)
   claim result
 
-  if asked is :pool_list { return pool_list_does_not_tell(secret, one, other, user) }
+  if asked is :pool_list { return @pool_list_does_not_tell(user) }
   if asked is :pool(id) | :players(id) {
-    proof same_entrants(secret, one, other, id)
+    proof same_entrants(self, id)
   }
 
-  in_one = answer(() => asked.reply(user, one))
-  in_other = answer(() => asked.reply(user, other))
+  in_one = answer(() => asked.reply(user, @one))
+  in_other = answer(() => asked.reply(user, @other))
   proof_only(identical(in_one, in_other))
 }
 
 // This query reads the brackets of every pool, so it's compared a pool at a time.
-fn pool_list_does_not_tell(secret: Secret, one: State, other: State, user: User) -> ProofOnly<Bool>
-    fails nothing {
-  proved require secret.is_only_difference(one, other) and secret.is_hidden_from(user, one)
+fn Worlds.pool_list_does_not_tell(self, user: User) -> ProofOnly<Bool> fails nothing {
+  proved require @is_hidden_from(user)
   claim result
 
-  (in_one, in_other) = (pools.list(user, one), pools.list(user, other)) catch _ {
+  (in_one, in_other) = (pools.list(user, @one), pools.list(user, @other)) catch _ {
     return proof_only(false)
   }
 
-  saved = access.pools(one)
-  prove identical(saved, access.pools(other))
+  saved = access.pools(@one)
+  prove identical(saved, access.pools(@other))
   prove in_one.size == saved.size and in_other.size == saved.size
   prove every i in 0..saved.size { identical(in_one[i], in_other[i]) } by {
-    same_entrants(secret, one, other, saved[i].0)
+    same_entrants(self, saved[i].0)
   }
 
   proof_only(identical(in_one, in_other))
 }
 
-proof fn same_entrants(secret: Secret, one: State, other: State, id: Str) {
-  require secret.is_only_difference(one, other)
-  claim identical(access.entrants(one, id), access.entrants(other, id))
+// ## Mutations
+// Each mutation of a pool or a bracket has a function here. Add one for each new one.
 
-  same_members_sorted(access.entrants(one, id), access.entrants(other, id), (a, b) => a < b)
+// The mutation gives the same answer in both worlds, and saves the same things. So it doesn't copy
+// the secret to where a later call could find it.
+fn Worlds.end_alike<T, E>(self, mutate: fn(edit State, edit Tx) -> T fails E) -> ProofOnly<Bool> {
+  var one = copy @one, one_tx = copy @tx
+  var other = copy @other, other_tx = copy @tx
+
+  // allow(lost-edit): this is a dry run.
+  in_one = answer(() => mutate(edit one, edit one_tx))
+
+  // allow(lost-edit): so is this.
+  in_other = answer(() => mutate(edit other, edit other_tx))
+  proof_only(
+    identical(in_one, in_other)
+      and identical(one_tx, other_tx)
+      and differ_only_inside((@pool_id, @player_id), one, other)
+  )
+}
+
+pub fn Worlds.saving_does_not_tell(
+  self,
+  user: User,
+  id: Text,
+  seen: Seen<Sheet>,
+  picks: Bracket,
+) -> ProofOnly<Bool> fails nothing {
+  proved require @is_hidden_from(user)
+  claim result
+
+  @end_alike((db, tx) => brackets.save(user, edit db, edit tx, id, seen, picks))
+}
+
+pub fn Worlds.withdrawing_does_not_tell(
+  self,
+  user: User,
+  id: Text,
+  seen: Seen<Sheet>,
+) -> ProofOnly<Bool> fails nothing {
+  proved require @is_hidden_from(user)
+  claim result
+
+  @end_alike((db, tx) => brackets.withdraw(user, edit db, edit tx, id, seen))
+}
+
+pub fn Worlds.creating_does_not_tell(self, staff: Staff, setup: Setup) -> ProofOnly<Bool>
+    fails nothing {
+  claim result
+
+  @end_alike((db, tx) => organizing.create(staff, edit db, edit tx, setup))
+}
+
+pub fn Worlds.updating_does_not_tell(
+  self,
+  staff: Staff,
+  id: Text,
+  change: Edit<Setup>,
+) -> ProofOnly<Bool> fails nothing {
+  claim result
+
+  proof same_count(self, id)
+  @end_alike((db, tx) => organizing.update(staff, edit db, edit tx, id, change))
+}
+
+pub fn Worlds.deleting_does_not_tell(
+  self,
+  staff: Staff,
+  id: Text,
+  seen: Seen<Int>,
+) -> ProofOnly<Bool> fails nothing {
+  claim result
+
+  proof same_count(self, id)
+  @end_alike((db, tx) => organizing.delete(staff, edit db, edit tx, id, seen))
+}
+
+pub fn Worlds.locking_does_not_tell(
+  self,
+  staff: Staff,
+  id: Text,
+  seen: Seen<Int>,
+) -> ProofOnly<Bool> fails nothing {
+  claim result
+
+  proof same_entrants(self, id)
+  @end_alike((db, tx) => locking.lock(staff, edit db, edit tx, id, seen))
+}
+
+pub fn Worlds.posting_does_not_tell(
+  self,
+  staff: Staff,
+  id: Text,
+  seen: Seen<Winners>,
+  game: Game,
+  winner: Team?,
+) -> ProofOnly<Bool> fails nothing {
+  claim result
+
+  @end_alike((db, tx) => results.post(staff, edit db, edit tx, id, seen, game, winner))
+}
+
+// ## Who has entered is the same in both worlds
+
+proof fn same_entrants(worlds: Worlds, id: Str) {
+  claim identical(access.entrants(worlds.one, id), access.entrants(worlds.other, id))
+
+  same_members_sorted(
+    access.entrants(worlds.one, id),
+    access.entrants(worlds.other, id),
+    (a, b) => a < b,
+  )
+}
+
+proof fn same_count(worlds: Worlds, id: Str) {
+  claim worlds.one.entries.count_in(:under(id)) == worlds.other.entries.count_in(:under(id))
+
+  prove worlds.one.entries.differs_only_at(worlds.other.entries, (worlds.pool_id, worlds.player_id))
 }
