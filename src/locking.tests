@@ -1,5 +1,4 @@
 import calls { ExportCall }
-import tasks
 import test_tabs { css }
 import server/saved_state
 import server/scenarios { TestClient, becomes_true, kill, start, wait }
@@ -7,7 +6,7 @@ import ../share/bracket { picks }
 import ../share/setup { Setup }
 import ./account { joined }
 import ./brackets { entered, saved_picks, saving, withdrawing }
-import ./main { play }
+import ./main { Delay, play, race }
 import ./organizing { cup, open_cup }
 import ./pools
 
@@ -47,19 +46,58 @@ test "only an organizer locks a pool, once, with the brackets that they were sho
   })
 }
 
-test "a save that races the lock counts just if the player is told that it was saved"
-    with scenarios {
+test "a save that races the lock counts just if the player is told that it was saved" (
+  delays: [Delay; 5],
+) with scenarios {
   play(() => {
     (admin, id) = open_cup()
     players = ["ann", "bo", "cy"].map(name => entered(name, id, "ACEG AE A"))
     saves = players.map(player => player.new_call(saving(player, id, "BDFH DH H")))
-    requests = saves + [admin.new_call(locking_now(admin, id))]
-    replies = simulate(only: [], () => tasks.map_index(requests.size, i => requests[i].send()))
+    looking = admin.new_call(Server.pools.players(id))
+    replies = race(saves + [admin.new_call(locking_now(admin, id)), looking], delays)
     expect admin.send(Server.pools.one(id)).is_locked
     for i, player in players {
       expected = if replies[i].contains(too_late) { "ACEG AE A" } else { "BDFH DH H" }
       expect saved_picks(player, id) == picks(expected)
+      expect replies[i].contains(too_late) or replies[i].status() == 200
     }
+
+    // Someone who looked meanwhile saw no brackets, or else the final ones.
+    expect replies[4].body == "[]" or replies[4].body == looking.send().body
+  })
+}
+
+test "if a first entry races the lock, just one of them is accepted" (delays: [Delay; 2])
+    with scenarios {
+  play(() => {
+    ((admin, id), bo) = (open_cup(), joined("bo"))
+    admin.send(saving(admin, id, "ACEG AE A"))
+    replies = race(
+      [bo.new_call(saving(bo, id, "BDFH DH H")), admin.new_call(locking_now(admin, id))],
+      delays,
+    )
+    pool = bo.send(Server.pools.one(id))
+    expect pool.is_entered != pool.is_locked
+    expect replies.map(reply => reply.status() == 200) == [pool.is_entered, pool.is_locked]
+  })
+}
+
+test "a save that races the deadline counts just if the player is told that it was saved" (
+  delays: [Delay; 2],
+) with scenarios {
+  play(() => {
+    deadline = Clock.now() + 30s
+    (admin, id) = open_cup(Setup { ..cup, deadline })
+    ann = entered("ann", id, "ACEG AE A")
+    (save, looking) =
+      (ann.new_call(saving(ann, id, "BDFH DH H")), admin.new_call(Server.pools.players(id)))
+    wait(deadline - 10ms - Clock.now())
+    replies = race([save, looking], delays)
+    expect becomes_true(5s, () => admin.send(Server.pools.one(id)).is_locked)
+    is_saved = replies[0].status() == 200
+    expect is_saved or replies[0].contains(too_late)
+    expect saved_picks(ann, id) == picks(if is_saved { "BDFH DH H" } else { "ACEG AE A" })
+    expect replies[1].body == "[]" or replies[1].body == looking.send().body
   })
 }
 

@@ -1,5 +1,6 @@
 // Scenes run the real main on a simulated network, disk and clock.
-import server/scenarios
+import tasks
+import server/scenarios { Call, Reply, wait }
 import ./account { joined }  // so that stet eval has it
 
 // Starts the server and runs a scene. Put any settings that the server needs here, as in "LIMIT=5".
@@ -13,4 +14,17 @@ pub fn play(scene: fn()) {
   ]
 
   scenarios.run(main, settings: settings, scene)
+}
+
+// How many milliseconds a caller waits before sending. That's up to a few times as long as a call
+// takes, so calls come in either order, and overlap at each of their steps.
+pub type Delay = Int where 0 <= it <= 20
+
+// Sends each request after its delay. A scene gets few orders from `simulate` alone, so a test of a
+// race takes the delays as its parameter, and then runs in a new order for each that's drawn.
+pub fn race(requests: [Call], delays: [Delay]) -> List<Reply> {
+  simulate(only: [], () => tasks.map_index(requests.size, i => {
+    wait(1ms * delays[i])
+    requests[i].send()
+  }))
 }

@@ -1,11 +1,10 @@
 import calls { ExportCall }
-import tasks
 import test_tabs { css }
 import server/scenarios { TestClient, becomes_true, wait }
 import ../share/bracket { winners }
 import ./brackets { entered, shown_winners }
 import ./locking { locking_now }
-import ./main { play }
+import ./main { Delay, play, race }
 import ./organizing { open_cup }
 import ./people { invited }
 import ./pools
@@ -104,14 +103,18 @@ test "a game isn't won by a team that's out, or before both of its teams are kno
   })
 }
 
-test "when two organizers post different winners at once, one is told to look again"
-    with scenarios {
+test "when two organizers post different winners at once, one is told to look again" (
+  delays: [Delay; 2],
+) with scenarios {
   play(() => {
     ((admin, _, id), (olga, _)) = (locked_cup(), invited("olga", :organizer))
     requests = [admin.new_call(posting(admin, id, 0, 0)), olga.new_call(posting(olga, id, 0, 1))]
-    replies = simulate(only: [], () => tasks.map_index(2, i => requests[i].send()))
+    replies = race(requests, delays)
     expect replies.count(reply => reply.contains("The results have just changed.")) == 1
-    expect admin.send(Server.results.history(id)).size == 1
+    accepted = replies.find_where(reply => reply.status() == 200) else panic("both were refused")
+    expect admin.send(Server.pools.one(id)).results == winners(["A... .. .", "B... .. ."][accepted])
+    expect admin.send(Server.results.history(id)).map(item => item.organizer)
+      == [["Admin", "olga"][accepted]]
   })
 }
 
