@@ -59,6 +59,13 @@ test "before the lock, not even an admin can tell what a player has picked" with
 
     bo.send(saving(bo, id, "BDFH DH H"))
     expect admin.send(posting(admin, id, 0, 0)) fails _
+
+    // Locking another pool reveals Ann's bracket in that one alone.
+    (_, other_id) = open_cup()
+    ann.send(saving(ann, other_id, "ACEG AE A"))
+    admin.send(locking_now(admin, other_id))
+    admin.send(posting(admin, other_id, 0, 0))
+    _ = invited("cy")  // A visitor sets a password.
   })
 }
 
