@@ -4,14 +4,6 @@ part of forecast
 proof fn lone_leader_wins_outright(contest: Contest, picks: Bracket, outcome: Bracket) {
   require contest.brackets.has(picks) and contest.is_way_to_win(picks, outcome)
   claim (contest.ending(outcome).leader_count == 1) == contest.is_outright_win(picks, outcome)
-
-  mine = contest.scoring.score(picks, outcome)
-  prove contest.ending(outcome).top_score == mine
-  count_same(
-    contest.brackets,
-    rival => contest.scoring.score(rival, outcome) == mine,
-    rival => contest.scoring.score(rival, outcome) >= mine,
-  )
 }
 
 pub proof fn more_points_place_higher(contest: Contest, ahead: Bracket, behind: Bracket) {

@@ -12,7 +12,6 @@ proof fn verdict_is_deserved(future: Forecast, players: [Player], player: Player
   )
 
   (contest, picks) = (future.contest, player.picks)
-  prove contest.brackets.has(picks)
   prove every outcome: Bracket {
     contest.is_way_to_win(picks, outcome)
         == (outcomes.agrees(outcome, contest.results)
