@@ -59,8 +59,10 @@ export mutation save(
 ) {
   claim succeeds == ((old db).is_open(id, tx.now) and seen.value.is_current(old db, id, user.id))
   claim if succeeds { db.has_picks(id, tx.user_id, picks) }
+
+  // The picks are secret, so they're saved nowhere else, even in a table that's added later.
   claim db.entries.differs_only_at((old db).entries, (id, tx.user_id))
-  claim identical(db.pools, (old db).pools)
+  claim identical(db, State { ..old db, entries: db.entries })
 
   pool = access.open_pool(db, id, tx.now, too_late)
   seen.check_unchanged(sheet_for(db, user, id))
@@ -71,7 +73,7 @@ export mutation withdraw(user: User, edit db: State, edit tx: Tx, id: Text, seen
   claim succeeds == ((old db).is_open(id, tx.now) and seen.value.is_current(old db, id, user.id))
   claim if succeeds { not db.entries.has((id, tx.user_id)) }
   claim db.entries.differs_only_at((old db).entries, (id, tx.user_id))
-  claim identical(db.pools, (old db).pools)
+  claim identical(db, State { ..old db, entries: db.entries })
 
   _ = access.open_pool(db, id, tx.now, too_late)
   seen.check_unchanged(sheet_for(db, user, id))
