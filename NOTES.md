@@ -21,6 +21,7 @@ The spec is silent on these. Each has the answer that the app gives today.
 
 ### Brackets
 - A bracket names a winner for all seven games, and only advances a team that it picked in the round before.
+- While a pool is open, a bracket that I save from an up-to-date screen is accepted, and has the picks that I sent.
 - Nobody sees my picks before the lock, not even an organizer or an admin. After it, every player does.
 - Nobody else can enter or change my bracket. It only goes if I withdraw it, or its pool is deleted before the lock.
 - After the lock or the deadline, no bracket is added, changed or withdrawn, even from a screen left open.
@@ -29,11 +30,13 @@ The spec is silent on these. Each has the answer that the app gives today.
 ### Results and scores
 - Only an organizer changes a pool, except that it locks by itself at its deadline.
 - No result is posted before the lock, and a game is only won by a team that's in it.
-- Every change to the results is in the pool's history, which nobody can rewrite.
+- Every change to the results is in the pool's history, with who made it and when. Nobody can rewrite that.
 - A correct pick earns more in each later round.
 - Scores always follow from the results as they stand, so a correction rescores everyone.
+- Every entrant is in the standings once, and my place is one more than the number of players ahead of me.
 - I'm marked eliminated exactly when no remaining outcome puts me first or tied for first.
-- If I'm told that I can't do without a result, there's no way for me to finish first without it.
+- I'm told that I've clinched only if nobody can pass me, and that I've won only if nobody can draw level.
+- If I'm told that I can't do without a result, there's no way for me to finish first without it. No such result is left out, unless it follows from those that I'm told, and they're only called enough if they are.
 
 ## Other rules
 - An organizer can't lock a pool that nobody has entered.

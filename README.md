@@ -14,33 +14,59 @@ On the People screen, admins make others organizers or admins, and can demote or
 
 ## What's proved
 
-For every change that the server can make (src/pool_rules.stet):
+**For every change that the server can make** (src/pool_rules.stet):
 - No bracket is added, changed or removed after the lock or the deadline.
-- Nobody changes someone else's bracket, except by deleting its whole pool before the lock.
+- Nobody changes someone else's bracket, except by deleting its whole pool before the lock. Each bracket is filed under its owner.
 - Only an organizer changes a pool, except that it locks at its deadline.
 - A locked pool keeps its lock, its teams and its points, and can only be deleted if nobody entered it.
-- No result is posted before the lock, and a pool's history of results is only ever added to.
+- No result is posted before the lock. While a pool lasts, its history of results is only ever added to, and each new posting has the organizer who made it and the time when they did.
 
-For the code that works out the standings from a pool's brackets and results (share/):
-- A player's points are those of their correct picks, and each round is worth more than the last.
-- A player is marked eliminated exactly when no remaining outcome puts them first or tied for first.
-- Nobody can finish above a player who has clinched, unless a result is corrected.
-- A player has no way to finish first without each result that they're said to need.
+**For what the server accepts, saves and sends** (the claims on each export in src/):
+- A bracket is saved or withdrawn exactly when its pool is open and the player's screen is up to date. A save keeps the picks that were sent, and changes nothing else.
+- A pool is locked by hand exactly when it's open and has as many brackets as the organizer saw, which is at least one. The deadline's job, given a pool, locks it exactly when it's overdue.
+- A result is posted, corrected or taken back exactly when the pool is locked, the organizer's screen is up to date, and any winner is one of the game's two known teams. The pool then has the corrected results.
+- The page is sent a pool's own teams and points, and the results of its latest posting. The history lists every posting, with its organizer and time.
+- Once a pool is locked, the page is sent each entrant once, with the picks that they saved. Before that it's sent none.
+
+**For sealed brackets** (src/access.stet and src/secrecy.stet):
+- One function can open a saved bracket, which the compiler checks. It gives the bracket that was asked for, to its player at any time, and to others exactly when the pool is locked.
+- Until then, what's in that bracket makes no difference to anyone else's answer or refusal, from any query or mutation of pools, brackets or results. Nor does it to anything else that those mutations save.
+
+**For the code that works out the standings** from a pool's brackets and results (share/):
+- Each player has one row, in order of points. Their points are those of their correct picks, and each round is worth more than the last.
+- A player's place is one more than the number of players ahead. Their best possible score is the most that any remaining outcome gives them.
+- A player is marked eliminated exactly when no remaining outcome puts them first or tied for first, and has clinched exactly when every one does.
+- They "have won" exactly when every remaining outcome leaves them alone in first. If they're neither safe nor out, they "can still win" exactly when some outcome does, and otherwise can only tie.
+- A player has no way to finish first without each result that they're said to need. Any other result that they need follows from those and the results so far.
+- Those needs are called enough exactly when meeting them assures a share of first. If a player in the running has none, no one new result eliminates them.
 - Changing a game's winner takes away the old winner's later wins, and leaves every other game alone.
 
-One function can open a saved bracket, which the compiler checks. It's proved to open someone else's only after the lock.
+### Where the proofs stop
+- They take the word of Stet's libraries for the store, for who is calling and for the time. A call that the app accepts can still fail there, as on a full disk.
+- They say nothing of a call that panics, or of how long one takes.
+- The proof about sealed brackets covers the calls that src/secrecy.stet lists, which leaves out those that manage accounts. Whoever can read the server's disk can read the brackets.
+- What's proved of the standings holds for the results as they stand. A correction can undo a clinch or an elimination.
+- The server's claims end at its replies, and those in share/ begin at their arguments. The page joins the two, so that link in "a correction rescores everyone" is only tested.
+
+## What's checked as it runs
+
+- That only an organizer sets someone else's name is checked at every change, and isn't proved.
+- A new release checks that each bracket already saved is filed under its owner. The other rules cover only new changes.
 
 ## What's only tested
 
-- That no reply hints at a sealed bracket. A test changes one player's picks and compares what an admin, a rival and a visitor are sent. It can't make two calls succeed, which are posting a result and resetting a password. Whoever can read the server's disk can read the brackets.
-- That a change saves what was asked for, that an impossible bracket is refused, and that a pool does lock at its deadline.
-- That the page passes the right brackets and results to the proved code, and shows its answers correctly, after a correction too.
-- Places, best possible scores, counts of ways to win, whether a win is outright or a tie, that no needed result is missed, and whether those needed are enough. All but places are compared with a separate, slow model.
-- Stale screens, people acting at once, lost replies, crashes, restarts and accounts.
+- That the page passes the right brackets and results to the proved code, and shows its answers in the right words, after a correction too.
+- That no route at all hints at a sealed bracket, including those for accounts and any that are added. A test changes one player's picks and compares what an admin, a rival and a visitor are sent. Another does the same for email addresses.
+- That an impossible bracket is refused, and that the deadline's job runs on time.
+- When a pool may be started, edited or deleted, beyond the rules above, and that an edit saves what was typed.
+- Which games each item in the history says that it changed.
+- Which game feeds which in the draw, the counts of outcomes and ways to win, and that no need is already settled. These and the whole table of standings are compared with a separate, slow model.
+- People acting at once. A save is raced with the lock and with the deadline, a first entry with the lock, and two postings with each other. `stet test --thorough` runs each about 200 times, with varied delays and orders.
+- Stale screens, lost replies, crashes, restarts and accounts.
 
 ## Reading the code
 
-NOTES.md has the rules in plain words. share/ has the tournament's logic: start at bracket.stet, and go on to outcomes, forecast and needs. src/ is the server, whose data is in state.stet, and site/ is the page. No score is saved. Once a pool is locked, the page works everything out from its brackets and results.
+NOTES.md has the rules in plain words. share/ has the tournament's logic: start at bracket.stet, and go on to outcomes, forecast and needs. Their lemmas are in share/proofs/. src/ is the server, whose data is in state.stet, and site/ is the page. No score is saved. Once a pool is locked, the page works everything out from its brackets and results.
 
 The page uses Stet's look, data_table, dialog, toasts, avatar, relative_time and icons. It leaves out these parts:
 - **tabs,** since a pool's sections are links with addresses of their own.
