@@ -21,11 +21,11 @@ On the People screen, admins make others organizers or admins, and can demote or
 - A locked pool keeps its lock, its teams and its points, and can only be deleted if nobody entered it.
 - No result is posted before the lock. While a pool lasts, its history of results is only ever added to, and each new posting has the organizer who made it and the time when they did.
 
-**For what the server accepts, saves and sends** (the claims on each export in src/):
+**For what the server accepts, saves and sends** (the claims on the exports in src/):
 - A bracket is saved or withdrawn exactly when its pool is open and the player's screen is up to date. A save keeps the picks that were sent, and changes nothing else.
 - A pool is locked by hand exactly when it's open and has as many brackets as the organizer saw, which is at least one. The deadline's job, given a pool, locks it exactly when it's overdue.
 - A result is posted, corrected or taken back exactly when the pool is locked, the organizer's screen is up to date, and any winner is one of the game's two known teams. The pool then has the corrected results.
-- The page is sent a pool's own teams and points, and the results of its latest posting. The history lists every posting, with its organizer and time.
+- A pool's screens are sent its own teams and points, and the results of its latest posting. The history lists every posting, with its organizer and time.
 - Once a pool is locked, the page is sent each entrant once, with the picks that they saved. Before that it's sent none.
 
 **For sealed brackets** (src/access.stet and src/secrecy.stet):
@@ -59,7 +59,7 @@ On the People screen, admins make others organizers or admins, and can demote or
 - That no route at all hints at a sealed bracket, including those for accounts and any that are added. A test changes one player's picks and compares what an admin, a rival and a visitor are sent. Another does the same for email addresses.
 - That an impossible bracket is refused, and that the deadline's job runs on time.
 - When a pool may be started, edited or deleted, beyond the rules above, and that an edit saves what was typed.
-- Which games each item in the history says that it changed.
+- What the list of pools shows, the names beside the brackets, and which games each item in the history says that it changed.
 - Which game feeds which in the draw, the counts of outcomes and ways to win, and that no need is already settled. These and the whole table of standings are compared with a separate, slow model.
 - People acting at once. A save is raced with the lock and with the deadline, a first entry with the lock, and two postings with each other. `stet test --thorough` runs each about 200 times, with varied delays and orders.
 - Stale screens, lost replies, crashes, restarts and accounts.

@@ -8,7 +8,12 @@ import ./outcomes
 // That a team wins a game, or that it doesn't.
 pub data Need { game: Game, team: Team, must_win: Bool }
 
-pub fn Need.is_met(self, outcome: Bracket) -> Bool { (outcome[@game] == @team) == @must_win }
+pub fn Need.is_met(self, outcome: Bracket) -> Bool {
+  // The claims about needs all call this, so they wouldn't notice a mistake in it.
+  claim result == if @must_win { outcome[@game] == @team } else { outcome[@game] != @team }
+
+  (outcome[@game] == @team) == @must_win
+}
 
 // `are_enough` says that the player finishes first whenever all of these are met.
 pub data Needs { list: List<Need>, are_enough: Bool }
