@@ -232,6 +232,7 @@ test "a pool that nobody entered still has standings, to its end" with scenarios
     post_all(admin, id, "ACEG AE A")
     tab.click("What if?")
     expect tab.is_visible("Finished") and tab.is_visible("Nobody entered this pool.")
+    expect tab.texts(css(".board-bar p")) == ["There's nobody to win."]
   })
 }
 
