@@ -236,6 +236,42 @@ test "a pool that nobody entered still has standings, to its end" with scenarios
   })
 }
 
+// The players all have the same bracket, so each of them finishes first.
+test "each screen that speaks of winners fits their number" with scenarios, test_tabs {
+  set_time_limit(2m)
+  (count, at_start, at_end, banner) = each(
+    (0, "There's nobody to win.", "There's nobody to win.", ""),
+    (1, "p0 would win.", "p0 would win.", "p0 wins the pool with 12 points"),
+    (
+      2,
+      "p0 and p1 could still finish first.",
+      "p0 and p1 would share the win.",
+      "p0 and p1 share the win with 12 points",
+    ),
+    (
+      4,
+      "4 players could still finish first.",
+      "4 players would share the win.",
+      "p0, p1, p2, and p3 share the win with 12 points",
+    ),
+  )
+  play(() => {
+    (admin, id) = open_cup(Setup { ..cup, deadline: Clock.now() + 1m })
+    for number in 0..count { _ = entered("p{number}", id, "ACEG AE A") }
+    tab = admin.open_tab("/pools/{id}/what-if")
+    expect becomes_true(2m, () => tab.is_visible("Locked"))
+    expect tab.texts(css(".board-bar p")) == [at_start]
+
+    post_all(admin, id, "ACEG AE A")
+    expect becomes_true(5s, () => tab.is_visible("Finished"))
+    expect tab.texts(css(".board-bar p")) == [at_end]
+    tab.click("Standings")
+    expect tab.texts(css(".winner-banner")).join("") == banner
+    tab.click("Pools")
+    expect tab.is_visible("See who won") == (count > 0)
+  })
+}
+
 test "with other points and more players than fit a page, everyone is scored"
     with scenarios, test_tabs {
   set_time_limit(2m)
