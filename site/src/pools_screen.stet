@@ -49,7 +49,7 @@ view PoolCard(pool: Pool) {
 }
 
 fn next_step(pool: Pool) -> Literal {
-  if bracket.is_complete(pool.results) { return "See who won" }
+  if bracket.is_complete(pool.results) and not pool.entrants.is_empty() { return "See who won" }
   if pool.is_locked { return "See the standings" }
   if pool.is_entered { "You're in. Review your picks" } else { "Fill in your bracket" }
 }

@@ -61,6 +61,7 @@ view WhatIf(pool: Pool, players: List<Player>) {
 
 fn summary(outcome: Standings) -> Text {
   names = outcome.rows.filter(row => row.ways > 0).map(row => row.player.name)
+  if names.is_empty() { return "There's nobody to win." }
   if names is [only] { return "{only} would win." }
   who = if 1 < names.size <= 3 { locale.list(names) } else { "{names.size} players" }
   if outcome.is_final() { "{who} would share the win." } else { "{who} could still finish first." }
