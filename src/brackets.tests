@@ -134,3 +134,22 @@ test "a bracket is saved whatever the network does" with scenarios, test_tabs {
     expect saved_picks(ann, id) == picks("BCEH BH B")
   })
 }
+
+test "a player who changes their mind during a save keeps their latest pick"
+    with scenarios, test_tabs {
+  play(() => {
+    (_, id) = open_cup()
+    ann = entered("ann", id, "ACEG AE A")
+    tab = ann.open_tab("/pools/{id}")
+    tab.click("Eels in Final")
+    tab.set_network(:late_request(3s))
+    tab.click("Save bracket")
+    tab.click("Ants in Final")
+    expect not tab.is_visible("Your bracket is saved and sealed.")
+
+    wait(10s)
+    expect tab.texts(css(".champion strong")) == ["Ants"]
+    tab.click("Save bracket")
+    expect saved_picks(ann, id) == picks("ACEG AE A")
+  })
+}
