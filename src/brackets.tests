@@ -153,3 +153,60 @@ test "a player who changes their mind during a save keeps their latest pick"
     expect saved_picks(ann, id) == picks("ACEG AE A")
   })
 }
+
+// Each of these leaves "ACEG AE A" complete.
+table Press | target: Str {
+  ants      | "Ants in Final"
+  eels      | "Eels in Final"
+  cats      | "Cats in Quarterfinal 2"
+  dogs      | "Dogs in Quarterfinal 2"
+  discard   | "Discard changes"
+}
+
+type SavedChange = save | withdrawal | save_elsewhere
+
+// What `shown_winners` gives for the bracket that's saved.
+fn saved_winners(player: TestClient, id: Str) -> Text {
+  Sheet { teams, scoring: _, picks: saved } = player.send(Server.brackets.sheet(id))
+  (saved else return "").filter_map(team => team).map(team => Text(teams[team])).join(" ")
+}
+
+test "while the saved bracket changes, no press is lost, and only what's saved is called saved" (
+  change: SavedChange,
+  is_reply_late: Bool,
+  presses: [Press; 2],
+) with scenarios, test_tabs {
+  set_time_limit(5m)
+  play(() => {
+    (_, id) = open_cup()
+    ann = entered("ann", id, "ACEG AE A")
+    tab = ann.open_tab("/pools/{id}")
+    if change is not :withdrawal { tab.click("Eels in Final") }
+    if change is not :save_elsewhere {
+      tab.set_network(if is_reply_late { :late_reply(3s) } else { :late_request(3s) })
+    }
+
+    match change {
+      :save => tab.click("Save bracket")
+      :withdrawal => {
+        tab.click("Withdraw")
+        tab.click("Withdraw it")
+      }
+      :save_elsewhere => ann.send(saving(ann, id, "ACEG AE E"))
+    }
+
+    var wanted = if change is :withdrawal { "" } else { shown_winners(tab) }
+    for press in presses {
+      if not tab.is_visible(press.target) { continue }
+      tab.click(press.target)
+      wanted = shown_winners(tab)
+    }
+
+    wait(10s)
+    expect shown_winners(tab) == wanted
+    is_sealed = wanted != "" and wanted == saved_winners(ann, id)
+    expect tab.is_visible("Your bracket is saved and sealed.") == is_sealed
+    tab.click("Pools")
+    expect tab.browser_messages().is_empty() == (wanted == saved_winners(ann, id))
+  })
+}
