@@ -199,7 +199,8 @@ test "while the saved bracket changes, no press is lost, and only what's saved i
     for press in presses {
       if not tab.is_visible(press.target) { continue }
       tab.click(press.target)
-      wanted = shown_winners(tab)
+      is_giving_way = press is :discard and change is :save_elsewhere
+      wanted = if is_giving_way { saved_winners(ann, id) } else { shown_winners(tab) }
     }
 
     wait(10s)

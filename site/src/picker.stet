@@ -7,22 +7,24 @@ import ../../src/brackets { Sheet }
 import ../../src/pools { Pool }
 import ./board { Board }
 
-// `unsaved` has the picks on the screen, whenever those differ from what's saved.
+// `unsaved` has the picks on the screen, from the first press until they're saved or discarded.
 pub view Picker(pool: Pool, sheet: Sheet, edit unsaved: Winners?) {
   live saved: Winners = sheet.picks else bracket.undecided
   live picks = @unsaved else @saved
   live decision = calls.deciding_on(sheet)
 
+  // Meanwhile `saved` may be about to change, so picks that match it aren't safe yet.
+  live is_sending = save.running or withdraw.running
+  live has_changes = @unsaved is some(changed) and (changed != @saved or @is_sending)
+
   task protect_unsaved_picks {
-    run while @unsaved is not none
+    run while @has_changes
 
     await router.ask_before_leaving("Leave without saving your picks?")
   }
 
-  fn pick(game: Game, team: Team) {
-    changed = bracket.with_winner(@picks, game, team)
-    @unsaved = if changed == @saved { none } else { changed }
-  }
+  fn pick(game: Game, team: Team) { @unsaved = bracket.with_winner(@picks, game, team) }
+  fn discard() { @unsaved = if @is_sending { @saved } else { none } }
 
   action save() {
     skip if running
@@ -44,8 +46,8 @@ pub view Picker(pool: Pool, sheet: Sheet, edit unsaved: Winners?) {
       accept: "Withdraw it",
       is_destructive: true,
     ) {
-      await Server.brackets.withdraw(pool.id, @decision.seen)
       @unsaved = none
+      await Server.brackets.withdraw(pool.id, @decision.seen)
     }
   }
 
@@ -62,16 +64,16 @@ pub view Picker(pool: Pool, sheet: Sheet, edit unsaved: Winners?) {
     on.choose={pick(value.0, value.1)}
   />
   <div class="board-bar row">
-    <Progress picks={@picks} is_saved={sheet.picks is not none and @unsaved is none}/>
+    <Progress picks={@picks} is_saved={sheet.picks is not none and not @has_changes}/>
     <div class="row end">
-      if @unsaved is not none {
-        <button class="ghost" on.click={@unsaved = none}>"Discard changes"</button>
+      if @has_changes {
+        <button class="ghost" on.click={discard()}>"Discard changes"</button>
       } else if sheet.picks is not none {
         <button class="ghost" on.click={withdraw()}>"Withdraw"</button>
       }
       <button
         class="primary"
-        disabled={@unsaved is none or not bracket.is_complete(@picks)}
+        disabled={not @has_changes or not bracket.is_complete(@picks)}
         on.click={save()}
       >
         "Save bracket"

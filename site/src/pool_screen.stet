@@ -24,7 +24,7 @@ view PoolScreen(id: Text) at "/pools/{id}" in PoolLayout {
     </p>
   }
   if not @pool.is_locked {
-    <Picker pool={@pool} sheet={@sheet} unsaved={edit @unsaved}/>
+    <Picker key={id} pool={@pool} sheet={@sheet} unsaved={edit @unsaved}/>
     <Entrants pool={@pool}/>
     return
   }
