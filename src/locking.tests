@@ -46,6 +46,29 @@ test "only an organizer locks a pool, once, with the brackets that they were sho
   })
 }
 
+test "a screen that's behind can't lock out a player whom it shows as entered"
+    with scenarios, test_tabs {
+  play(() => {
+    (admin, id) = open_cup()
+    ann = entered("ann", id, "ACEG AE A")
+    office = admin.open_tab("/pools/{id}")
+    office.set_network(:offline)
+    ann.send(withdrawing(ann, id))
+    _ = entered("bo", id, "BDFH DH H")
+    expect office.texts(css(".entrants .name")) == ["ann"]
+    office.click("Lock entries")
+    office.click("Lock and reveal")
+    office.set_network(:ok)
+    wait(20s)
+    expect not ann.send(Server.pools.one(id)).is_locked
+
+    expect office.texts(css(".entrants .name")) == ["bo"]
+    office.click("Lock entries")
+    office.click("Lock and reveal")
+    expect ann.send(Server.pools.one(id)).is_locked
+  })
+}
+
 test "a save that races the lock counts just if the player is told that it was saved" (
   delays: [Delay; 5],
 ) with scenarios {
