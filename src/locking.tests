@@ -7,7 +7,7 @@ import ../share/setup { Setup }
 import ./account { joined }
 import ./brackets { entered, saved_picks, saving, withdrawing }
 import ./main { Delay, play, race }
-import ./organizing { cup, open_cup }
+import ./organizing { cup, deleting_now, open_cup }
 import ./pools
 
 pub fn locking_now(organizer: TestClient, id: Str) -> ExportCall<()> {
@@ -67,6 +67,37 @@ test "a screen that's behind can't lock out a player whom it shows as entered"
     office.click("Lock and reveal")
     expect ann.send(Server.pools.one(id)).is_locked
   })
+}
+
+test "a pool is only locked or deleted with the very players that the organizer saw"
+    with scenarios {
+  set_time_limit(2m)
+  choices = [[false, false], [false, true], [true, false], [true, true]]
+  (were_in, are_in, is_locking) = (each(choices), each(choices), each(false, true))
+  play(() => {
+    (admin, id) = open_cup()
+    admin.send(saving(admin, id, "ACEG AE A"))
+    players = ["ann", "bo"].map(name => {
+      player = joined(name)
+      _ = player.send(Server.account.rename(calls.Edit.of(name, "Sam")))  // Names won't do.
+      player
+    })
+
+    set_entered(players, id, were_in)
+    decision = if is_locking { locking_now(admin, id) } else { deleting_now(admin, id) }
+    set_entered(players, id, are_in)
+    if were_in == are_in {
+      admin.send(decision)
+    } else {
+      expect admin.send(decision) fails e and e.code == "changed_elsewhere"
+    }
+  })
+}
+
+fn set_entered(players: [TestClient], id: Str, are_in: [Bool]) {
+  for i, player in players {
+    player.send(if are_in[i] { saving(player, id, "ACEG AE A") } else { withdrawing(player, id) })
+  }
 }
 
 test "a save that races the lock counts just if the player is told that it was saved" (

@@ -1,3 +1,4 @@
+import calls { ExportCall }
 import test_tabs { BrowserTab, css, open_blank_tab }
 import time
 import server/scenarios { TestClient, anonymous, becomes_true, kill, start, wait }
@@ -17,6 +18,10 @@ pub fn open_cup(setup: Setup = cup) -> (TestClient, Text) {
   admin = signed_in("admin")
   id = admin.send(Server.organizing.create(setup))
   (admin, id)
+}
+
+pub fn deleting_now(organizer: TestClient, id: Str) -> ExportCall<()> {
+  Server.organizing.delete(id, Seen.of(Int(organizer.send(Server.pools.one(id)).entrants.size)))
 }
 
 fn fill_in(tab: BrowserTab, setup: Setup) {
