@@ -8,7 +8,7 @@ import ./brackets { entered, saving, withdrawing }
 import ./locking { locking_now }
 import ./main { play }
 import ./organizing { cup, open_cup }
-import ./people { invited }
+import ./people { id_of, invited }
 import ./results { post_all, posting }
 
 // This fails if a user can see or change what's another's, or use what's only for staff. It finds
@@ -66,6 +66,8 @@ test "before the lock, not even an admin can tell what a player has picked" with
     admin.send(locking_now(admin, other_id))
     admin.send(posting(admin, other_id, 0, 0))
     _ = invited("cy")  // A visitor sets a password.
+    admin.send(Server.people.invite("Di", "di@example.com", :player))
+    admin.send(Server.people.withdraw(id_of(admin, "di")))
   })
 }
 
@@ -91,7 +93,7 @@ fn set_up_users(name: Str) -> Customer {
   })))
 
   (_, locked_id) = open_cup()
-  user.send(saving(user, locked_id, "BDFH DH H"))
+  for player in [copy user, copy leaver] { player.send(saving(player, locked_id, "BDFH DH H")) }
   admin.send(locking_now(admin, locked_id))
   post_all(admin, locked_id, "A... .. .")
   Customer {

@@ -3,24 +3,24 @@ import calls { Seen }
 import server/backend { Staff, Tx }
 import server/jobs
 import ./access
+import ./pools { Roster }
 import ./state { database, State }
 
-// `seen` is how many brackets the organizer was told they'd be locking in.
-export mutation lock(_: Staff, edit db: State, edit tx: Tx, id: Text, seen: Seen<Int>) {
+export mutation lock(_: Staff, edit db: State, edit tx: Tx, id: Text, seen: Seen<Roster>) {
   claim succeeds
     == ((old db).is_open(id, tx.now)
-      and 0 < seen.value
-      and seen.value == (old db).entries.count_in(:under(id)))
+      and not seen.value.player_ids.is_empty()
+      and seen.value.player_ids == access.entrants(old db, id))
   claim if succeeds { has_locked(old db, db, id, tx.now) }
 
   var pool = access.open_pool(db, id, tx.now, "This pool is already locked.")
-  count = access.entrants(db, id).size
-  if count == 0 {
+  player_ids = access.entrants(db, id)
+  if player_ids.is_empty() {
     fail calls.invalid("Nobody has entered yet, so there's nothing to lock.")
   }
 
   seen.check_unchanged(
-    count,
+    Roster { player_ids },
     "Someone has just entered or withdrawn. Check who's in, and try again.",
   )
   pool.locked_at = tx.now

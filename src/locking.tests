@@ -11,7 +11,7 @@ import ./organizing { cup, deleting_now, open_cup }
 import ./pools
 
 pub fn locking_now(organizer: TestClient, id: Str) -> ExportCall<()> {
-  Server.locking.lock(id, Seen.of(Int(organizer.send(Server.pools.one(id)).entrants.size)))
+  Server.locking.lock(id, Seen.of(organizer.send(Server.pools.one(id)).roster))
 }
 
 const too_late = "This pool is locked, so brackets can't be entered, changed or withdrawn."

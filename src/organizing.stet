@@ -4,6 +4,7 @@ import unicode
 import server/backend { Staff, Tx }
 import ../share/setup { Setup, TeamNames }
 import ./access
+import ./pools { Roster }
 import ./state { Pool, State }
 
 // Returns the new pool's id.
@@ -38,8 +39,14 @@ export mutation update(
   setup
 }
 
-// `seen` is how many brackets the organizer was told would go with the pool.
-export mutation delete(_: Staff, edit db: State, edit tx: Tx, id: Text, seen: Seen<Int>) {
+export mutation delete(_: Staff, edit db: State, edit tx: Tx, id: Text, seen: Seen<Roster>) {
+  // No bracket goes that the organizer didn't know of.
+  claim if succeeds {
+    every player_id: Text {
+      if (old db).entries.has((id, player_id)) { seen.value.player_ids.has(player_id) }
+    }
+  }
+
   claim if succeeds {
     not db.pools.has(id) and db.pools.differs_only_at((old db).pools, id)
   }
@@ -54,11 +61,10 @@ export mutation delete(_: Staff, edit db: State, edit tx: Tx, id: Text, seen: Se
     }
   }
 
-  count = db.entries.count_under(id)
-  if count > 0 {
+  if db.entries.count_under(id) > 0 {
     _ = access.open_pool(db, id, tx.now, "This pool is locked, so its brackets can't be deleted.")
     seen.check_unchanged(
-      count,
+      Roster { player_ids: access.entrants(db, id) },
       "Someone has just entered or withdrawn. Check who's in, and try again.",
     )
   }

@@ -21,7 +21,7 @@ pub fn open_cup(setup: Setup = cup) -> (TestClient, Text) {
 }
 
 pub fn deleting_now(organizer: TestClient, id: Str) -> ExportCall<()> {
-  Server.organizing.delete(id, Seen.of(Int(organizer.send(Server.pools.one(id)).entrants.size)))
+  Server.organizing.delete(id, Seen.of(organizer.send(Server.pools.one(id)).roster))
 }
 
 fn fill_in(tab: BrowserTab, setup: Setup) {
@@ -122,7 +122,7 @@ test "deleting a pool takes its brackets, and no other pool's" with scenarios, t
     ((admin, id), (_, other_id)) = (open_cup(), open_cup(Setup { ..cup, title: "Fall Cup" }))
     ann = entered("ann", id, "ACEG AE A")
     ann.send(saving(ann, other_id, "ACEG AE A"))
-    expect admin.send(Server.organizing.delete(id, Seen.of(0))) fails e
+    expect admin.send(Server.organizing.delete(id, Seen.of(Roster { player_ids: [] }))) fails e
       and e.code == "changed_elsewhere"
     (office, tab) = (admin.open_tab("/pools/{id}"), ann.open_tab("/pools/{id}"))
     office.click("Delete")
@@ -138,7 +138,7 @@ test "a player can't edit or delete a pool, and nobody can once it's locked" wit
     (admin, id) = open_cup()
     ann = entered("ann", id, "ACEG AE A")
     editing = Server.organizing.update(id, Edit.of(cup, Setup { ..cup, scoring: :steep }))
-    deleting = Server.organizing.delete(id, Seen.of(1))
+    deleting = deleting_now(admin, id)
     expect ann.send(editing) fails e and e.kind is :forbidden
     expect ann.send(deleting) fails e and e.kind is :forbidden
     admin.send(locking_now(admin, id))
@@ -151,7 +151,7 @@ test "a pool that reached its deadline with nobody in it can be deleted" with sc
   play(() => {
     (admin, id) = open_cup(Setup { ..cup, deadline: Clock.now() + 1m })
     wait(2m)
-    admin.send(Server.organizing.delete(id, Seen.of(0)))
+    admin.send(Server.organizing.delete(id, Seen.of(Roster { player_ids: [] })))
     expect admin.send(Server.pools.list()).is_empty()
   })
 }

@@ -8,11 +8,16 @@ import ./access
 import ./account
 import ./state { State }
 
+// Who has entered. An organizer sends it back to lock or delete the pool, which is refused if it
+// has changed.
+pub data Roster { player_ids: List<Text> }
+
 // `entrants` has the names of those who have entered, in alphabetical order.
 pub data Pool {
   key id: Text,
   setup: Setup,
   entrants: List<Text>,
+  roster: Roster,
   is_entered: Bool,
   is_locked: Bool,
   results: Winners,
@@ -24,6 +29,7 @@ fn shown(db: State, user: User, id: Str, saved: state.Pool) -> Pool {
     id,
     setup: saved.setup,
     entrants: sorted_names(db, player_ids),
+    roster: Roster { player_ids },
     is_entered: player_ids.has(user.id),
     is_locked: saved.is_locked(),
     results: saved.results(),

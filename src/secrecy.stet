@@ -10,7 +10,7 @@ import ./account
 import ./brackets { Sheet }
 import ./locking
 import ./organizing
-import ./pools { Pool }
+import ./pools { Pool, Roster }
 import ./results { HistoryItem }
 import ./state { State }
 
@@ -175,11 +175,12 @@ pub fn Worlds.deleting_does_not_tell(
   self,
   staff: Staff,
   id: Text,
-  seen: Seen<Int>,
+  seen: Seen<Roster>,
 ) -> ProofOnly<Bool> fails nothing {
   claim result
 
   proof same_count(self, id)
+  proof same_entrants(self, id)
   @end_alike((db, tx) => organizing.delete(staff, edit db, edit tx, id, seen))
 }
 
@@ -187,7 +188,7 @@ pub fn Worlds.locking_does_not_tell(
   self,
   staff: Staff,
   id: Text,
-  seen: Seen<Int>,
+  seen: Seen<Roster>,
 ) -> ProofOnly<Bool> fails nothing {
   claim result
 

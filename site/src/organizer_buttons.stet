@@ -8,8 +8,8 @@ import ../../src/organizing
 import ../../src/pools { Pool }
 
 pub view OrganizerButtons(pool: Pool) {
-  live count: Int = pool.entrants.size
-  live decision = calls.deciding_on(@count)
+  live count = pool.entrants.size
+  live decision = calls.deciding_on(pool.roster)
 
   action lock() {
     skip if running

@@ -24,7 +24,9 @@ pub view Picker(pool: Pool, sheet: Sheet, edit unsaved: Winners?) {
   }
 
   fn pick(game: Game, team: Team) { @unsaved = bracket.with_winner(@picks, game, team) }
-  fn discard() { @unsaved = if @is_sending { @saved } else { none } }
+  fn discard() {
+    @unsaved = if @is_sending { @saved } else { none }
+  }
 
   action save() {
     skip if running
