@@ -117,6 +117,28 @@ test "a team can be renamed but not moved, and those who have entered are told"
   })
 }
 
+// The call that gives the first teams in the draw these names.
+fn renaming(organizer: TestClient, id: Str, names: List<setup.TeamName>) -> ExportCall<Setup> {
+  was = organizer.send(Server.pools.one(id)).setup
+  Server.organizing.update(id, Edit.of(was, Setup {
+    ..was,
+    teams: names + was.teams[names.size..],
+  }))
+}
+
+test "two teams can't be swapped by way of other names" with scenarios {
+  play(() => {
+    (admin, id) = open_cup()
+    _ = entered("ann", id, "ACEG AE A")
+    _ = admin.send(renaming(admin, id, ["One", "Two"]))
+    kill()
+    start([])
+    expect admin.send(renaming(admin, id, ["Bees", "Ants"])) fails e
+      and e.message.contains("“Bees” can't move")
+    expect admin.send(renaming(admin, id, ["Ants", "Bees"])) == cup
+  })
+}
+
 test "deleting a pool takes its brackets, and no other pool's" with scenarios, test_tabs {
   play(() => {
     ((admin, id), (_, other_id)) = (open_cup(), open_cup(Setup { ..cup, title: "Fall Cup" }))
