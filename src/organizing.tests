@@ -1,9 +1,10 @@
 import calls { ExportCall }
+import random
 import test_tabs { BrowserTab, css, open_blank_tab }
 import time
 import server/scenarios { TestClient, anonymous, becomes_true, kill, start, wait }
 import ./account { joined, sign_in_by_form, signed_in }
-import ./brackets { entered, saved_picks, saving }
+import ./brackets { entered, saved_picks, saving, withdrawing }
 import ./locking { locking_now }
 import ./main { play }
 import ./pools
@@ -136,6 +137,39 @@ test "two teams can't be swapped by way of other names" with scenarios {
     expect admin.send(renaming(admin, id, ["Bees", "Ants"])) fails e
       and e.message.contains("“Bees” can't move")
     expect admin.send(renaming(admin, id, ["Ants", "Bees"])) == cup
+  })
+}
+
+test "no run of edits moves a team from under a saved bracket" (seed: u64) with scenarios {
+  set_time_limit(5m)
+  play(() => {
+    ((admin, id), ann) = (open_cup(), joined("ann"))
+    names: List<setup.TeamName> = ["Ants", "Bees", "Moths", "Wasps"]
+    var rng = random.new(seed), teams = cup.teams, draws: List<TeamNames> = [cup.teams]
+    var picked_from: TeamNames? = none
+    for _ in 0..30 {
+      if rng.below(4) == 0 {
+        is_in = rng.below(4) > 0
+        ann.send(if is_in { saving(ann, id, "ACEG AE A") } else { withdrawing(ann, id) })
+        picked_from = if is_in { teams } else { none }
+      }
+
+      (top, bottom) = (names[rng.below(4)], names[rng.below(4)])
+      teams = admin.send(renaming(admin, id, [top, bottom])).teams catch _ {
+        // A refusal needs a reason.
+        has_moved = draws.any(draw => draw[1] == top or draw[0] == bottom)
+        expect top == bottom or (picked_from is not none and has_moved)
+        continue
+      }
+
+      if picked_from is some(hers) {
+        expect teams[0] != hers[1] and teams[1] != hers[0]
+      } else {
+        draws.clear()
+      }
+
+      draws.push(teams)
+    }
   })
 }
 
