@@ -33,7 +33,15 @@ export mutation update(
   var pool = access.open_pool(db, id, tx.now, "This pool is locked, so it can't be edited.")
   setup = change.over(pool.setup)
   check_setup(setup, tx.now)
-  if db.entries.count_under(id) > 0 { check_none_moved(pool.setup.teams, setup.teams) }
+
+  // A bracket may have been picked from any of these draws, and not just the latest.
+  if db.entries.count_under(id) == 0 {
+    pool.earlier_draws = []
+  } else if not pool.earlier_draws.has(pool.setup.teams) {
+    pool.earlier_draws.push(pool.setup.teams)
+  }
+
+  check_none_moved(pool.earlier_draws, setup.teams)
   pool.setup = setup
   db.pools.put(id, pool)
   setup
@@ -80,10 +88,11 @@ export mutation delete(_: Staff, edit db: State, edit tx: Tx, id: Text, seen: Se
 }
 
 // Picks belong to places in the draw, so moving a team would hand its backers another one.
-fn check_none_moved(before: TeamNames, after: TeamNames) {
-  old_keys = before.map(name => unicode.name_key(name))
-  for team, name in after {
-    if old_keys.find(unicode.name_key(name)) is some(place) and place != team {
+fn check_none_moved(earlier_draws: [TeamNames], teams: TeamNames) {
+  earlier_keys = earlier_draws.map(draw => draw.map(name => unicode.name_key(name)))
+  for team, name in teams {
+    key = unicode.name_key(name)
+    if earlier_keys.any(keys => keys.find(key) is some(place) and place != team) {
       fail calls.invalid(
         "Brackets are already in, so “{name}” can't move to another place in the draw."
       )

@@ -5,7 +5,7 @@ import server/private_rows { Private }
 import server/saved_state
 import server/store
 import ../share/bracket { Bracket, Winners }
-import ../share/setup { Setup }
+import ../share/setup { Setup, TeamNames }
 import ./pool_rules
 import ./roles { Role }
 
@@ -18,7 +18,14 @@ pub data Posting { at: Moment, organizer_id: Text, results: Winners }
 
 // The results are only kept in the history, so none can change unrecorded. Scores aren't kept at
 // all, so none can be left behind by a correction.
-pub data Pool { setup: Setup, locked_at: Moment? = none, history: List<Posting> = [] }
+pub data Pool {
+  setup: Setup,
+  locked_at: Moment? = none,
+  history: List<Posting> = [],
+
+  // The teams as they stood before each edit that was made with brackets in.
+  earlier_draws: List<TeamNames> = [],
+}
 
 pub fn Pool.results(self) -> Winners {
   claim if @history.is_empty() {
