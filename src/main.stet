@@ -13,6 +13,7 @@ import server/http
 import server/private_rows
 import server/saved_state
 import ./access
+import ./brackets
 import ./people
 import ./routes
 import ./secrecy  // so that it's proved
@@ -20,6 +21,10 @@ import ./state { database }
 
 // Only access.entry can look inside a saved bracket.
 claim never uses private_rows.read_as except [access.entry]
+claim never uses private_rows.Private.read_for_index
+
+// There are only 128 brackets, so code that could seal a guess could find a saved one with `==`.
+claim never uses private_rows.Private.new except [brackets.save]
 
 fn main() {
   system.private_file_modes()  // so that this machine's other users can't read what it saves
