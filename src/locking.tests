@@ -193,6 +193,20 @@ test "a pool locks at its deadline, even if the server is down then" with scenar
   })
 }
 
+test "a pool locks at its deadline as that was last edited" with scenarios {
+  play(() => {
+    (admin, id) = open_cup(Setup { ..cup, deadline: Clock.now() + 2h })
+    was = admin.send(Server.pools.one(id)).setup
+    hours = each(some(1), some(3), none)
+    edited = Setup { ..was, deadline: hours.map(count => Clock.now() + 1h * count) }
+    _ = admin.send(Server.organizing.update(id, calls.Edit.of(was, edited)))
+    for hour in 1..=3 {
+      wait(61m)
+      expect admin.send(Server.pools.one(id)).is_locked == (hours is some(due) and due <= hour)
+    }
+  })
+}
+
 // A scene's job is never late, so this calls the mutation itself.
 test "a bracket is saved up to the deadline and not at it, though nothing has locked the pool" {
   (deadline, lateness) = (Moment.epoch() + 1h, each(-1ms, 0ms, 1ms))

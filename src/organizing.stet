@@ -13,6 +13,9 @@ export mutation create(_: Staff, edit db: State, edit tx: Tx, setup: Setup) -> T
     db.pools.row(result) == Pool { setup } and db.is_open(result, tx.now)
   }
 
+  claim if succeeds { db.pools.differs_only_at((old db).pools, result) }
+  claim identical(db.entries, (old db).entries)
+
   check_setup(setup, tx.now)
   id = tx.new_id()
   db.pools.insert(id, Pool { setup })
@@ -29,6 +32,7 @@ export mutation update(
   // So a deadline that has passed can't be put off, even if its pool is yet to be locked.
   claim if succeeds { (old db).is_open(id, tx.now) and db.is_open(id, tx.now) }
   claim if succeeds { db.pools.row(id)?.setup == result }
+  claim db.pools.differs_only_at((old db).pools, id) and identical(db.entries, (old db).entries)
 
   var pool = access.open_pool(db, id, tx.now, "This pool is locked, so it can't be edited.")
   setup = change.over(pool.setup)
