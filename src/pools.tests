@@ -7,6 +7,7 @@
 //     cy   BDEG DG G    2     2      2      4      8*     2      2      4      8*
 //     di   ADEG AE A    3    11      7      9      5      5      5      3      3
 //     ed   BDEH BE E    1     3      7      1      1      3      7*     1      1
+import calls
 import test_tabs { BrowserTab, css }
 import server/scenarios { TestClient, becomes_true, kill, start }
 import ./account { signed_in }
@@ -319,5 +320,25 @@ test "the newest pool is listed first, and each has its own entrants" with scena
     expect tab.texts(css(".pool-status > :last-child")) == ["0 brackets", "3 brackets"]
     tab.click("Spring Cup")
     expect tab.texts(css(".entrants .name")) == ["ann", "Bo", "cy"]
+  })
+}
+
+// This needs a layout, so it only runs with `stet test --browser`.
+test "the longest names don't widen any screen of a pool on a phone" with scenarios, test_tabs {
+  test_tabs.browser_only()
+  play(() => {
+    teams = cup.teams.map(name => setup.TeamName(name.pad_end(30, fill: 'W')))
+    (admin, id) = open_cup(Setup { ..cup, title: "W".repeat(60), teams })
+    _ = admin.send(Server.account.rename(calls.Edit.of("Admin", "W".repeat(100))))
+    admin.send(saving(admin, id, "ACEG AE A"))
+    tab = admin.open_tab("/pools/{id}")
+    tab.resize(390, 800)
+    expect not tab.overflows_horizontally(css("html"))
+
+    admin.send(locking_now(admin, id))
+    post_all(admin, id, "AD.. .. .")
+    player_id = admin.send(Server.pools.players(id))[0].id
+    tab.visit("/pools/{id}{each("", "/what-if", "/results", "/players/{player_id}")}")
+    expect not tab.overflows_horizontally(css("html"))
   })
 }
