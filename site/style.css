@@ -6,7 +6,7 @@
 
 h1 { font-weight: 800; letter-spacing: -0.02em }
 hgroup > p { max-width: 60rem }
-h1, h2 { overflow-wrap: anywhere }
+h1, h2, p { overflow-wrap: anywhere }
 
 /* Signing in */
 .masthead { display: grid; justify-items: center; gap: 0.25rem; margin-top: 6vh; text-align: center }
