@@ -7,8 +7,10 @@ The spec is silent on these. Each has the answer that the app gives today.
 - **Can a lock be undone?** No. Everyone has seen the brackets by then.
 - **Is there a tiebreaker?** No. Players on equal points share a place, and can share the win.
 - **What does a correction do to later results?** It takes back the later wins of the team that turns out to have lost. The other results stand.
-- **Can a team be renamed once brackets are in?** Yes, until the lock, to fix a spelling or name a replacement. Picks stay with that place in the draw, and each player is told what has changed since they saved.
-- **Who counts as a coworker?** Anyone who can reach the server and confirms an email address. share/joining.stet can make it invitation only.
+- **Can a team be renamed once brackets are in?** Yes, until the lock, to fix a spelling or name a replacement. Picks stay with that place in the draw, and each player is told what has changed since they saved. The app can't tell a replacement from a new spelling, even one with just an extra space. So an organizer could still swap two teams that way, or change the points, and lock at once. The alternative is to freeze both at the first bracket.
+- **Who counts as a coworker?** Anyone who can reach the server and confirms an email address. So one person can enter many brackets, as ann@ and ann+2@. share/joining.stet can make it invitation only.
+- **Can an organizer strike out a bracket?** No. One from a disabled account stays in its pool, and can win. The alternative is to drop it if the account is disabled before the lock.
+- **Must people's names differ?** No, and anyone can change theirs at any time. So two Sams look alike in the standings, and an organizer who takes a coworker's name has their past postings shown under it. The alternative is unique names that only an admin changes.
 
 ## Rules that always hold
 
@@ -30,7 +32,7 @@ The spec is silent on these. Each has the answer that the app gives today.
 ### Results and scores
 - Only an organizer changes a pool, except that it locks by itself at its deadline.
 - No result is posted before the lock, and a game is only won by a team that's in it.
-- Every change to the results is in the pool's history, with who made it and when. Nobody can rewrite that.
+- Every change to the results is in the pool's history, with the account that made it and when. Nobody can rewrite that, though the account is shown by its present name.
 - A correct pick earns more in each later round.
 - Scores always follow from the results as they stand, so a correction rescores everyone.
 - Every entrant is in the standings once, and my place is one more than the number of players ahead of me.
@@ -40,12 +42,12 @@ The spec is silent on these. Each has the answer that the app gives today.
 
 ## Other rules
 - An organizer can't lock a pool that nobody has entered.
+- A pool with brackets isn't locked or deleted if its entrants aren't those that the organizer saw. They're told, and can press again.
 - A deadline is optional, and has to be in the future when it's set.
-- A pool's teams have different names, whatever their case. Once a bracket is in, an edit can't move a team to another place in the draw.
+- A pool's teams have different names, whatever their case. Once a bracket is in, a name that has had one place in the draw can't be given to another, however many edits that takes. An edit with no brackets in starts afresh.
 - A bracket isn't saved or withdrawn if the teams, the points or the saved bracket have changed since the player saw them. They're told, and can press again.
 - A game's result can be posted once both of its teams are known, and can be taken back at any time. A later result that doesn't depend on it stays.
-- Picks count only once all seven are made and saved. A player is asked before leaving unsaved picks, and is told if the pool locks on them.
+- Picks count only once all seven are made and saved. Those made while a save is on its way stay on the screen, unsaved. A player is asked before leaving unsaved picks, and is told if the pool locks on them.
 - A pool's points are 1, 2 and 4 by round, or 2, 3 and 4, or 1, 3 and 9. A pick is correct if that team wins that game, whoever it beats.
 - "Ways to finish first" counts outcomes, ties included. It isn't a probability.
-- A disabled player's brackets stay in their pools.
 - "What if?" saves nothing, and starts over whenever a real result changes.

@@ -10,7 +10,7 @@ Open http://127.0.0.1:8081, sign in with those, and press **New pool**. Coworker
 
 On the People screen, admins make others organizers or admins, and can demote or disable each other. To allow only invited people, change share/joining.stet.
 
-`stet prove` proves the claims, and `stet test` runs the tests. The tests and `--watch` need Node 22.15 or later. After changing a saved type, run `stet accept`.
+`stet prove` proves the claims, and `stet test` runs the tests. One checks the layout on a phone, and only runs with `--browser`. The tests and `--watch` need Node 22.15 or later. After changing a saved type, run `stet accept`.
 
 ## What's proved
 
@@ -23,13 +23,14 @@ On the People screen, admins make others organizers or admins, and can demote or
 
 **For what the server accepts, saves and sends** (the claims on the exports in src/):
 - A bracket is saved or withdrawn exactly when its pool is open and the player's screen is up to date. A save keeps the picks that were sent, and changes nothing else.
-- A pool is locked by hand exactly when it's open and has as many brackets as the organizer saw, which is at least one. The deadline's job, given a pool, locks it exactly when it's overdue.
+- A pool is locked by hand exactly when it's open and has the very entrants that the organizer's screen sent, who are at least one. The deadline's job, given a pool, locks it exactly when it's overdue.
+- Starting, editing or deleting a pool changes no other pool. One isn't deleted with an entrant whom the organizer's screen left out.
 - A result is posted, corrected or taken back exactly when the pool is locked, the organizer's screen is up to date, and any winner is one of the game's two known teams. The pool then has the corrected results.
-- A pool's screens are sent its own teams and points, and the results of its latest posting. The history lists every posting, with its organizer and time.
+- A pool's screens are sent its own teams and points, and the results of its latest posting. The history lists every posting, with its time and its organizer's present name.
 - Once a pool is locked, the page is sent each entrant once, with the picks that they saved. Before that it's sent none.
 
 **For sealed brackets** (src/access.stet and src/secrecy.stet):
-- One function can open a saved bracket, which the compiler checks. It gives the bracket that was asked for, to its player at any time, and to others exactly when the pool is locked.
+- One function can open a saved bracket, and no index can, which the compiler checks. It gives the bracket that was asked for, to its player at any time, and to others exactly when the pool is locked.
 - Until then, what's in that bracket makes no difference to anyone else's answer or refusal, from any query or mutation of pools, brackets or results. Nor does it to anything else that those mutations save.
 
 **For the code that works out the standings** from a pool's brackets and results (share/):
@@ -44,7 +45,8 @@ On the People screen, admins make others organizers or admins, and can demote or
 ### Where the proofs stop
 - They take the word of Stet's libraries for the store, for who is calling and for the time. A call that the app accepts can still fail there, as on a full disk.
 - They say nothing of a call that panics, or of how long one takes.
-- The proof about sealed brackets covers the calls that src/secrecy.stet lists, which leaves out those that manage accounts. Whoever can read the server's disk can read the brackets.
+- The proof about sealed brackets covers the calls that src/secrecy.stet lists, which leaves out those that manage accounts, and the deadline's job. test/secrecy.sh checks that it names every other export. Code outside that proof could tell whether two saved brackets are the same. Whoever can read the server's disk can read the brackets.
+- A bracket names places in the draw, so the proofs that it doesn't change say nothing of what the teams are called before the lock.
 - What's proved of the standings holds for the results as they stand. A correction can undo a clinch or an elimination.
 - The server's claims end at its replies, and those in share/ begin at their arguments. The page joins the two, so that link in "a correction rescores everyone" is only tested.
 
@@ -58,7 +60,8 @@ On the People screen, admins make others organizers or admins, and can demote or
 - That the page passes the right brackets and results to the proved code, and shows its answers in the right words, after a correction too.
 - That no route at all hints at a sealed bracket, including those for accounts and any that are added. A test changes one player's picks and compares what an admin, a rival and a visitor are sent. Another does the same for email addresses.
 - That an impossible bracket is refused, and that the deadline's job runs on time.
-- When a pool may be started, edited or deleted, beyond the rules above, and that an edit saves what was typed.
+- When a pool may be started, edited or deleted, beyond the rules above, that an edit saves what was typed, and that no run of edits moves a team once brackets are in.
+- That the picker keeps a player's latest picks, and only calls them saved when they are.
 - What the list of pools shows, the names beside the brackets, and which games each item in the history says that it changed.
 - Which game feeds which in the draw, the counts of outcomes and ways to win, and that no need is already settled. These and the whole table of standings are compared with a separate, slow model.
 - People acting at once. A save is raced with the lock and with the deadline, a first entry with the lock, and two postings with each other. `stet test --thorough` runs each about 200 times, with varied delays and orders.
