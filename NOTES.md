@@ -3,13 +3,7 @@
 ## Open questions
 The spec is silent on these. Each has the answer that the app gives today.
 
-- **May an organizer play?** Yes. They can't see anyone else's bracket before the lock, and everyone sees each result that they post or correct.
-- **Can a lock be undone?** No. Everyone has seen the brackets by then.
-- **Is there a tiebreaker?** No. Players on equal points share a place, and can share the win.
-- **What does a correction do to later results?** It takes back the later wins of the team that turns out to have lost. The other results stand.
 - **Can a team be renamed once brackets are in?** Yes, until the lock, to fix a spelling or name a replacement. Picks stay with that place in the draw, and each player is told what has changed since they saved. The app can't tell a replacement from a new spelling, even one with just an extra space. So an organizer could still swap two teams that way, or change the points, and lock at once. The alternative is to freeze both at the first bracket.
-- **Who counts as a coworker?** Anyone who can reach the server and confirms an email address. So one person can enter many brackets, as ann@ and ann+2@. share/joining.stet can make it invitation only.
-- **Can an organizer strike out a bracket?** No. One from a disabled account stays in its pool, and can win. The alternative is to drop it if the account is disabled before the lock.
 - **Must people's names differ?** No, and anyone can change theirs at any time. So two Sams look alike in the standings, and an organizer who takes a coworker's name has their past postings shown under it. The alternative is unique names that only an admin changes.
 
 ## Rules that always hold
@@ -17,7 +11,7 @@ The spec is silent on these. Each has the answer that the app gives today.
 ### Who may see and do what
 - A **visitor** can join or sign in, and sees nothing of any pool.
 - A **player** sees every pool, who has entered it, its results and its history. They enter one bracket in each pool, and can change or withdraw it until the lock.
-- An **organizer** is a player who can also start, edit, lock and delete any pool, post and correct its results, and invite or disable players.
+- An **organizer** may play like anyone else, and can also start, edit, lock and delete any pool, post and correct its results, and invite or disable players.
 - An **admin** is an organizer who also gives out roles.
 - Only organizers and admins see email addresses.
 
@@ -25,22 +19,24 @@ The spec is silent on these. Each has the answer that the app gives today.
 - A bracket names a winner for all seven games, and only advances a team that it picked in the round before.
 - While a pool is open, a bracket that I save from an up-to-date screen is accepted, and has the picks that I sent.
 - Nobody sees my picks before the lock, not even an organizer or an admin. After it, every player does.
-- Nobody else can enter or change my bracket. It only goes if I withdraw it, or its pool is deleted before the lock.
+- Nobody else can enter or change my bracket. It only goes if I withdraw it, or its pool is deleted before the lock. So nobody can strike it out, and if my account is disabled, it stays and can win.
 - After the lock or the deadline, no bracket is added, changed or withdrawn, even from a screen left open.
-- A locked pool stays locked, and its teams and points stay as they were. It can only be deleted if nobody entered it.
+- A lock is final, and a locked pool's teams and points stay as they were. It can only be deleted if nobody entered it.
 
 ### Results and scores
 - Only an organizer changes a pool, except that it locks by itself at its deadline.
 - No result is posted before the lock, and a game is only won by a team that's in it.
 - Every change to the results is in the pool's history, with the account that made it and when. Nobody can rewrite that, though the account is shown by its present name.
+- A correction takes back only the later wins of the team that turns out to have lost.
 - A correct pick earns more in each later round.
 - Scores always follow from the results as they stand, so a correction rescores everyone.
-- Every entrant is in the standings once, and my place is one more than the number of players ahead of me.
+- Every entrant is in the standings once, and my place is one more than the number of players ahead of me. So equal points share a place, and can share the win.
 - I'm marked eliminated exactly when no remaining outcome puts me first or tied for first.
 - I'm told that I've clinched only if nobody can pass me, and that I've won only if nobody can draw level.
 - If I'm told that I can't do without a result, there's no way for me to finish first without it. No such result is left out, unless it follows from those that I'm told, and they're only called enough if they are.
 
 ## Other rules
+- Anyone who can reach the server and confirms an email address may join, unless share/joining.stet makes it invitation only.
 - An organizer can't lock a pool that nobody has entered.
 - A pool with brackets isn't locked or deleted if its entrants aren't those that the organizer saw. They're told, and can press again.
 - A deadline is optional, and has to be in the future when it's set.

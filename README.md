@@ -8,7 +8,9 @@ A prediction pool for an eight-team knockout. An organizer enters the teams, cow
 
 Open http://127.0.0.1:8081, sign in with those, and press **New pool**. Coworkers create their own accounts with a mailed code, which `stet run` prints. The server also starts with no settings, but nobody can start a pool until there's an admin.
 
-On the People screen, admins make others organizers or admins, and can demote or disable each other. To allow only invited people, change share/joining.stet.
+On the People screen, admins make others organizers or admins, and can demote or disable each other.
+
+Anyone who confirms an address may join, so one person can enter several times, as ann@ and ann+2@, and nobody can strike out a bracket. **Where there's a prize, make it invitation only,** by setting `anyone_may_join` to false in share/joining.stet.
 
 `stet prove` proves the claims, and `stet test` runs the tests. One checks the layout on a phone, and only runs with `--browser`. The tests and `--watch` need Node 22.15 or later. After changing a saved type, run `stet accept`.
 
