@@ -8,6 +8,7 @@ import ./brackets { entered, saved_picks, saving, withdrawing }
 import ./locking { locking_now }
 import ./main { play }
 import ./pools
+import ./results { post_all }
 
 pub const cup = Setup {
   title: "Spring Cup",
@@ -170,6 +171,58 @@ test "no run of edits moves a team from under a saved bracket" (seed: u64) with 
 
       draws.push(teams)
     }
+  })
+}
+
+const frozen = "Brackets are already in, so the teams and points can't change."
+
+// The call that an organizer's form would make now.
+fn editing_to(organizer: TestClient, id: Str, edited: Setup) -> ExportCall<Setup> {
+  Server.organizing.update(id, Edit.of(organizer.send(Server.pools.one(id)).setup, edited))
+}
+
+// The cup, with one team retyped.
+fn cup_with(team: Int, name: setup.TeamName) -> Setup {
+  var edited = cup
+  edited.teams[team] = name
+  edited
+}
+
+test "once a bracket is in, an edit of the teams is refused whole, but the rest can be edited"
+    with scenarios, test_tabs {
+  play(() => {
+    (admin, id) = open_cup()
+    ann = entered("ann", id, "ACEG AE A")
+    for edited in [
+      Setup { ..cup, teams: ["Bees.", "Ants.", "Cats", "Dogs", "Eels", "Foxes", "Goats", "Hawks"] },
+      cup_with(7, "hawks"),
+      Setup { ..cup_with(3, "Ducks"), title: "Fall Cup" },
+    ] {
+      expect admin.send(editing_to(admin, id, edited)) fails e and e.message == frozen
+      expect ann.send(Server.pools.one(id)).setup == cup
+    }
+
+    retitled = Setup { ..cup, title: "Fall Cup", deadline: time.parse("2027-03-05T09:00:00Z") }
+    _ = admin.send(editing_to(admin, id, retitled))
+    expect ann.send(Server.pools.one(id)).setup == retitled
+    admin.send(locking_now(admin, id))
+    expect ann.open_tab("/pools/{id}").texts(css(".standings .team")) == ["Ants"]
+  })
+}
+
+// With 1, 3 and 9, the organizer would win by 13 to 10.
+test "an organizer can't win by changing the points before the lock" with scenarios, test_tabs {
+  play(() => {
+    (admin, id) = open_cup()
+    ann = entered("ann", id, "ACEG AE E")
+    admin.send(saving(admin, id, "ADFH AH A"))
+    steeper = editing_to(admin, id, Setup { ..cup, scoring: :steep })
+    expect admin.send(steeper) fails e and e.message == frozen
+    admin.send(locking_now(admin, id))
+    post_all(admin, id, "ACEG AE A")
+    tab = ann.open_tab("/pools/{id}")
+    expect tab.is_visible("ann wins the pool with 8 points")
+    expect tab.texts(css(".standings .points")) == ["8", "7"]
   })
 }
 
