@@ -28,6 +28,16 @@ pub fn changes_brackets_in_time(before: State, after: State, now: Moment) -> Boo
   })
 }
 
+// A bracket only names places in the draw, so its pool's teams and points say what it means.
+pub fn keeps_what_brackets_mean(before: State, after: State) -> Bool {
+  after.pools.all_changes(before.pools, (id, old_pool, new_pool) => {
+    was = old_pool else return true
+    if after.entries.count_under(id) == 0 { return true }
+    pool = new_pool else return false
+    pool.setup.teams == was.setup.teams and pool.setup.scoring == was.setup.scoring
+  })
+}
+
 pub fn keeps_locks(before: State, after: State) -> Bool {
   after.pools.all_changes(before.pools, (id, old_pool, new_pool) => {
     was = old_pool else return true

@@ -129,6 +129,12 @@ pub State is saved_state.Stored {
     )
     proved require kept_brackets
 
+    kept_meaning = tx.keeps_rule(
+      "a pool keeps its teams and its points while it holds a bracket",
+      pool_rules.keeps_what_brackets_mean(before, after),
+    )
+    proved require kept_meaning
+
     kept_locks = tx.keeps_rule(
       "a locked pool keeps its lock, its teams and its points",
       pool_rules.keeps_locks(before, after),

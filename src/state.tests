@@ -65,6 +65,17 @@ test "no bracket changes after the lock or the deadline" {
   expect not is_allowed("ann", role, db => db.entries.remove(("locked", "ann")))
 }
 
+test "a pool keeps its teams and its points while it holds a bracket" {
+  role = Role.admin.rank()
+  changed = each(Setup { ..cup, teams: cup.teams.reversed() }, Setup { ..cup, scoring: :steep })
+  expect not is_allowed("bo", role, db => db.pools.put("open", Pool { setup: changed }))
+  expect not is_allowed("bo", role, db => db.pools.remove("open"))
+  expect is_allowed("bo", role, db => db.pools.put("due", Pool { setup: changed }))
+
+  retitled = Setup { ..cup, title: "Fall Cup", deadline: Moment.epoch() + 1h }
+  expect is_allowed("bo", role, db => db.pools.put("open", Pool { setup: retitled }))
+}
+
 test "a locked pool keeps its lock, its teams and its points" {
   changed = each(
     Pool { ..locked_cup, locked_at: none },
