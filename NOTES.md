@@ -3,7 +3,6 @@
 ## Open questions
 The spec is silent on these. Each has the answer that the app gives today.
 
-- **Can a team be renamed once brackets are in?** Yes, until the lock, to fix a spelling or name a replacement. Picks stay with that place in the draw, and each player is told what has changed since they saved. The app can't tell a replacement from a new spelling, even one with just an extra space. So an organizer could still swap two teams that way, or change the points, and lock at once. The alternative is to freeze both at the first bracket.
 - **Must people's names differ?** No, and anyone can change theirs at any time. So two Sams look alike in the standings, and an organizer who takes a coworker's name has their past postings shown under it. The alternative is unique names that only an admin changes.
 
 ## Rules that always hold
@@ -18,6 +17,7 @@ The spec is silent on these. Each has the answer that the app gives today.
 ### Brackets
 - A bracket names a winner for all seven games, and only advances a team that it picked in the round before.
 - While a pool is open, a bracket that I save from an up-to-date screen is accepted, and has the picks that I sent.
+- For as long as my bracket is in a pool, its teams and points are those that I saved it under.
 - Nobody sees my picks before the lock, not even an organizer or an admin. After it, every player does.
 - Nobody else can enter or change my bracket. It only goes if I withdraw it, or its pool is deleted before the lock. So nobody can strike it out, and if my account is disabled, it stays and can win.
 - After the lock or the deadline, no bracket is added, changed or withdrawn, even from a screen left open.
@@ -40,7 +40,8 @@ The spec is silent on these. Each has the answer that the app gives today.
 - An organizer can't lock a pool that nobody has entered.
 - A pool with brackets isn't locked or deleted if its entrants aren't those that the organizer saw. They're told, and can press again.
 - A deadline is optional, and has to be in the future when it's set.
-- A pool's teams have different names, whatever their case. Once a bracket is in, a name that has had one place in the draw can't be given to another, however many edits that takes. An edit with no brackets in starts afresh.
+- A pool's teams have different names, whatever their case.
+- While a pool holds any bracket, an edit that changes its teams or points, even by one letter, is refused whole. Its title and deadline can still be edited. Once every bracket is withdrawn, everything can.
 - A bracket isn't saved or withdrawn if the teams, the points or the saved bracket have changed since the player saw them. They're told, and can press again.
 - A game's result can be posted once both of its teams are known, and can be taken back at any time. A later result that doesn't depend on it stays.
 - Picks count only once all seven are made and saved. Those made while a save is on its way stay on the screen, unsaved. A player is asked before leaving unsaved picks, and is told if the pool locks on them.

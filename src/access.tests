@@ -84,12 +84,12 @@ fn set_up_users(name: Str) -> Customer {
   expect signed_out.post("/_calls/sign_out", "").status() == 204
   ((clerk, _), (leaver, leaver_id)) =
     (invited("clerk-{name}", :organizer), invited("left-{name}", :organizer))
-  setup = Setup { ..cup, teams: [Text(name)] + cup.teams[1..], deadline: Clock.now() + 720h }
+  setup = Setup { ..cup, title: name, deadline: Clock.now() + 720h }
   (_, pool_id) = open_cup(setup)
   for player in [copy user, copy leaver] { player.send(saving(player, pool_id, "ACEG AE A")) }
   _ = admin.send(Server.organizing.update(pool_id, Edit.of(setup, Setup {
     ..setup,
-    teams: cup.teams,
+    title: cup.title,
   })))
 
   (_, locked_id) = open_cup()

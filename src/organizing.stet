@@ -2,7 +2,7 @@
 import calls { Edit, Seen }
 import unicode
 import server/backend { Staff, Tx }
-import ../share/setup { Setup, TeamNames }
+import ../share/setup { Setup }
 import ./access
 import ./pools { Roster }
 import ./state { Pool, State }
@@ -36,16 +36,12 @@ export mutation update(
 
   var pool = access.open_pool(db, id, tx.now, "This pool is locked, so it can't be edited.")
   setup = change.over(pool.setup)
-  check_setup(setup, tx.now)
-
-  // A bracket may have been picked from any of these draws, and not just the latest.
-  if db.entries.count_under(id) == 0 {
-    pool.earlier_draws = []
-  } else if not pool.earlier_draws.has(pool.setup.teams) {
-    pool.earlier_draws.push(pool.setup.teams)
+  changes_meaning = setup.teams != pool.setup.teams or setup.scoring != pool.setup.scoring
+  if changes_meaning and db.entries.count_under(id) > 0 {
+    fail calls.invalid("Brackets are already in, so the teams and points can't change.")
   }
 
-  check_none_moved(pool.earlier_draws, setup.teams)
+  check_setup(setup, tx.now)
   pool.setup = setup
   db.pools.put(id, pool)
   setup
@@ -88,19 +84,6 @@ export mutation delete(_: Staff, edit db: State, edit tx: Tx, id: Text, seen: Se
     }
 
     db.entries.remove(key)
-  }
-}
-
-// Picks belong to places in the draw, so moving a team would hand its backers another one.
-fn check_none_moved(earlier_draws: [TeamNames], teams: TeamNames) {
-  earlier_keys = earlier_draws.map(draw => draw.map(name => unicode.name_key(name)))
-  for team, name in teams {
-    key = unicode.name_key(name)
-    if earlier_keys.any(keys => keys.find(key) is some(place) and place != team) {
-      fail calls.invalid(
-        "Brackets are already in, so “{name}” can't move to another place in the draw."
-      )
-    }
   }
 }
 

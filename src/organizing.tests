@@ -3,10 +3,11 @@ import random
 import test_tabs { BrowserTab, css, open_blank_tab }
 import time
 import server/scenarios { TestClient, anonymous, becomes_true, kill, start, wait }
+import ../share/scoring { Scoring }
 import ./account { joined, sign_in_by_form, signed_in }
 import ./brackets { entered, saved_picks, saving, withdrawing }
 import ./locking { locking_now }
-import ./main { play }
+import ./main { Delay, play, race }
 import ./pools
 import ./results { post_all }
 
@@ -96,84 +97,6 @@ test "a deadline has to be ahead, and is read and shown in the person's time zon
   })
 }
 
-test "a team can be renamed but not moved, and those who have entered are told"
-    with scenarios, test_tabs {
-  play(() => {
-    (admin, id) = open_cup()
-    ann = entered("ann", id, "ACEG AE A")
-    (office, stale) = (admin.open_tab("/pools/{id}"), saving(ann, id, "BDFH DH H"))
-    office.click("Edit")
-    office.type("Team 1", "Bees")
-    office.type("Team 2", "Wasps")
-    office.click("Save changes")
-    expect office.has_text(css("form"), "“Bees” can't move to another place in the draw.")
-    office.type("Team 1", "Ants")
-    office.type("Points for a correct pick", "steep")
-    office.click("Save changes")
-
-    expect ann.send(stale) fails e and e.code == "changed_elsewhere"
-    expect ann.open_tab("/pools/{id}").has_text(
-      css(".alert"),
-      "bracket. “Bees” is now “Wasps”. Correct picks now earn 1, then 3, then 9 for the final.",
-    )
-  })
-}
-
-// The call that gives the first teams in the draw these names.
-fn renaming(organizer: TestClient, id: Str, names: List<setup.TeamName>) -> ExportCall<Setup> {
-  was = organizer.send(Server.pools.one(id)).setup
-  Server.organizing.update(id, Edit.of(was, Setup {
-    ..was,
-    teams: names + was.teams[names.size..],
-  }))
-}
-
-test "two teams can't be swapped by way of other names" with scenarios {
-  play(() => {
-    (admin, id) = open_cup()
-    _ = entered("ann", id, "ACEG AE A")
-    _ = admin.send(renaming(admin, id, ["One", "Two"]))
-    kill()
-    start([])
-    expect admin.send(renaming(admin, id, ["Bees", "Ants"])) fails e
-      and e.message.contains("“Bees” can't move")
-    expect admin.send(renaming(admin, id, ["Ants", "Bees"])) == cup
-  })
-}
-
-test "no run of edits moves a team from under a saved bracket" (seed: u64) with scenarios {
-  set_time_limit(5m)
-  play(() => {
-    ((admin, id), ann) = (open_cup(), joined("ann"))
-    names: List<setup.TeamName> = ["Ants", "Bees", "Moths", "Wasps"]
-    var rng = random.new(seed), teams = cup.teams, draws: List<TeamNames> = [cup.teams]
-    var picked_from: TeamNames? = none
-    for _ in 0..30 {
-      if rng.below(4) == 0 {
-        is_in = rng.below(4) > 0
-        ann.send(if is_in { saving(ann, id, "ACEG AE A") } else { withdrawing(ann, id) })
-        picked_from = if is_in { teams } else { none }
-      }
-
-      (top, bottom) = (names[rng.below(4)], names[rng.below(4)])
-      teams = admin.send(renaming(admin, id, [top, bottom])).teams catch _ {
-        // A refusal needs a reason.
-        has_moved = draws.any(draw => draw[1] == top or draw[0] == bottom)
-        expect top == bottom or (picked_from is not none and has_moved)
-        continue
-      }
-
-      if picked_from is some(hers) {
-        expect teams[0] != hers[1] and teams[1] != hers[0]
-      } else {
-        draws.clear()
-      }
-
-      draws.push(teams)
-    }
-  })
-}
-
 const frozen = "Brackets are already in, so the teams and points can't change."
 
 // The call that an organizer's form would make now.
@@ -186,6 +109,17 @@ fn cup_with(team: Int, name: setup.TeamName) -> Setup {
   var edited = cup
   edited.teams[team] = name
   edited
+}
+
+test "a bracket isn't saved under other teams or points than its player saw" with scenarios {
+  play(() => {
+    ((admin, id), ann) = (open_cup(), joined("ann"))
+    stale = saving(ann, id, "BDFH DH H")
+    edited = each(cup_with(1, "Wasps"), Setup { ..cup, scoring: :steep })
+    _ = admin.send(editing_to(admin, id, edited))
+    expect ann.send(stale) fails e and e.code == "changed_elsewhere"
+    expect saved_picks(ann, id) is none
+  })
 }
 
 test "once a bracket is in, an edit of the teams is refused whole, but the rest can be edited"
@@ -223,6 +157,60 @@ test "an organizer can't win by changing the points before the lock" with scenar
     tab = ann.open_tab("/pools/{id}")
     expect tab.is_visible("ann wins the pool with 8 points")
     expect tab.texts(css(".standings .points")) == ["8", "7"]
+  })
+}
+
+test "the teams and points are frozen just while someone has a bracket in" (seed: u64)
+    with scenarios {
+  set_time_limit(5m)
+  play(() => {
+    ((admin, id), (_, other_id)) = (open_cup(), open_cup())
+    players = [copy admin, entered("ann", other_id, "ACEG AE A")]
+    var rng = random.new(seed), are_in = [false, false], expected = cup
+    for step in 0..30 {
+      if step == 15 {
+        kill()
+        start([])
+      }
+
+      if rng.below(3) == 0 {
+        who = rng.below(2)
+        are_in[who] = not are_in[who]
+        player = players[who]
+        player.send(
+          if are_in[who] { saving(player, id, "ACEG AE A") } else { withdrawing(player, id) }
+        )
+      }
+
+      var edited = Setup { ..expected, title: "Cup {step}" }
+      team = rng.below(8)
+      name = cup.teams[team]
+      spellings: List<Text> = [name, name.lower_ascii(), "{name} ", "{name}.", "Team {step}"]
+      if rng.below(2) == 0 { edited.teams[team] = spellings[rng.below(spellings.size)] }
+      if rng.below(3) == 0 { edited.scoring = Scoring.all[rng.below(3)] }
+
+      if are_in.has(true) and edited != (Setup { ..expected, title: edited.title }) {
+        expect admin.send(editing_to(admin, id, edited)) fails e and e.message == frozen
+      } else {
+        _ = admin.send(editing_to(admin, id, edited))
+        expected = edited
+      }
+
+      expect admin.send(Server.pools.one(id)).setup == expected
+    }
+  })
+}
+
+test "if a first bracket races an edit of the teams, just one of them is accepted" (
+  delays: [Delay; 2],
+) with scenarios {
+  play(() => {
+    ((admin, id), ann) = (open_cup(), joined("ann"))
+    entering = ann.new_call(saving(ann, id, "ACEG AE A"))
+    replies = race([entering, admin.new_call(editing_to(admin, id, cup_with(0, "Moths")))], delays)
+    pool = ann.send(Server.pools.one(id))
+    expect pool.setup == if pool.is_entered { cup } else { cup_with(0, "Moths") }
+    expect replies.map(reply => reply.status() == 200) == [pool.is_entered, not pool.is_entered]
   })
 }
 
