@@ -17,14 +17,3 @@ pub data Setup {
   scoring: Scoring = :classic,
   deadline: Moment? = none,
 }
-
-// Describes the changes that could matter to someone's picks.
-pub fn Setup.changes_since(self, earlier: Setup) -> List<Text> {
-  var changes = List<Text>()
-  for team, name in @teams {
-    if name != earlier.teams[team] { changes.push("“{earlier.teams[team]}” is now “{name}”.") }
-  }
-
-  if @scoring != earlier.scoring { changes.push("Correct picks now earn {@scoring.summary()}.") }
-  changes
-}

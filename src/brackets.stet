@@ -42,13 +42,6 @@ export query sheet(user: User, db: State, id: Text) -> Sheet {
   sheet_for(db, user, id)
 }
 
-// Says what an organizer has changed since the user saved their bracket, in a sentence for each.
-export query changes_since_saved(user: User, db: State, id: Text) -> List<Text> {
-  pool = access.pool(db, id)
-  entry = access.entry(db, user, id, user.id) else return []
-  pool.setup.changes_since(entry.setup)
-}
-
 export mutation save(
   user: User,
   edit db: State,
@@ -64,9 +57,9 @@ export mutation save(
   claim db.entries.differs_only_at((old db).entries, (id, tx.user_id))
   claim identical(db, State { ..old db, entries: db.entries })
 
-  pool = access.open_pool(db, id, tx.now, too_late)
+  _ = access.open_pool(db, id, tx.now, too_late)
   seen.check_unchanged(sheet_for(db, user, id))
-  db.entries.put((id, tx.user_id), Private(tx.user_id, Entry { picks, setup: pool.setup }))
+  db.entries.put((id, tx.user_id), Private(tx.user_id, Entry { picks }))
 }
 
 export mutation withdraw(user: User, edit db: State, edit tx: Tx, id: Text, seen: Seen<Sheet>) {

@@ -43,14 +43,7 @@ fn answer<T, E>(call: fn() -> T fails E) -> Answer<T, E> {
 // ## Queries
 
 // Every query that's given the State. Add a case for each new one.
-pub type Query =
-  | my_name
-  | pool_list
-  | pool(Text)
-  | players(Text)
-  | sheet(Text)
-  | changes(Text)
-  | history(Text)
+pub type Query = my_name | pool_list | pool(Text) | players(Text) | sheet(Text) | history(Text)
 
 type Reply =
   | name(Text)
@@ -58,7 +51,6 @@ type Reply =
   | pool(Pool)
   | players(List<Player>)
   | sheet(Sheet)
-  | changes(List<Text>)
   | history(List<HistoryItem>)
 
 fn Query.reply(self, user: User, db: State) -> Reply {
@@ -68,7 +60,6 @@ fn Query.reply(self, user: User, db: State) -> Reply {
     :pool(id) => :pool(pools.one(user, db, id))
     :players(id) => :players(pools.players(user, db, id))
     :sheet(id) => :sheet(brackets.sheet(user, db, id))
-    :changes(id) => :changes(brackets.changes_since_saved(user, db, id))
     :history(id) => :history(results.history(user, db, id))
   }
 }

@@ -5,7 +5,7 @@ import server/private_rows { Private }
 import server/saved_state
 import server/store
 import ../share/bracket { Bracket, Winners }
-import ../share/setup { Setup, TeamNames }
+import ../share/setup { Setup }
 import ./pool_rules
 import ./roles { Role }
 
@@ -18,14 +18,9 @@ pub data Posting { at: Moment, organizer_id: Text, results: Winners }
 
 // The results are only kept in the history, so none can change unrecorded. Scores aren't kept at
 // all, so none can be left behind by a correction.
-pub data Pool {
-  setup: Setup,
-  locked_at: Moment? = none,
-  history: List<Posting> = [],
+pub data Pool { setup: Setup, locked_at: Moment? = none, history: List<Posting> = [] }
 
-  // The teams as they stood before each edit that was made with brackets in.
-  earlier_draws: List<TeamNames> = [],
-}
+pub Pool is store.Row { removed = ["earlier_draws"] }
 
 pub fn Pool.results(self) -> Winners {
   claim if @history.is_empty() {
@@ -54,8 +49,9 @@ pub PoolIndexes is store.Indexes<Text, Pool> {
   }
 }
 
-// `setup` is the pool's as it was when the bracket was saved, so its player can be told of changes.
-pub data Entry { picks: Bracket, setup: Setup }
+pub data Entry { picks: Bracket }
+
+pub Entry is store.Row { removed = ["setup"] }
 
 pub type State {
   // By user id. Show these to others, and not email addresses.

@@ -29,7 +29,7 @@ fn is_allowed(user_id: Str, role: Int = 0, make_edit: fn(edit State)) -> Bool {
 }
 
 fn entry_of(owner: Str, initials: Str = "BDFH DH H") -> Private<Entry> {
-  Private(owner, Entry { picks: picks(initials), setup: cup })
+  Private(owner, Entry { picks: picks(initials) })
 }
 
 test "only an organizer can set someone else's name" {

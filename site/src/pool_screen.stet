@@ -15,14 +15,8 @@ view PoolScreen(id: Text) at "/pools/{id}" in PoolLayout {
   live pool = await Server.pools.one(id)
   live players = await Server.pools.players(id)
   live sheet = await Server.brackets.sheet(id)
-  live changes = await Server.brackets.changes_since_saved(id)
   var unsaved: Winners? = none
 
-  if not @changes.is_empty() {
-    <p class="alert warning">
-      "The pool has been edited since you saved your bracket. {@changes.join(" ")}"
-    </p>
-  }
   if not @pool.is_locked {
     <Picker key={id} pool={@pool} sheet={@sheet} unsaved={edit @unsaved}/>
     <Entrants pool={@pool}/>
