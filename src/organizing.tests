@@ -214,6 +214,80 @@ test "if a first bracket races an edit of the teams, just one of them is accepte
   })
 }
 
+const will_freeze = "They freeze as soon as the first bracket is saved."
+const has_frozen = "The teams and points are fixed, because brackets are already in."
+const points_label = "Points for a correct pick"
+
+fn fixed_field_count(tab: BrowserTab) -> Int {
+  labels = List.filled_by(8, team => Text("Team {team + 1}")) + [Text(points_label)]
+  labels.count(label => tab.is_disabled(label))
+}
+
+test "both forms warn of the freeze, and the edit form follows it" with scenarios, test_tabs {
+  play(() => {
+    (admin, id) = open_cup()
+    expect admin.open_tab("/new-pool").has_text(css(".alert"), will_freeze)
+    office = admin.open_tab("/edit-pool/{id}")
+    expect office.has_text(css(".alert"), will_freeze) and fixed_field_count(office) == 0
+
+    ann = entered("ann", id, "ACEG AE A")
+    expect becomes_true(5s, () => office.has_text(css(".alert"), has_frozen))
+    expect fixed_field_count(office) == 9
+    expect not office.is_disabled("Pool name") and not office.is_disabled("Deadline")
+
+    ann.send(withdrawing(ann, id))
+    expect becomes_true(5s, () => office.has_text(css(".alert"), will_freeze))
+    expect fixed_field_count(office) == 0
+  })
+}
+
+test "an edit from a form that's behind is refused, and accepted once the bracket is withdrawn"
+    with scenarios, test_tabs {
+  play(() => {
+    ((admin, id), ann) = (open_cup(), joined("ann"))
+    office = admin.open_tab("/edit-pool/{id}")
+    office.type("Team 4", "Ducks")
+    office.set_network(:offline)
+    ann.send(saving(ann, id, "ACEG AE A"))
+    office.click("Save changes")
+    office.set_network(:ok)
+    wait(20s)
+    expect office.is_visible(frozen) and ann.send(Server.pools.one(id)).setup == cup
+
+    ann.send(withdrawing(ann, id))
+    wait(5s)
+    office.type("Team 4", "Ducks")
+    office.click("Save changes")
+    expect ann.send(Server.pools.one(id)).setup == cup_with(3, "Ducks")
+  })
+}
+
+test "teams and points that were typed before the freeze don't block a new title"
+    with scenarios, test_tabs {
+  play(() => {
+    (admin, id) = open_cup()
+    office = admin.open_tab("/pools/{id}")
+    office.click("Edit")
+    office.type("Pool name", "Fall Cup")
+    office.type("Team 4", each("Ducks", ""))
+    office.type(points_label, "steep")
+    is_away = each(false, true)
+    if is_away { office.click("Account") }
+    _ = entered("ann", id, "ACEG AE A")
+    if is_away {
+      // The points can't be put back, so Stet only quotes what was typed (stet doc WEB.typing).
+      office.back()
+      expect office.has_text(css("#notices"), "Fall Cup")
+      office.type("Pool name", "Fall Cup")
+    }
+
+    wait(5s)
+    expect office.value("Team 4") == "Dogs" and office.value(points_label) == "classic"
+    office.click("Save changes")
+    expect admin.send(Server.pools.one(id)).setup == Setup { ..cup, title: "Fall Cup" }
+  })
+}
+
 test "deleting a pool takes its brackets, and no other pool's" with scenarios, test_tabs {
   play(() => {
     ((admin, id), (_, other_id)) = (open_cup(), open_cup(Setup { ..cup, title: "Fall Cup" }))

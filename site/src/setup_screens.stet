@@ -40,7 +40,17 @@ view NewPoolScreen() at "/new-pool" in Shell {
 view EditPoolScreen(id: Text) at "/edit-pool/{id}" in Shell {
   live is_organizer = await Server.account.is_organizer()
   live pool = await Server.pools.one(id)
+  live is_frozen = not @pool.entrants.is_empty()
   var draft = Draft.of(@pool.setup)
+
+  // A disabled field is still sent, so what was typed before the freeze would block every save.
+  task restore_frozen_fields {
+    run while @is_frozen
+    restart on @pool.setup
+
+    @draft.teams.set(@pool.setup.teams)
+    @draft.scoring.set(@pool.setup.scoring)
+  }
 
   <title>"Edit {@pool.setup.title}"</title>
   <h1>"Edit {@pool.setup.title}"</h1>
@@ -57,12 +67,7 @@ view EditPoolScreen(id: Text) at "/edit-pool/{id}" in Shell {
       router.push("/pools/{id}")
     }
   >
-    if not @pool.entrants.is_empty() {
-      <p class="alert warning">
-        "Brackets are already in. A team that you rename keeps its picks, and each player will be told what you changed."
-      </p>
-    }
-    <SetupFields draft={edit @draft}/>
+    <SetupFields draft={edit @draft} is_frozen={@is_frozen}/>
     <footer>
       <button class="primary">"Save changes"</button>
       <button type="button" on.click={router.push("/pools/{id}")}>"Cancel"</button>
@@ -70,8 +75,15 @@ view EditPoolScreen(id: Text) at "/edit-pool/{id}" in Shell {
   </form>
 }
 
-view SetupFields(edit draft: Draft<Setup>) {
+view SetupFields(edit draft: Draft<Setup>, is_frozen: Bool = false) {
   <Field label="Pool name" value={edit @draft.title} placeholder="Spring Cup" required/>
+  <p class="alert" class.warning={is_frozen} role="status">
+    if is_frozen {
+      "The teams and points are fixed, because brackets are already in. You can still edit the pool's name and deadline."
+    } else {
+      "Check the teams and points. They freeze as soon as the first bracket is saved."
+    }
+  </p>
   <fieldset>
     <legend>"The draw"</legend>
     <div class="draw">
@@ -87,6 +99,7 @@ view SetupFields(edit draft: Draft<Setup>) {
                 aria-label="Team {team + 1}"
                 placeholder="Team {team + 1}"
                 value={edit @draft.teams[team]}
+                disabled={is_frozen}
                 required
               />
             </div>
@@ -97,7 +110,7 @@ view SetupFields(edit draft: Draft<Setup>) {
   </fieldset>
   <label>
     "Points for a correct pick"
-    <select value={edit @draft.scoring}>
+    <select value={edit @draft.scoring} disabled={is_frozen}>
       for choice in Scoring.all {
         <option value={choice.name}>"{choice.label}: {choice.summary()}"</option>
       }
