@@ -1,9 +1,10 @@
 // Scenes get their users from `joined`, `signed_in` and `join_by_form`, and from people.tests.
+import calls { ExportCall }
 import test_tabs { BrowserTab, open_tab }
 import server/scenarios {
   Checkpoint, Reply, TestClient, anonymous, as_user, becomes_true, checkpoint, last_as_reply,
 }
-import ./main { play }
+import ./main { Delay, play, race }
 import ./people { invited }
 
 // `Server.FILE.NAME(…)` makes the call that the page would. A client's `send` sends it and returns
@@ -89,5 +90,61 @@ test "the first admin replaces the name that the server gave them" with scenario
     tab.type("Your name, as coworkers see it", "Olga")
     tab.click("Change name")
     expect admin.send(Server.account.my_name()) == "Olga"
+  })
+}
+
+// ## Names
+
+pub const name_taken = "Someone already has that name. Add a surname or an initial."
+
+pub fn name_now(person: TestClient) -> UserName { person.send(Server.account.my_name()) }
+
+pub fn renaming(person: TestClient, name: UserName) -> ExportCall<UserName> {
+  Server.account.rename(Edit.of(name_now(person), name))
+}
+
+test "nobody renames to a coworker's name, until the coworker gives it up" with scenarios {
+  play(() => {
+    (ann, bo) = (joined("Ann"), joined("Bo"))
+    _ = ann.send(renaming(ann, "Ann Lee"))
+    for name in ["ann lee", " Ann Lee ", "Ann  Lee"] {
+      expect bo.send(renaming(bo, name)) fails e and e.message == name_taken
+      expect name_now(bo) == "Bo"
+    }
+
+    _ = ann.send(renaming(ann, "ANN LEE"))
+    expect name_now(ann) == "ANN LEE"
+    _ = ann.send(renaming(ann, "Annie"))
+    _ = bo.send(renaming(bo, "Ann Lee"))
+    expect name_now(ann) == "Annie" and name_now(bo) == "Ann Lee"
+  })
+}
+
+test "the account screen says that a name is taken, and takes another" with scenarios, test_tabs {
+  play(() => {
+    bo = joined("Bo")
+    tab = bo.open_tab("/account")
+    tab.type("Your name, as coworkers see it", "admin")
+    tab.click("Change name")
+    expect tab.is_visible(name_taken) and not tab.is_visible("Your name has been changed.")
+    tab.type("Your name, as coworkers see it", "Bo B")
+    tab.click("Change name")
+    expect name_now(bo) == "Bo B" and not tab.is_visible(name_taken)
+  })
+}
+
+test "of two who rename to one name at once, one gets it, and keeps it when disabled" (
+  delays: [Delay; 2],
+) with scenarios {
+  play(() => {
+    ((ann, ann_id), (bo, bo_id)) = (invited("ann"), invited("bo"))
+    replies = race([ann.new_call(renaming(ann, "Sam")), bo.new_call(renaming(bo, "Sam"))], delays)
+    winner = replies.find_where(reply => reply.status() == 200) else panic("both were refused")
+    expect replies[1 - winner].contains(name_taken)
+    expect "{name_now(ann)} {name_now(bo)}" == ["Sam bo", "ann Sam"][winner]
+
+    (sam_id, other) = if winner == 0 { (ann_id, bo) } else { (bo_id, ann) }
+    signed_in("admin").send(Server.people.set_disabled(sam_id, true))
+    expect other.send(renaming(other, "Sam")) fails e and e.message == name_taken
   })
 }

@@ -1,6 +1,7 @@
 import test_tabs { open_tab }
-import server/scenarios { TestClient, anonymous, checkpoint }
-import ./account { mailed_code, signed_in }
+import server/scenarios { TestClient, anonymous, checkpoint, start, wait }
+import ../share/joining { anyone_may_join }
+import ./account { mailed_code, name_now, name_taken, renaming, signed_in }
 import ./main { play }
 import ./people
 import ./reset
@@ -55,5 +56,87 @@ test "an admin can disable another, even the first, but not themselves" with sce
     ann.send(Server.people.set_disabled(id_of(ann, "admin"), true))
     expect first.send(Server.people.list()) fails e and e.kind is :signed_out
     expect ann.send(Server.people.set_disabled(ann_id, true)) fails e and e.kind is :forbidden
+  })
+}
+
+// ## Names
+
+fn all_names(staff: TestClient) -> List<Text> {
+  staff.send(Server.people.list()).map(person => person.name).sorted()
+}
+
+test "an invitation holds its name until it's withdrawn" with scenarios, test_tabs {
+  play(() => {
+    admin = signed_in("admin")
+    for _ in 0..2 {
+      admin.send(Server.people.invite("Cy", "cy@example.com", :player))
+    }
+
+    (office, since) = (admin.open_tab("/people"), checkpoint())
+    office.type("Their name", "cy")
+    office.type("Their email", "cyrus@example.com")
+    office.click("Invite")
+    wait(1m)
+    expect office.is_visible(name_taken) and all_names(admin) == ["Admin", "Cy"]
+    expect since.outgoing_calls("MAIL cyrus@example.com").is_empty()
+
+    office.click("Delete cy@example.com")
+    office.click("Invite")
+    _ = mailed_code("cyrus", since)
+    expect all_names(admin) == ["Admin", "cy"]
+  })
+}
+
+test "a second invitation that's refused for its name leaves the first as it was" with scenarios {
+  play(() => {
+    (admin, since) = (signed_in("admin"), checkpoint())
+    admin.send(Server.people.invite("Cy", "cy@example.com", :player))
+    code = mailed_code("cy", since)
+    again = Server.people.invite("admin", "cy@example.com", :player)
+    expect admin.send(again) fails e and e.message == name_taken
+    anonymous().send(Server.reset.set_password(code, "a-password"))
+    expect name_now(signed_in("cy")) == "Cy"
+  })
+}
+
+test "a visitor whose name is taken has no account, and joins under another with the same code"
+    with scenarios, test_tabs {
+  if not anyone_may_join { return }
+  play(() => {
+    (admin, tab, since) = (signed_in("admin"), open_tab("/"), checkpoint())
+    admin.send(Server.people.invite("Cy", "cy@example.com", :player))
+    tab.click("Create an account")
+    tab.type("Email", "cyrus@example.com")
+    tab.type("Name", "CY")
+    tab.type("Password", "a-password")
+    tab.click("Join")
+    expect not tab.is_visible(name_taken)  // That would tell any stranger who has an account.
+    tab.type("Code", mailed_code("cyrus", since))
+    for _ in 0..each(1, 8) {
+      tab.click("Join")
+      expect tab.is_visible(name_taken) and all_names(admin) == ["Admin", "Cy"]
+      wait(10s)
+    }
+
+    tab.type("Name", "Cy B")
+    tab.click("Join")
+    expect tab.is_visible("Sign out") and name_now(signed_in("cyrus")) == "Cy B"
+  })
+}
+
+// Restarts the server with a new admin's address, as when no admin can sign in any more.
+fn added_admin(name: Str) -> TestClient {
+  start(["ADMIN_EMAIL={name}@example.com"])
+  signed_in(name)
+}
+
+test "an admin from the settings is added under the first free name" with scenarios {
+  play(() => {
+    second = added_admin("second")
+    expect name_now(second) == "Admin 2" and name_now(added_admin("third")) == "Admin 3"
+    _ = second.send(renaming(second, "ADMIN  4"))
+    expect name_now(added_admin("fourth")) == "Admin 2"
+    fifth = added_admin("fifth")
+    expect name_now(fifth) == "Admin 5" and fifth.send(Server.account.is_admin())
   })
 }
