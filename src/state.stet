@@ -6,12 +6,20 @@ import server/saved_state
 import server/store
 import ../share/bracket { Bracket, Winners }
 import ../share/setup { Setup }
+import ./names
 import ./pool_rules
 import ./roles { Role }
 
 // A form shows the message that follows each `where`.
 pub type UserName = Text
   where not it.is_blank() and it.char_count() <= 100, "Enter a name of up to 100 characters."
+
+pub data NameIndexes { name: store.Index<Text> }
+
+pub NameIndexes is store.Indexes<Text, UserName> {
+  // With `add_unique`, the server wouldn't start on data in which two accounts share a name.
+  fn add_keys(edit self, _id: Text, name: UserName) { @name.add(names.key_of(name)) }
+}
 
 // All of the results, as they stood after an organizer's change.
 pub data Posting { at: Moment, organizer_id: Text, results: Winners }
@@ -55,7 +63,7 @@ pub Entry is store.Row { removed = ["setup"] }
 
 pub type State {
   // By user id. Show these to others, and not email addresses.
-  pub names: store.Table<Text, UserName> = store.Table(),
+  pub names: store.Table<Text, UserName, store.InMemory, NameIndexes> = store.Table(),
   pub pools: store.Table<Text, Pool, store.InMemory, PoolIndexes> = store.Table(),  // by id
 
   // By the pool's id and the player's, so only the picks are secret, and not who has entered.
@@ -101,11 +109,17 @@ pub State is saved_state.Stored {
   // This runs after every change, whichever mutation, job or sign-up made it. If a rule is broken,
   // nothing is saved. Each `proved require` shows that no change can break the rule above it.
   fn rules(before: State, after: State, edit tx: saved_state.Tx) {
-    State { names, pools: _, entries: _ } = after
+    State { names: _, pools: _, entries: _ } = after
     is_organizer = tx.role >= Role.organizer.rank()
 
-    only_own_name = names.all_changes(before.names, (member_id, _, _) => member_id == tx.user_id)
+    only_own_name = after.names.all_changes(before.names, (id, _, _) => id == tx.user_id)
     tx.guard_rule("only an organizer can set someone else's name", only_own_name or is_organizer)
+
+    kept_names = tx.keeps_rule(
+      "nobody takes a name that another account has",
+      names.takes_only_free_names(before, after),
+    )
+    proved require kept_names
 
     kept_organizer = tx.keeps_rule(
       "only an organizer or its deadline changes a pool",

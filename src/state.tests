@@ -14,9 +14,10 @@ const first_result = Posting {
 const locked_cup = Pool { setup: cup, locked_at: Moment.epoch(), history: [first_result] }
 
 // Returns whether the rules let `user_id` make this edit, starting from a State in which Ann has
-// entered an open pool and a locked one.
+// entered an open pool and a locked one, and two accounts are called Sam.
 fn is_allowed(user_id: Str, role: Int = 0, make_edit: fn(edit State)) -> Bool {
   var before = State {}
+  for id in ["sam", "samuel"] { before.names.insert(id, "Sam") }
   before.pools.insert("open", Pool { setup: cup })
   before.entries.insert(("open", "ann"), entry_of("ann", "ACEG AE A"))
   before.pools.insert("locked", locked_cup)
@@ -36,6 +37,17 @@ test "only an organizer can set someone else's name" {
   expect is_allowed("ann", current => current.names.put("ann", "Ann"))
   expect not is_allowed("bo", current => current.names.put("ann", "Ann"))
   expect is_allowed("bo", Role.organizer.rank(), current => current.names.put("ann", "Ann"))
+}
+
+test "nobody takes a name that another account has" {
+  role = Role.admin.rank()
+  expect not is_allowed("bo", role, db => db.names.put("bo", each("Sam", " SAM")))
+  expect not is_allowed("bo", role, db => {
+    db.names.put("sam", "Al")
+    db.names.put("samuel", "al")
+  })
+
+  expect is_allowed("sam", db => db.names.put("sam", each("SAM", "Sam B")))
 }
 
 test "only an organizer or its deadline changes a pool" {
