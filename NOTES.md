@@ -1,9 +1,7 @@
 # Notes
 
 ## Open questions
-The spec is silent on these. Each has the answer that the app gives today.
-
-- **Must people's names differ?** No, and anyone can change theirs at any time. So two Sams look alike in the standings, and an organizer who takes a coworker's name has their past postings shown under it. The alternative is unique names that only an admin changes.
+None.
 
 ## Rules that always hold
 
@@ -13,6 +11,11 @@ The spec is silent on these. Each has the answer that the app gives today.
 - An **organizer** may play like anyone else, and can also start, edit, lock and delete any pool, post and correct its results, and invite or disable players.
 - An **admin** is an organizer who also gives out roles.
 - Only organizers and admins see email addresses.
+
+### Names
+- Nobody can take a name that another account has, even an invited or disabled one, and even when two people try at once.
+- Names are the same if they differ only in case, in spaces at the ends, or in how many spaces stand between words.
+- My own name never blocks me. A rename or a withdrawn invitation frees the old name.
 
 ### Brackets
 - A bracket names a winner for all seven games, and only advances a team that it picked in the round before.
@@ -37,6 +40,10 @@ The spec is silent on these. Each has the answer that the app gives today.
 
 ## Other rules
 - Anyone who can reach the server and confirms an email address may join, unless share/joining.stet makes it invitation only.
+- A visitor is only told that a name is taken once they've entered their mailed code. They can then choose another, and use the same code.
+- In a name, a tab or a no-break space counts as a space, and ß is the lower case of SS.
+- Accounts that already share a name keep it, and can change its case or spacing. One that gives it up can't go back to it while another has it.
+- An admin from the server's settings is always added, under the first free name of "Admin", "Admin 2", "Admin 3" and so on.
 - An organizer can't lock a pool that nobody has entered.
 - A pool with brackets isn't locked or deleted if its entrants aren't those that the organizer saw. They're told, and can press again.
 - A deadline is optional, and has to be in the future when it's set.

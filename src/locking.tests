@@ -4,7 +4,7 @@ import server/saved_state
 import server/scenarios { TestClient, becomes_true, kill, start, wait }
 import ../share/bracket { picks }
 import ../share/setup { Setup }
-import ./account { joined }
+import ./account { joined, renaming }
 import ./brackets { entered, saved_picks, saving, withdrawing }
 import ./main { Delay, play, race }
 import ./organizing { cup, deleting_now, open_cup }
@@ -77,15 +77,16 @@ test "a pool is only locked or deleted with the very players that the organizer 
   play(() => {
     (admin, id) = open_cup()
     admin.send(saving(admin, id, "ACEG AE A"))
-    players = ["ann", "bo"].map(name => {
-      player = joined(name)
-      _ = player.send(Server.account.rename(calls.Edit.of(name, "Sam")))  // Names won't do.
-      player
-    })
-
+    players = ["ann", "bo"].map(name => joined(name))
     set_entered(players, id, were_in)
     decision = if is_locking { locking_now(admin, id) } else { deleting_now(admin, id) }
     set_entered(players, id, are_in)
+
+    // They swap names, so comparing those won't do.
+    for (who, name) in [(0, "Sam"), (1, "ann"), (0, "bo")] {
+      _ = players[who].send(renaming(players[who], name))
+    }
+
     if were_in == are_in {
       admin.send(decision)
     } else {

@@ -8,3 +8,15 @@ test "any other difference makes another name, even one that looks the same" {
   other = each("AnnLee", "An nLee", "Ann-Lee", "Ann Lee.", "Ann Lée", "\u{410}nn Lee")
   expect key_of(other) != key_of("Ann Lee")
 }
+
+test "accounts that already share a name keep it, but can't go back to it" {
+  var db = State {}
+  for id in ["sam", "samuel"] { db.names.insert(id, "Sam") }
+  give(edit db, "sam", "Sam")
+  give(edit db, "samuel", "SAM")
+  expect db.names.all().values() == ["Sam", "SAM"]
+  expect give(edit db, "bo", "Sam") fails _
+
+  give(edit db, "samuel", "Samuel")
+  expect give(edit db, "samuel", "Sam") fails _
+}

@@ -2,7 +2,7 @@ import test_tabs { open_tab }
 import server/scenarios { TestClient, anonymous, checkpoint, start, wait }
 import ../share/joining { anyone_may_join }
 import ./account { mailed_code, name_now, name_taken, renaming, signed_in }
-import ./main { play }
+import ./main { Delay, play, race }
 import ./people
 import ./reset
 import ./roles { Role }
@@ -121,6 +121,25 @@ test "a visitor whose name is taken has no account, and joins under another with
     tab.type("Name", "Cy B")
     tab.click("Join")
     expect tab.is_visible("Sign out") and name_now(signed_in("cyrus")) == "Cy B"
+  })
+}
+
+test "if a rename, an invitation and a join race for a name, just one gets it" (delays: [Delay; 3])
+    with scenarios {
+  if not anyone_may_join { return }
+  play(() => {
+    (admin, (ann, _), since) = (signed_in("admin"), invited("ann"), checkpoint())
+    anonymous().send(Server.account.join("SAM", "cy@example.com", "a-password", none))
+    joining = Server.account.join("SAM", "cy@example.com", "a-password", mailed_code("cy", since))
+    requests = [
+      ann.new_call(renaming(ann, "Sam")),
+      admin.new_call(Server.people.invite("sam", "bo@example.com", :player)),
+      anonymous().new_call(joining),
+    ]
+    replies = race(requests, delays)
+    expect replies.count(reply => reply.contains(name_taken)) == 2
+    winner = replies.find_where(reply => reply.status() == 200) else panic("all were refused")
+    expect all_names(admin).join(" ") == ["Admin Sam", "Admin ann sam", "Admin SAM ann"][winner]
   })
 }
 
