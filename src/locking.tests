@@ -221,3 +221,26 @@ test "a bracket is saved up to the deadline and not at it, though nothing has lo
 
   expect (brackets.sheet(ann, db, "cup").picks is not none) == (lateness < 0ms)
 }
+
+// ## The organizer's own picks
+
+const unsaved_warning = "Your latest picks aren't saved, and won't count."
+
+test "an organizer is warned before locking out their own unsaved picks" with scenarios, test_tabs {
+  play(() => {
+    (admin, id) = open_cup()
+    admin.send(saving(admin, id, "ACEG AE A"))
+    office = admin.open_tab("/pools/{id}")
+    office.click("Eels in Final")
+    office.click("Lock entries")
+    expect office.has_text(css("dialog"), unsaved_warning)
+    office.click("Cancel")
+    expect office.texts(css(".champion strong")) == ["Eels"]
+
+    office.click("Save bracket")
+    office.click("Lock entries")
+    expect not office.has_text(css("dialog"), unsaved_warning)
+    office.click("Lock and reveal")
+    expect office.texts(css(".standings .team")) == ["Eels"]
+  })
+}
