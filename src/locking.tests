@@ -5,7 +5,7 @@ import server/scenarios { TestClient, becomes_true, kill, start, wait }
 import ../share/bracket { picks }
 import ../share/setup { Setup }
 import ./account { joined, renaming }
-import ./brackets { entered, saved_picks, saving, withdrawing }
+import ./brackets { entered, saved_picks, saved_winners, saving, shown_winners, withdrawing }
 import ./main { Delay, play, race }
 import ./organizing { cup, deleting_now, open_cup }
 import ./pools
@@ -242,5 +242,56 @@ test "an organizer is warned before locking out their own unsaved picks" with sc
     expect not office.has_text(css("dialog"), unsaved_warning)
     office.click("Lock and reveal")
     expect office.texts(css(".standings .team")) == ["Eels"]
+  })
+}
+
+table PickerStep | target: Str {
+  ants           | "Ants in Final"
+  eels           | "Eels in Final"
+  cats           | "Cats in Quarterfinal 2"
+  dogs           | "Dogs in Quarterfinal 2"
+  discard        | "Discard changes"
+  save           | "Save bracket"
+  withdraw       | "Withdraw"
+  leave          | "Pools"
+}
+
+test "the lock's dialog warns just when the screen's picks aren't the saved ones" (
+  is_entered: Bool,
+  steps: [PickerStep; 6],
+) with scenarios, test_tabs {
+  set_time_limit(5m)
+  play(() => {
+    (admin, id) = open_cup()
+    _ = entered("ann", id, "BDFH DH H")
+    if is_entered { admin.send(saving(admin, id, "ACEG AE A")) }
+    office = admin.open_tab("/pools/{id}")
+    office.set_allowed(:dialogs, true)
+    for step in steps {
+      if not office.is_visible(step.target) or office.is_disabled(step.target) { continue }
+      office.click(step.target)
+      if step is :withdraw { office.click("Withdraw it") }
+      if step is :leave { office.click("Spring Cup") }
+
+      shown = shown_winners(office)
+      office.click("Lock entries")
+      expect office.has_text(css("dialog"), unsaved_warning) == (shown != saved_winners(admin, id))
+      office.click("Cancel")
+      expect shown_winners(office) == shown
+    }
+  })
+}
+
+test "the lock's dialog warns of picks whose save is still on its way" with scenarios, test_tabs {
+  play(() => {
+    (admin, id) = open_cup()
+    admin.send(saving(admin, id, "ACEG AE A"))
+    office = admin.open_tab("/pools/{id}")
+    office.click("Eels in Final")
+    office.set_network(:late_request(3s))
+    office.click("Save bracket")
+    if each(false, true) { office.click("Ants in Final") }
+    office.click("Lock entries")
+    expect office.has_text(css("dialog"), unsaved_warning)
   })
 }
