@@ -53,6 +53,7 @@ None.
 - A bracket isn't saved or withdrawn if the teams, the points or the saved bracket have changed since the player saw them. They're told, and can press again.
 - A game's result can be posted once both of its teams are known, and can be taken back at any time. A later result that doesn't depend on it stays.
 - Picks count only once all seven are made and saved. Those made while a save is on its way stay on the screen, unsaved. A player is asked before leaving unsaved picks, and is told if the pool locks on them.
+- The lock's dialog warns an organizer if their screen holds unsaved picks as it opens, including a partial bracket, or one whose save is still on its way. Cancelling keeps those picks.
 - A pool's points are 1, 2 and 4 by round, or 2, 3 and 4, or 1, 3 and 9. A pick is correct if that team wins that game, whoever it beats.
 - "Ways to finish first" counts outcomes, ties included. It isn't a probability.
 - "What if?" saves nothing, and starts over whenever a real result changes.

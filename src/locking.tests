@@ -290,8 +290,15 @@ test "the lock's dialog warns of picks whose save is still on its way" with scen
     office.click("Eels in Final")
     office.set_network(:late_request(3s))
     office.click("Save bracket")
-    if each(false, true) { office.click("Ants in Final") }
+    has_gone_back = each(false, true)
+    if has_gone_back { office.click("Ants in Final") }
     office.click("Lock entries")
     expect office.has_text(css("dialog"), unsaved_warning)
+    office.click("Cancel")
+
+    wait(10s)
+    expect saved_picks(admin, id) == picks("ACEG AE E")
+    office.click("Lock entries")
+    expect office.has_text(css("dialog"), unsaved_warning) == has_gone_back
   })
 }

@@ -6,6 +6,7 @@ import widgets/dialog
 import ../../src/locking
 import ../../src/organizing
 import ../../src/pools { Pool }
+import ./picker
 
 pub view OrganizerButtons(pool: Pool) {
   live count = pool.entrants.size
@@ -18,6 +19,10 @@ pub view OrganizerButtons(pool: Pool) {
     var detail =
       "Everyone will see every bracket, and none can be entered or changed. This can't be undone."
     if not pool.is_entered { detail += " You haven't saved a bracket yourself." }
+    if picker.has_unsaved_picks {
+      detail += " Your latest picks aren't saved, and won't count."
+    }
+
     if await dialog.confirm(question, detail, accept: "Lock and reveal") {
       await Server.locking.lock(pool.id, @decision.seen)
     }

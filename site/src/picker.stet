@@ -7,6 +7,9 @@ import ../../src/brackets { Sheet }
 import ../../src/pools { Pool }
 import ./board { Board }
 
+// For the lock's dialog, which belongs to the layout around the picker's screen.
+pub var has_unsaved_picks = false
+
 // `unsaved` has the picks on the screen, from the first press until they're saved or discarded.
 pub view Picker(pool: Pool, sheet: Sheet, edit unsaved: Winners?) {
   live saved: Winners = sheet.picks else bracket.undecided
@@ -20,6 +23,8 @@ pub view Picker(pool: Pool, sheet: Sheet, edit unsaved: Winners?) {
   task protect_unsaved_picks {
     run while @has_changes
 
+    @has_unsaved_picks = true
+    on_exit(() => { @has_unsaved_picks = false })
     await router.ask_before_leaving("Leave without saving your picks?")
   }
 
