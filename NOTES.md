@@ -49,6 +49,7 @@ None.
 - A deadline is optional, and has to be in the future when it's set.
 - A pool's teams have different names, whatever their case.
 - While a pool holds any bracket, an edit that changes its teams or points, even by one letter, is refused whole. Its title and deadline can still be edited. Once every bracket is withdrawn, everything can.
+- A pool that was edited with brackets in, before there was a freeze, is frozen as it now stands.
 - Both pool forms warn that the teams and points freeze at the first bracket. After that, the edit form shows the saved ones as fixed, in place of any that were typed, and says why.
 - A bracket isn't saved or withdrawn if the teams, the points or the saved bracket have changed since the player saw them. They're told, and can press again.
 - A game's result can be posted once both of its teams are known, and can be taken back at any time. A later result that doesn't depend on it stays.

@@ -12,22 +12,29 @@ On the People screen, admins make others organizers or admins, and can demote or
 
 Anyone who confirms an address may join, so one person can enter several times, as ann@ and ann+2@, and nobody can strike out a bracket. **Where there's a prize, make it invitation only,** by setting `anyone_may_join` to false in share/joining.stet.
 
+A pool's teams and points freeze at its first bracket, so check them before you open it.
+
+Nobody can take a name that another account has, whatever its case or spacing. **Lookalike characters aren't caught,** such as a Cyrillic А for a Latin A, an invisible character, or an accent that's typed apart from its letter. Accounts that already shared a name keep it.
+
 `stet prove` proves the claims, and `stet test` runs the tests. One checks the layout on a phone, and only runs with `--browser`. The tests and `--watch` need Node 22.15 or later. After changing a saved type, run `stet accept`.
 
 ## What's proved
 
-**For every change that the server can make** (src/pool_rules.stet):
+**For every change that the server can make** (src/pool_rules.stet and src/names.stet):
 - No bracket is added, changed or removed after the lock or the deadline.
 - Nobody changes someone else's bracket, except by deleting its whole pool before the lock. Each bracket is filed under its owner.
+- A pool's teams and points don't change while it holds a bracket.
 - Only an organizer changes a pool, except that it locks at its deadline.
 - A locked pool keeps its lock, its teams and its points, and can only be deleted if nobody entered it.
 - No result is posted before the lock. While a pool lasts, its history of results is only ever added to, and each new posting has the organizer who made it and the time when they did.
+- No account takes a name that another has. Which spellings count as one name is only tested.
 
-**For what the server accepts, saves and sends** (the claims on the exports in src/):
+**For what the server accepts, saves and sends** (the claims on the functions in src/):
 - A bracket is saved or withdrawn exactly when its pool is open and the player's screen is up to date. A save keeps the picks that were sent, and changes nothing else.
 - A pool is locked by hand exactly when it's open and has the very entrants that the organizer's screen sent, who are at least one. The deadline's job, given a pool, locks it exactly when it's overdue.
 - Starting, editing or deleting a pool changes no other pool. One isn't deleted with an entrant whom the organizer's screen left out.
 - A result is posted, corrected or taken back exactly when the pool is locked, the organizer's screen is up to date, and any winner is one of the game's two known teams. The pool then has the corrected results.
+- The function that names an account refuses exactly when the name is another's and isn't already its own, and it renames nobody else. That joining, inviting and renaming pass it what was typed is only tested.
 - A pool's screens are sent its own teams and points, and the results of its latest posting. The history lists every posting, with its time and its organizer's present name.
 - Once a pool is locked, the page is sent each entrant once, with the picks that they saved. Before that it's sent none.
 
@@ -48,7 +55,7 @@ Anyone who confirms an address may join, so one person can enter several times, 
 - They take the word of Stet's libraries for the store, for who is calling and for the time. A call that the app accepts can still fail there, as on a full disk.
 - They say nothing of a call that panics, or of how long one takes.
 - The proof about sealed brackets covers the calls that src/secrecy.stet lists, which leaves out those that manage accounts, and the deadline's job. test/secrecy.sh checks that it names every other export. Code outside that proof could tell whether two saved brackets are the same. Whoever can read the server's disk can read the brackets.
-- A bracket names places in the draw, so the proofs that it doesn't change say nothing of what the teams are called before the lock.
+- The rules are about this build's changes. An earlier build may have edited a pool after a bracket was saved, or let two accounts share a name.
 - What's proved of the standings holds for the results as they stand. A correction can undo a clinch or an elimination.
 - The server's claims end at its replies, and those in share/ begin at their arguments. The page joins the two, so that link in "a correction rescores everyone" is only tested.
 
@@ -62,11 +69,12 @@ Anyone who confirms an address may join, so one person can enter several times, 
 - That the page passes the right brackets and results to the proved code, and shows its answers in the right words, after a correction too.
 - That no route at all hints at a sealed bracket, including those for accounts and any that are added. A test changes one player's picks and compares what an admin, a rival and a visitor are sent. Another does the same for email addresses.
 - That an impossible bracket is refused, and that the deadline's job runs on time.
-- When a pool may be started, edited or deleted, beyond the rules above, that an edit saves what was typed, and that no run of edits moves a team once brackets are in.
-- That the picker keeps a player's latest picks, and only calls them saved when they are.
+- When a pool may be started, edited or deleted, beyond the rules above, that an edit saves what was typed, and that the forms warn of the freeze and show it.
+- That the picker keeps a player's latest picks, and only calls them saved when they are, and that the lock's dialog warns of those that aren't.
+- That an invited or disabled account holds its name, that a withdrawn invitation frees it, and that an admin from the settings gets the first that's free.
 - What the list of pools shows, the names beside the brackets, and which games each item in the history says that it changed.
 - Which game feeds which in the draw, the counts of outcomes and ways to win, and that no need is already settled. These and the whole table of standings are compared with a separate, slow model.
-- People acting at once. A save is raced with the lock and with the deadline, a first entry with the lock, and two postings with each other. `stet test --thorough` runs each about 200 times, with varied delays and orders.
+- People acting at once. A save is raced with the lock and with the deadline, a first entry with the lock and with an edit, two postings with each other, and a rename with another, an invitation and a join. `stet test --thorough` runs each about 200 times, with varied delays and orders.
 - Stale screens, lost replies, crashes, restarts and accounts.
 
 ## Reading the code
@@ -75,7 +83,7 @@ NOTES.md has the rules in plain words. share/ has the tournament's logic: start 
 
 The page uses Stet's look, data_table, dialog, toasts, avatar, relative_time and icons. It leaves out these parts:
 - **tabs,** since a pool's sections are links with addresses of their own.
-- **sortable,** since the draw is typed straight into its four games, and teams can't be moved once brackets are in.
+- **sortable,** since the draw is typed straight into its four games, and teams can't change once brackets are in.
 - **menus** and **tooltips,** since an organizer has just three buttons, each with its name on it.
 
 ## Putting it online
