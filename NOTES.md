@@ -19,24 +19,28 @@ None.
 
 ### Brackets
 - A bracket names a winner for all seven games, and only advances a team that it picked in the round before.
-- While a pool is open, a bracket that I save from an up-to-date screen is accepted, and has the picks that I sent.
-- For as long as my bracket is in a pool, its teams and points are those that I saved it under.
-- Nobody sees my picks before the lock, not even an organizer or an admin. After it, every player does.
+- In a pool with the tiebreaker, every bracket has a guess at the final's total, from 0 to 999. It's part of the bracket, so it's sealed, changed, withdrawn and locked with it. Other pools refuse guesses and totals.
+- While a pool is open, a bracket that I save from an up-to-date screen is accepted, and has the picks and the guess that I sent.
+- For as long as my bracket is in a pool, its teams, points and tiebreaker are those that I saved it under.
+- Nobody learns anything of my picks or my guess before the lock, not even an organizer or an admin. After it, every player sees them.
 - Nobody else can enter or change my bracket. It only goes if I withdraw it, or its pool is deleted before the lock. So nobody can strike it out, and if my account is disabled, it stays and can win.
 - After the lock or the deadline, no bracket is added, changed or withdrawn, even from a screen left open.
-- A lock is final, and a locked pool's teams and points stay as they were. It can only be deleted if nobody entered it.
+- A lock is final, and a locked pool's teams, points and tiebreaker stay as they were. It can only be deleted if nobody entered it.
 
 ### Results and scores
 - Only an organizer changes a pool, except that it locks by itself at its deadline.
 - No result is posted before the lock, and a game is only won by a team that's in it.
-- Every change to the results is in the pool's history, with the account that made it and when. Nobody can rewrite that, though the account is shown by its present name.
+- A pool only has a total while its final has a winner. Correcting that winner keeps it, and whatever leaves the final without one takes it back, in the same item of the history.
+- Every change to the results or the total is in the pool's history, with the account that made it and when. Nobody can rewrite that, though the account is shown by its present name.
 - A correction takes back only the later wins of the team that turns out to have lost.
 - A correct pick earns more in each later round.
-- Scores always follow from the results as they stand, so a correction rescores everyone.
-- Every entrant is in the standings once, and my place is one more than the number of players ahead of me. So equal points share a place, and can share the win.
+- Scores and places always follow from the results and the total as they stand, so a correction rescores everyone.
+- Every entrant is in the standings once, and my place is one more than the number of players ahead of me. Players share a place, and can share the win, if neither is ahead.
+- A guess never puts me ahead of someone with more points. On equal points, the guess nearer the posted total is always ahead, whether it's over or under. Until a total is posted, equal points share a place.
+- An outcome includes the final's total. Until that's posted, every one from 0 to 999 is possible.
 - I'm marked eliminated exactly when no remaining outcome puts me first or tied for first.
 - I'm told that I've clinched only if nobody can pass me, and that I've won only if nobody can draw level.
-- If I'm told that I can't do without a result, there's no way for me to finish first without it. No such result is left out, unless it follows from those that I'm told, and they're only called enough if they are.
+- If I'm told that I can't do without a result, there's no way for me to finish first without it. No such result is left out, unless it follows from those that I'm told, and the same goes for the totals that I need. They're called enough exactly when meeting them all assures a share of first.
 
 ## Other rules
 - Anyone who can reach the server and confirms an email address may join, unless share/joining.stet makes it invitation only.
@@ -48,13 +52,20 @@ None.
 - A pool with brackets isn't locked or deleted if its entrants aren't those that the organizer saw. They're told, and can press again.
 - A deadline is optional, and has to be in the future when it's set.
 - A pool's teams have different names, whatever their case.
-- While a pool holds any bracket, an edit that changes its teams or points, even by one letter, is refused whole. Its title and deadline can still be edited. Once every bracket is withdrawn, everything can.
+- While a pool holds any bracket, an edit that changes its teams, points or tiebreaker, even by one letter, is refused whole. Its title and deadline can still be edited. Once every bracket is withdrawn, everything can.
 - A pool that was edited with brackets in, before there was a freeze, is frozen as it now stands.
-- Both pool forms warn that the teams and points freeze at the first bracket. After that, the edit form shows the saved ones as fixed, in place of any that were typed, and says why.
-- A bracket isn't saved or withdrawn if the teams, the points or the saved bracket have changed since the player saw them. They're told, and can press again.
+- Both pool forms warn that the teams, points and tiebreaker freeze at the first bracket. After that, the edit form shows the saved ones as fixed, in place of any that were typed, and says why.
+- A bracket isn't saved or withdrawn if the teams, the points, the tiebreaker or the saved bracket have changed since the player saw them. They're told, and can press again.
 - A game's result can be posted once both of its teams are known, and can be taken back at any time. A later result that doesn't depend on it stays.
+- No result or total is posted from a screen that's behind on either the results or the total.
+- A guess or a total is typed in digits, and spaces around it are ignored. A blank total is refused, and doesn't take back the posted one.
+- An unsaved guess counts as unsaved picks. It isn't kept on the device, so a reload loses it as it does them.
 - Picks count only once all seven are made and saved. Those made while a save is on its way stay on the screen, unsaved. A player is asked before leaving unsaved picks, and is told if the pool locks on them.
 - The lock's dialog warns an organizer if their screen holds unsaved picks as it opens, including a partial bracket, or one whose save is still on its way. Cancelling keeps those picks.
 - A pool's points are 1, 2 and 4 by round, or 2, 3 and 4, or 1, 3 and 9. A pick is correct if that team wins that game, whoever it beats.
-- "Ways to finish first" counts outcomes, ties included. It isn't a probability.
-- "What if?" saves nothing, and starts over whenever a real result changes.
+- "Ways to finish first" counts the games' outcomes in which some possible total puts me first or tied. It isn't a probability.
+- If my needs aren't enough, other games are only blamed when they could meet those needs and still leave me no total that would do. Otherwise I'm told that some of my ways need a narrower range.
+- In "Every way to finish first", a row also names each total at the end of its range at which another guess draws level.
+- The winners are announced once all seven games are played and no possible total would change them. The pool says "Waiting for the total" until that's posted, even then, since it can still settle lower places.
+- A win is "on the tiebreaker" only if someone with as many points lost by their guess.
+- "What if?" saves nothing, and starts over whenever a real result or the real total changes. A total that's tried there goes when its final loses its winner.
