@@ -10,10 +10,11 @@ pub type TeamName = Text
 // They're in the order of the draw: the first plays the second, the third the fourth, and so on.
 pub type TeamNames = List<TeamName> where it.size == 8, "Enter eight teams."
 
-// A pool that has a deadline locks by itself then.
+// A pool that has a deadline locks by itself then. The tiebreaker is a guess at the final's total.
 pub data Setup {
   title: Title,
   teams: TeamNames,
   scoring: Scoring = :classic,
   deadline: Moment? = none,
+  has_tiebreaker: Bool = false,
 }

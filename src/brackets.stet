@@ -9,8 +9,8 @@ import ./access
 import ./state { Entry, State }
 
 // What a player is looking at as they pick. They send it back with a change, which is refused if
-// the teams, the points or their saved bracket are no longer what they saw.
-pub data Sheet { teams: TeamNames, scoring: Scoring, picks: Bracket? }
+// the teams, the points, the tiebreaker or their saved bracket are no longer what they saw.
+pub data Sheet { teams: TeamNames, scoring: Scoring, has_tiebreaker: Bool, picks: Bracket? }
 
 const too_late = "This pool is locked, so brackets can't be entered, changed or withdrawn."
 
@@ -19,15 +19,17 @@ fn sheet_for(db: State, user: User, id: Str) -> Sheet {
   Sheet {
     teams: setup.teams,
     scoring: setup.scoring,
+    has_tiebreaker: setup.has_tiebreaker,
     picks: access.entry(db, user, id, user.id)?.picks,
   }
 }
 
-// The sheet has the pool's teams and points as they are now, and the bracket that's saved, if any.
+// The sheet has the pool's present teams, points and tiebreaker, and any bracket that's saved.
 spec fn Sheet.is_current(self, db: State, id: Str, player_id: Str) -> Bool {
   db.pools.row(id) is some(pool)
     and @teams == pool.setup.teams
     and @scoring == pool.setup.scoring
+    and @has_tiebreaker == pool.setup.has_tiebreaker
     and if @picks is some(picks) {
       db.has_picks(id, player_id, picks)
     } else {

@@ -167,7 +167,7 @@ type SavedChange = save | withdrawal | save_elsewhere
 
 // What `shown_winners` gives for the bracket that's saved.
 pub fn saved_winners(player: TestClient, id: Str) -> Text {
-  Sheet { teams, scoring: _, picks: saved } = player.send(Server.brackets.sheet(id))
+  Sheet { teams, picks: saved, .. } = player.send(Server.brackets.sheet(id))
   (saved else return "").filter_map(team => team).map(team => Text(teams[team])).join(" ")
 }
 

@@ -41,6 +41,10 @@ export mutation update(
     fail calls.invalid("Brackets are already in, so the teams and points can't change.")
   }
 
+  if setup.has_tiebreaker != pool.setup.has_tiebreaker and db.entries.count_under(id) > 0 {
+    fail calls.invalid("Brackets are already in, so the tiebreaker can't be turned on or off.")
+  }
+
   check_setup(setup, tx.now)
   pool.setup = setup
   db.pools.put(id, pool)

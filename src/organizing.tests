@@ -16,6 +16,8 @@ pub const cup = Setup {
   teams: ["Ants", "Bees", "Cats", "Dogs", "Eels", "Foxes", "Goats", "Hawks"],
 }
 
+pub const guessing_cup = Setup { ..cup, has_tiebreaker: true }
+
 // Starts a pool, and returns its organizer and its id.
 pub fn open_cup(setup: Setup = cup) -> (TestClient, Text) {
   admin = signed_in("admin")
@@ -285,6 +287,52 @@ test "teams and points that were typed before the freeze don't block a new title
     expect office.value("Team 4") == "Dogs" and office.value(points_label) == "classic"
     office.click("Save changes")
     expect admin.send(Server.pools.one(id)).setup == Setup { ..cup, title: "Fall Cup" }
+  })
+}
+
+const tiebreaker_label = "Break ties by the final's total score"
+
+test "the tiebreaker is off at first, and either form switches it" with scenarios, test_tabs {
+  play(() => {
+    (admin, is_ticked) = (signed_in("admin"), each(false, true))
+    office = admin.open_tab("/new-pool")
+    fill_in(office, cup)
+    if is_ticked { office.click(tiebreaker_label) }
+    office.click("Open the pool")
+    expect admin.send(Server.pools.list())[0].setup.has_tiebreaker == is_ticked
+
+    office.click("Edit")
+    office.click(tiebreaker_label)
+    office.click("Save changes")
+    expect admin.send(Server.pools.list())[0].setup.has_tiebreaker != is_ticked
+  })
+}
+
+test "the tiebreaker freezes at the first bracket, and the edit form follows it"
+    with scenarios, test_tabs {
+  play(() => {
+    (admin, id) = open_cup()
+    office = admin.open_tab("/edit-pool/{id}")
+    office.click(tiebreaker_label)
+    ann = entered("ann", id, "ACEG AE A")
+    expect admin.send(editing_to(admin, id, guessing_cup)) fails e
+      and e.message == "Brackets are already in, so the tiebreaker can't be turned on or off."
+    expect becomes_true(5s, () => office.is_disabled(tiebreaker_label))
+    expect not office.is_checked(tiebreaker_label)
+
+    ann.send(withdrawing(ann, id))
+    expect admin.send(editing_to(admin, id, guessing_cup)) == guessing_cup
+  })
+}
+
+test "a bracket isn't saved if the tiebreaker isn't as its player saw it" with scenarios {
+  play(() => {
+    (seen, edited) = each((cup, guessing_cup), (guessing_cup, cup))
+    ((admin, id), ann) = (open_cup(seen), joined("ann"))
+    stale = saving(ann, id, "ACEG AE A")
+    _ = admin.send(editing_to(admin, id, edited))
+    expect ann.send(stale) fails e and e.code == "changed_elsewhere"
+    expect saved_picks(ann, id) is none
   })
 }
 

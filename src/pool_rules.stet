@@ -28,13 +28,16 @@ pub fn changes_brackets_in_time(before: State, after: State, now: Moment) -> Boo
   })
 }
 
-// A bracket only names places in the draw, so its pool's teams and points say what it means.
+// A bracket only names places in the draw, so its pool's teams and points say what it means. The
+// tiebreaker says whether it has a guess.
 pub fn keeps_what_brackets_mean(before: State, after: State) -> Bool {
   after.pools.all_changes(before.pools, (id, old_pool, new_pool) => {
     was = old_pool else return true
     if after.entries.count_under(id) == 0 { return true }
     pool = new_pool else return false
-    pool.setup.teams == was.setup.teams and pool.setup.scoring == was.setup.scoring
+    pool.setup.teams == was.setup.teams
+      and pool.setup.scoring == was.setup.scoring
+      and pool.setup.has_tiebreaker == was.setup.has_tiebreaker
   })
 }
 

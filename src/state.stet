@@ -140,7 +140,7 @@ pub State is saved_state.Stored {
     proved require kept_brackets
 
     kept_meaning = tx.keeps_rule(
-      "a pool keeps its teams and its points while it holds a bracket",
+      "a pool keeps its teams, its points and its tiebreaker while it holds a bracket",
       pool_rules.keeps_what_brackets_mean(before, after),
     )
     proved require kept_meaning

@@ -1,7 +1,7 @@
 // These tests break each rule in `State.rules` on purpose. The mutations never do, so nothing else
 // would notice if a rule were weakened or removed.
 import ../share/bracket { picks, winners }
-import ./organizing { cup }
+import ./organizing { cup, guessing_cup }
 
 const due_cup = Pool { setup: Setup { ..cup, deadline: Moment.epoch() } }
 
@@ -86,6 +86,12 @@ test "a pool keeps its teams and its points while it holds a bracket" {
 
   retitled = Setup { ..cup, title: "Fall Cup", deadline: Moment.epoch() + 1h }
   expect is_allowed("bo", role, db => db.pools.put("open", Pool { setup: retitled }))
+}
+
+test "the tiebreaker isn't switched while a pool holds a bracket" {
+  (role, switched) = (Role.admin.rank(), Pool { setup: guessing_cup })
+  expect not is_allowed("bo", role, db => db.pools.put("open", switched))
+  expect is_allowed("bo", role, db => db.pools.put("due", switched))
 }
 
 test "a locked pool keeps its lock, its teams and its points" {

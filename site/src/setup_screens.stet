@@ -50,6 +50,7 @@ view EditPoolScreen(id: Text) at "/edit-pool/{id}" in Shell {
 
     @draft.teams.set(@pool.setup.teams)
     @draft.scoring.set(@pool.setup.scoring)
+    @draft.has_tiebreaker.set(@pool.setup.has_tiebreaker)
   }
 
   <title>"Edit {@pool.setup.title}"</title>
@@ -79,9 +80,9 @@ view SetupFields(edit draft: Draft<Setup>, is_frozen: Bool = false) {
   <Field label="Pool name" value={edit @draft.title} placeholder="Spring Cup" required/>
   <p class="alert" class.warning={is_frozen} role="status">
     if is_frozen {
-      "The teams and points are fixed, because brackets are already in. You can still edit the pool's name and deadline."
+      "The teams and points are fixed, because brackets are already in. So is the tiebreaker. You can still edit the pool's name and deadline."
     } else {
-      "Check the teams and points. They freeze as soon as the first bracket is saved."
+      "Check the teams, the points and the tiebreaker. They freeze as soon as the first bracket is saved."
     }
   </p>
   <fieldset>
@@ -116,6 +117,15 @@ view SetupFields(edit draft: Draft<Setup>, is_frozen: Bool = false) {
       }
     </select>
   </label>
+  <div>
+    <label>
+      <input type="checkbox" checked={edit @draft.has_tiebreaker} disabled={is_frozen}/>
+      "Break ties by the final's total score"
+    </label>
+    <small class="muted">
+      "Each player guesses the finalists' scores added together. On equal points, the nearer guess is ahead."
+    </small>
+  </div>
   <div>
     <Field label="Deadline" type="datetime-local" value={edit @draft.deadline}/>
     <small class="muted">
