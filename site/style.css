@@ -37,6 +37,10 @@ fieldset[name=code] { display: contents }
 .draw > div { --gap: 0.5rem; padding: 0.75rem; border-radius: var(--radius); background: var(--muted) }
 .draw input { width: 100% }
 
+/* A frozen field is still there to be read, so only its box says that it's fixed. */
+.setup :is(input, select):disabled { opacity: 1; border-style: dashed; color: var(--foreground); -webkit-text-fill-color: currentColor }
+.setup :is(.draw input, select):disabled { background-color: transparent; box-shadow: none }
+
 /* Teams */
 .team { display: inline-flex; align-items: baseline; gap: 0.45em; overflow-wrap: anywhere }
 .team::before { content: ""; flex: none; width: 0.7em; height: 0.7em; border-radius: 50%; background: var(--team) }
