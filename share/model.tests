@@ -139,6 +139,7 @@ test "the standings have one row for each player, which matches the model's" (
     name: "Sam",
     is_me: i == 0,
     picks: picks(entries[i]),
+    guess: none,
   })
 
   rows = copy Standings(scoring, players, winners(model.results)).rows

@@ -6,8 +6,9 @@ import ./bracket { Bracket, Winners }
 import ./forecast { Contest, Forecast, Verdict }
 import ./outcomes
 import ./scoring { Scoring }
+import ./tiebreaker { Total }
 
-pub data Player { key id: Text, name: Text, is_me: Bool, picks: Bracket }
+pub data Player { key id: Text, name: Text, is_me: Bool, picks: Bracket, guess: Total? }
 
 // `ways` counts the remaining outcomes that put the player first or tied for first.
 pub data Standing {

@@ -7,7 +7,7 @@ import ./account { joined, signed_in }
 import ./brackets { entered, saving, withdrawing }
 import ./locking { locking_now }
 import ./main { play }
-import ./organizing { cup, open_cup }
+import ./organizing { cup, guessing_cup, open_cup }
 import ./people { id_of, invited }
 import ./results { post_all, posting }
 
@@ -68,6 +68,22 @@ test "before the lock, not even an admin can tell what a player has picked" with
     _ = invited("cy")  // A visitor sets a password.
     admin.send(Server.people.invite("Di", "di@example.com", :player))
     admin.send(Server.people.withdraw(id_of(admin, "di")))
+  })
+}
+
+test "before the lock, not even an admin can tell what a player has guessed" with scenarios {
+  set_time_limit(5m)
+  two_worlds.run(play, worlds => {
+    (admin, id) = open_cup(guessing_cup)
+    (ann, bo) = (joined("ann"), entered("bo", id, "ACEG AE A", 40))
+    _ = worlds.secretly_either(
+      owner: ann,
+      outsiders: [admin, bo, anonymous()],
+      () => ann.post_call(saving(ann, id, "ACEG AE A", 999)),
+      () => ann.post_call(saving(ann, id, "ACEG AE A", 40)),
+    )
+
+    bo.send(saving(bo, id, "ACEG AE A", 999))
   })
 }
 

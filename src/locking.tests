@@ -215,7 +215,15 @@ test "a bracket is saved up to the deadline and not at it, though nothing has lo
   db.pools.insert("cup", state.Pool { setup: Setup { ..cup, deadline } })
   ann = backend.fake_user("ann")
   seen = Seen.of(brackets.sheet(ann, db, "cup"))
-  brackets.save(ann, edit db, edit tx, "cup", seen, picks("ACEG AE A")) catch calls.CallError(e) {
+  brackets.save(
+    ann,
+    edit db,
+    edit tx,
+    "cup",
+    seen,
+    picks("ACEG AE A"),
+    none,
+  ) catch calls.CallError(e) {
     expect e.message == too_late
   }
 

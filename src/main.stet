@@ -23,7 +23,7 @@ import ./state { database }
 claim never uses private_rows.read_as except [access.entry]
 claim never uses private_rows.Private.read_for_index
 
-// There are only 128 brackets, so code that could seal a guess could find a saved one with `==`.
+// There are few possible brackets, so code that could seal each could find a saved one with `==`.
 claim never uses private_rows.Private.new except [brackets.save]
 
 fn main() {

@@ -325,11 +325,21 @@ test "the tiebreaker freezes at the first bracket, and the edit form follows it"
   })
 }
 
+test "the tiebreaker isn't turned off under a guess" with scenarios {
+  play(() => {
+    (admin, id) = open_cup(guessing_cup)
+    _ = entered("ann", id, "ACEG AE A", 40)
+    expect admin.send(editing_to(admin, id, cup)) fails e and e.message.contains("the tiebreaker")
+    retitled = Setup { ..guessing_cup, title: "Fall Cup" }
+    expect admin.send(editing_to(admin, id, retitled)) == retitled
+  })
+}
+
 test "a bracket isn't saved if the tiebreaker isn't as its player saw it" with scenarios {
   play(() => {
     (seen, edited) = each((cup, guessing_cup), (guessing_cup, cup))
     ((admin, id), ann) = (open_cup(seen), joined("ann"))
-    stale = saving(ann, id, "ACEG AE A")
+    stale = saving(ann, id, "ACEG AE A", each(none, some(40)))
     _ = admin.send(editing_to(admin, id, edited))
     expect ann.send(stale) fails e and e.code == "changed_elsewhere"
     expect saved_picks(ann, id) is none

@@ -61,7 +61,7 @@ export query players(user: User, db: State, id: Text) -> List<Player> {
   spec is_locked = db.pools.row(id)?.locked_at is not none
   claim succeeds == db.pools.has(id)
 
-  // Each entrant is listed once, with the picks that they saved.
+  // Each entrant is listed once, with the picks and the guess that they saved.
   claim if succeeds {
     every player_id: Text {
       (any player in result { player.id == player_id })
@@ -77,16 +77,20 @@ export query players(user: User, db: State, id: Text) -> List<Player> {
 
   claim if succeeds {
     every player in result {
-      player.is_me == (player.id == user.id) and db.has_picks(id, player.id, player.picks)
+      player.is_me == (player.id == user.id)
+        and db.has_bracket(id, player.id, player.picks, player.guess)
     }
   }
 
   if not access.pool(db, id).is_locked() { return [] }
-  access.entrants(db, id).map(player_id => Player {
-    id: player_id,
-    name: account.name_of(db, player_id),
-    is_me: player_id == user.id,
-    picks: access.entry(db, user, id, player_id)?.picks
-      else panic("the lock reveals every bracket"),
+  access.entrants(db, id).map(player_id => {
+    entry = access.entry(db, user, id, player_id) else panic("the lock reveals every bracket")
+    Player {
+      id: player_id,
+      name: account.name_of(db, player_id),
+      is_me: player_id == user.id,
+      picks: entry.picks,
+      guess: entry.guess,
+    }
   })
 }

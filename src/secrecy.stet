@@ -5,6 +5,7 @@ import server/backend { Staff, Tx, User }
 import ../share/bracket { Bracket, Game, Team, Winners }
 import ../share/setup { Setup }
 import ../share/standings { Player }
+import ../share/tiebreaker { Total }
 import ./access
 import ./account
 import ./brackets { Sheet }
@@ -124,11 +125,12 @@ pub fn Worlds.saving_does_not_tell(
   id: Text,
   seen: Seen<Sheet>,
   picks: Bracket,
+  guess: Total?,
 ) -> ProofOnly<Bool> fails nothing {
   proved require @is_hidden_from(user)
   claim result
 
-  @end_alike((db, tx) => brackets.save(user, edit db, edit tx, id, seen, picks))
+  @end_alike((db, tx) => brackets.save(user, edit db, edit tx, id, seen, picks, guess))
 }
 
 pub fn Worlds.withdrawing_does_not_tell(

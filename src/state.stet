@@ -6,6 +6,7 @@ import server/saved_state
 import server/store
 import ../share/bracket { Bracket, Winners }
 import ../share/setup { Setup }
+import ../share/tiebreaker { Total }
 import ./names
 import ./pool_rules
 import ./roles { Role }
@@ -57,7 +58,8 @@ pub PoolIndexes is store.Indexes<Text, Pool> {
   }
 }
 
-pub data Entry { picks: Bracket }
+// It has a guess just if its pool has the tiebreaker.
+pub data Entry { picks: Bracket, guess: Total? = none }
 
 pub Entry is store.Row { removed = ["setup"] }
 
@@ -76,16 +78,25 @@ pub spec fn State.is_open(self, pool_id: Str, now: Moment) -> Bool {
   @pools.row(pool_id) is some(pool) and pool.locked_at is none and not pool.is_past_deadline(now)
 }
 
-// These are the picks that this player has saved in this pool. Saying so doesn't need a Reader.
-pub spec fn State.has_picks(self, pool_id: Str, player_id: Str, picks: Bracket) -> Bool {
+// This is what the player has saved in this pool. Saying so doesn't need a Reader.
+pub spec fn State.has_bracket(
+  self,
+  pool_id: Str,
+  player_id: Str,
+  picks: Bracket,
+  guess: Total?,
+) -> Bool {
   any entry: Entry {
-    entry.picks == picks and @entries.row((pool_id, player_id)) == Private(player_id, entry)
+    entry.picks == picks
+      and entry.guess == guess
+      and @entries.row((pool_id, player_id)) == Private(player_id, entry)
   }
 }
 
-// The claims that use `has_picks` would say little if two sealed brackets could compare as equal.
-pub proof fn has_one_bracket(db: State, pool_id: Str, player_id: Str, a: Bracket, b: Bracket) {
-  require db.has_picks(pool_id, player_id, a) and db.has_picks(pool_id, player_id, b)
+// The claims that use `has_bracket` would say little if two sealed brackets could compare as equal.
+pub proof fn has_one_bracket(db: State, pool_id: Str, player_id: Str, a: Entry, b: Entry) {
+  require db.has_bracket(pool_id, player_id, a.picks, a.guess)
+  require db.has_bracket(pool_id, player_id, b.picks, b.guess)
   claim a == b
 }
 

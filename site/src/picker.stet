@@ -37,7 +37,7 @@ pub view Picker(pool: Pool, sheet: Sheet, edit unsaved: Winners?) {
     skip if running
 
     complete = Bracket.of(@picks) else return
-    await Server.brackets.save(pool.id, @decision.seen, complete)
+    await Server.brackets.save(pool.id, @decision.seen, complete, none)
 
     // They may have gone on picking while that was on its way.
     if @unsaved == complete { @unsaved = none }
