@@ -5,3 +5,8 @@ pub const not_a_total = "Enter a total from 0 to 999."
 
 // The two finalists' scores added together, or a guess at that.
 pub type Total = Int where 0 <= it <= max_total, "Enter a total from 0 to 999."
+
+pub fn parse_total(typed: Str) -> Total? { Total.of(try typed.trim().bytes.parse_digits(10)) }
+
+// What a field shows for a total, or for none.
+pub fn field_text(total: Total?) -> Text { "{total else return ""}" }

@@ -59,6 +59,10 @@ fieldset[name=code] { display: contents }
 .entrants { padding: 0; list-style: none }
 .entrants li { display: flex; align-items: center; gap: 0.5rem; margin: 0; padding: 0.25rem 0.85rem 0.25rem 0.25rem; border: 1px solid var(--border); border-radius: 2rem; overflow-wrap: anywhere }
 
+/* A guess or a total */
+.total-field, .total-field label { display: flex; flex-wrap: wrap; align-items: center; gap: 0.25rem 0.6rem }
+.total-field input { width: 4.5rem }
+
 /* A pool's header */
 .pool-status { --gap: 0.25rem 0.9rem }
 .pool-links { display: flex; gap: clamp(1rem, 4vw, 1.75rem); overflow-x: auto; border-bottom: 1px solid var(--border) }

@@ -1,11 +1,11 @@
 import calls { ExportCall }
 import test_tabs { BrowserTab, css }
-import server/scenarios { TestClient, kill, start, wait }
+import server/scenarios { TestClient, becomes_true, kill, start, wait }
 import ../share/bracket { picks }
 import ./account { joined }
 import ./locking { locking_now }
 import ./main { play }
-import ./organizing { guessing_cup, open_cup }
+import ./organizing { cup, guessing_cup, open_cup }
 import ./pools
 
 // The call that a player's screen would make now, with picks written as for `bracket.picks`.
@@ -266,5 +266,80 @@ test "while the saved bracket changes, no press is lost, and only what's saved i
     expect tab.is_visible("Your bracket is saved and sealed.") == is_sealed
     tab.click("Pools")
     expect tab.browser_messages().is_empty() == (wanted == saved_winners(ann, id))
+  })
+}
+
+// ## The guess, through the page
+
+pub const guess_label = "Your guess at the final's total"
+
+test "a bracket is only saved with a guess from 0 to 999" with scenarios, test_tabs {
+  play(() => {
+    ((_, id), ann) = (open_cup(guessing_cup), joined("ann"))
+    tab = ann.open_tab("/pools/{id}")
+    pick_all(tab)
+    expect not tab.is_visible("Enter a total from 0 to 999.")
+    for typed in ["", "-1", "1000", "40.5"] {
+      tab.type(guess_label, typed)
+      tab.click("Save bracket")
+      expect tab.is_visible("Enter a total from 0 to 999.") and saved_picks(ann, id) is none
+    }
+
+    for guess in [0, 999, 40] {
+      tab.type(guess_label, "{guess}")
+      expect not tab.is_visible("Your bracket is saved and sealed.")
+      tab.click("Save bracket")
+      expect tab.is_visible("Your bracket is saved and sealed.") and saved_guess(ann, id) == guess
+      expect not tab.is_visible("Enter a total from 0 to 999.")
+    }
+
+    tab.click("Withdraw")
+    tab.click("Withdraw it")
+    expect tab.value(guess_label) == "" and not tab.is_visible("Enter a total from 0 to 999.")
+  })
+}
+
+test "an unsaved guess counts as unsaved picks" with scenarios, test_tabs {
+  play(() => {
+    (_, id) = open_cup(guessing_cup)
+    tab = entered("ann", id, "ACEG AE A", 40).open_tab("/pools/{id}")
+    tab.type(guess_label, each("41", "", "x"))
+    tab.click("Pools")
+    expect tab.browser_messages() == ["Leave without saving your picks?"]
+    tab.click("Discard changes")
+    expect tab.value(guess_label) == "40" and tab.is_visible("Your bracket is saved and sealed.")
+  })
+}
+
+test "a guess that's typed during a save stays on the screen, unsaved" with scenarios, test_tabs {
+  play(() => {
+    (_, id) = open_cup(guessing_cup)
+    ann = entered("ann", id, "ACEG AE A", 40)
+    tab = ann.open_tab("/pools/{id}")
+    tab.type(guess_label, "41")
+    tab.set_network(each(:late_request(3s), :late_reply(3s)))
+    tab.click("Save bracket")
+    tab.type(guess_label, "40")
+    wait(10s)
+    expect saved_guess(ann, id) == 41 and tab.value(guess_label) == "40"
+    expect tab.is_visible("All 7 picked, but not saved yet.")
+  })
+}
+
+test "without the tiebreaker, the picker asks for no guess, and sends none that was typed"
+    with scenarios, test_tabs {
+  play(() => {
+    ((admin, id), ann) = (open_cup(guessing_cup), joined("ann"))
+    tab = ann.open_tab("/pools/{id}")
+    tab.type(guess_label, "40")
+    _ = admin.send(Server.organizing.update(id, calls.Edit.of(guessing_cup, cup)))
+    expect becomes_true(5s, () => not tab.screen().contains("guess"))
+    expect not tab.is_visible("Discard changes")
+
+    pick_all(tab)
+    tab.click("Save bracket")
+    expect saved_picks(ann, id) is none  // She's told of the change first.
+    tab.click("Save bracket")
+    expect saved_picks(ann, id) == picks("BCEH BH B") and saved_guess(ann, id) is none
   })
 }

@@ -5,9 +5,11 @@ import server/scenarios { TestClient, becomes_true, kill, start, wait }
 import ../share/bracket { picks }
 import ../share/setup { Setup }
 import ./account { joined, renaming }
-import ./brackets { entered, saved_picks, saved_winners, saving, shown_winners, withdrawing }
+import ./brackets {
+  entered, guess_label, saved_guess, saved_picks, saved_winners, saving, shown_winners, withdrawing,
+}
 import ./main { Delay, play, race }
-import ./organizing { cup, deleting_now, open_cup }
+import ./organizing { cup, deleting_now, guessing_cup, open_cup }
 import ./pools
 
 pub fn locking_now(organizer: TestClient, id: Str) -> ExportCall<()> {
@@ -178,6 +180,23 @@ test "a screen that was left open can't save after the lock, and says so"
   })
 }
 
+test "a guess that's unsaved at the lock doesn't count, and its player is told"
+    with scenarios, test_tabs {
+  play(() => {
+    (admin, id) = open_cup(guessing_cup)
+    ann = entered("ann", id, "ACEG AE A", 40)
+    tab = ann.open_tab("/pools/{id}")
+    tab.type(guess_label, "41")
+    admin.send(locking_now(admin, id))
+    wait(5s)
+    expect tab.is_visible(
+      "The pool locked before your latest picks were saved, so they don't count."
+    )
+    expect ann.send(saving(ann, id, "ACEG AE A", 41)) fails e and e.message == too_late
+    expect saved_guess(ann, id) == 40
+  })
+}
+
 test "a pool locks at its deadline, even if the server is down then" with scenarios {
   play(() => {
     (_, id) = open_cup(Setup { ..cup, deadline: Clock.now() + 1h })
@@ -250,6 +269,20 @@ test "an organizer is warned before locking out their own unsaved picks" with sc
     expect not office.has_text(css("dialog"), unsaved_warning)
     office.click("Lock and reveal")
     expect office.texts(css(".standings .team")) == ["Eels"]
+  })
+}
+
+test "an organizer is warned of their own unsaved guess too" with scenarios, test_tabs {
+  play(() => {
+    (admin, id) = open_cup(guessing_cup)
+    admin.send(saving(admin, id, "ACEG AE A", 40))
+    office = admin.open_tab("/pools/{id}")
+    for typed in ["41", "40"] {
+      office.type(guess_label, typed)
+      office.click("Lock entries")
+      expect office.has_text(css("dialog"), unsaved_warning) == (typed == "41")
+      office.click("Cancel")
+    }
   })
 }
 

@@ -3,22 +3,41 @@ import calls
 import router
 import widgets/dialog
 import ../../share/bracket { Bracket, Game, Team, Winners }
+import ../../share/tiebreaker
 import ../../src/brackets { Sheet }
 import ../../src/pools { Pool }
 import ./board { Board }
+import ./total_field { TotalField }
 
 // For the lock's dialog, which belongs to the layout around the picker's screen.
 pub var has_unsaved_picks = false
 
-// `unsaved` has the picks on the screen, from the first press until they're saved or discarded.
-pub view Picker(pool: Pool, sheet: Sheet, edit unsaved: Winners?) {
-  live saved: Winners = sheet.picks else bracket.undecided
-  live picks = @unsaved else @saved
+// What the picker shows. The guess is as it was typed.
+pub data Choices { picks: Winners, guess: Text }
+
+fn saved_choices(sheet: Sheet) -> Choices {
+  Choices { picks: sheet.picks else bracket.undecided, guess: tiebreaker.field_text(sheet.guess) }
+}
+
+// A guess may have been typed before the tiebreaker was turned off, and is then no change.
+pub fn Choices.differ_from(self, sheet: Sheet) -> Bool {
+  saved = saved_choices(sheet)
+  @picks != saved.picks or (sheet.has_tiebreaker and @guess != saved.guess)
+}
+
+// `unsaved` has what's on the screen, from the first change until it's saved or discarded.
+pub view Picker(pool: Pool, sheet: Sheet, edit unsaved: Choices?) {
+  live saved = saved_choices(sheet)
+  live shown = @unsaved else @saved
+  live picks = @shown.picks
+  live guess = if sheet.has_tiebreaker { tiebreaker.parse_total(@shown.guess) } else { none }
+  live lacks_guess = sheet.has_tiebreaker and @guess is none
   live decision = calls.deciding_on(sheet)
+  var was_refused = false
 
   // Meanwhile `saved` may be about to change, so picks that match it aren't safe yet.
   live is_sending = save.running or withdraw.running
-  live has_changes = @unsaved is some(changed) and (changed != @saved or @is_sending)
+  live has_changes = @unsaved is some(changed) and (changed.differ_from(sheet) or @is_sending)
 
   task protect_unsaved_picks {
     run while @has_changes
@@ -28,8 +47,12 @@ pub view Picker(pool: Pool, sheet: Sheet, edit unsaved: Winners?) {
     await router.ask_before_leaving("Leave without saving your picks?")
   }
 
-  fn pick(game: Game, team: Team) { @unsaved = bracket.with_winner(@picks, game, team) }
+  fn pick(game: Game, team: Team) {
+    @unsaved = Choices { ..@shown, picks: bracket.with_winner(@picks, game, team) }
+  }
+
   fn discard() {
+    @was_refused = false
     @unsaved = if @is_sending { @saved } else { none }
   }
 
@@ -37,10 +60,13 @@ pub view Picker(pool: Pool, sheet: Sheet, edit unsaved: Winners?) {
     skip if running
 
     complete = Bracket.of(@picks) else return
-    await Server.brackets.save(pool.id, @decision.seen, complete, none)
+    @was_refused = @lacks_guess
+    if @was_refused { return }
+    sent = @shown
+    await Server.brackets.save(pool.id, @decision.seen, complete, @guess)
 
     // They may have gone on picking while that was on its way.
-    if @unsaved == complete { @unsaved = none }
+    if @unsaved == sent { @unsaved = none }
   }
 
   action withdraw() {
@@ -62,6 +88,9 @@ pub view Picker(pool: Pool, sheet: Sheet, edit unsaved: Winners?) {
     <h2>"Your bracket"</h2>
     <p>
       "Pick the winner of every game. Until the lock nobody else can see your picks, not even the organizer."
+      if sheet.has_tiebreaker {
+        " To break ties, guess the two finalists' scores added together. That's sealed too."
+      }
     </p>
   </hgroup>
   <Board
@@ -71,6 +100,14 @@ pub view Picker(pool: Pool, sheet: Sheet, edit unsaved: Winners?) {
     on.choose={pick(value.0, value.1)}
   />
   <div class="board-bar row">
+    if sheet.has_tiebreaker {
+      <TotalField
+        label="Your guess at the final's total"
+        is_refused={@was_refused and @lacks_guess}
+        value={@shown.guess}
+        on.input={@unsaved = Choices { ..@shown, guess: value }}
+      />
+    }
     <Progress picks={@picks} is_saved={sheet.picks is not none and not @has_changes}/>
     <div class="row end">
       if @has_changes {

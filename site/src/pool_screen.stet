@@ -2,12 +2,11 @@
 import avatar { Avatar }
 import icons { Icon }
 import locale
-import ../../share/bracket { Winners }
 import ../../share/standings { Player, Standings }
 import ../../src/brackets
 import ../../src/pools { Pool }
 import ./outlook { Outlook }
-import ./picker { Picker }
+import ./picker { Choices, Picker }
 import ./pool_layout { PoolLayout }
 import ./standings_table { StandingsTable }
 
@@ -15,14 +14,14 @@ view PoolScreen(id: Text) at "/pools/{id}" in PoolLayout {
   live pool = await Server.pools.one(id)
   live players = await Server.pools.players(id)
   live sheet = await Server.brackets.sheet(id)
-  var unsaved: Winners? = none
+  var unsaved: Choices? = none
 
   if not @pool.is_locked {
     <Picker key={id} pool={@pool} sheet={@sheet} unsaved={edit @unsaved}/>
     <Entrants pool={@pool}/>
     return
   }
-  if @unsaved is some(picks) and @sheet.picks != picks {
+  if @unsaved is some(choices) and choices.differ_from(@sheet) {
     <p class="alert warning" role="alert">
       "The pool locked before your latest picks were saved, so they don't count."
     </p>
