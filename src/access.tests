@@ -1,6 +1,6 @@
 import calls { Edit }
 import server/access_test { Customer }
-import server/scenarios { anonymous }
+import server/scenarios { TestClient, anonymous }
 import server/two_worlds
 import ../share/setup { Setup }
 import ./account { joined, signed_in }
@@ -9,7 +9,7 @@ import ./locking { locking_now }
 import ./main { play }
 import ./organizing { cup, guessing_cup, open_cup }
 import ./people { id_of, invited }
-import ./results { post_all, posting }
+import ./results { post_all, posting, posting_total }
 
 // This fails if a user can see or change what's another's, or use what's only for staff. It finds
 // each export by itself. What the whole office is meant to share is listed here.
@@ -41,6 +41,7 @@ test "only organizers can tell what a player's email address is" with scenarios 
     bo.send(saving(bo, id, "ACEG AE A"))
     expect bo.send(locking_now(bo, id)) fails _
     expect bo.send(posting(bo, id, 0, 0)) fails _
+    expect bo.send(posting_total(bo, id, 40)) fails _
     bo.send(withdrawing(bo, id))
   })
 }
@@ -58,16 +59,7 @@ test "before the lock, not even an admin can tell what a player has picked" with
     )
 
     bo.send(saving(bo, id, "BDFH DH H"))
-    expect admin.send(posting(admin, id, 0, 0)) fails _
-
-    // Locking another pool reveals Ann's bracket in that one alone.
-    (_, other_id) = open_cup()
-    ann.send(saving(ann, other_id, "ACEG AE A"))
-    admin.send(locking_now(admin, other_id))
-    admin.send(posting(admin, other_id, 0, 0))
-    _ = invited("cy")  // A visitor sets a password.
-    admin.send(Server.people.invite("Di", "di@example.com", :player))
-    admin.send(Server.people.withdraw(id_of(admin, "di")))
+    use_other_routes(admin, ann, id)
   })
 }
 
@@ -84,7 +76,24 @@ test "before the lock, not even an admin can tell what a player has guessed" wit
     )
 
     bo.send(saving(bo, id, "ACEG AE A", 999))
+    use_other_routes(admin, ann, id)
   })
+}
+
+// Makes the calls that two_worlds can't find arguments for, while the pool `id` stays open.
+fn use_other_routes(admin: TestClient, ann: TestClient, id: Str) {
+  expect admin.send(posting(admin, id, 0, 0)) fails _
+  expect admin.send(posting_total(admin, id, 40)) fails _
+
+  // Locking another pool reveals Ann's bracket in that one alone.
+  (_, other_id) = open_cup(guessing_cup)
+  ann.send(saving(ann, other_id, "ACEG AE A", 40))
+  admin.send(locking_now(admin, other_id))
+  post_all(admin, other_id, "ACEG AE A")
+  admin.send(posting_total(admin, other_id, 40))
+  _ = invited("cy")  // A visitor sets a password.
+  admin.send(Server.people.invite("Di", "di@example.com", :player))
+  admin.send(Server.people.withdraw(id_of(admin, "di")))
 }
 
 // List what a lower role may use after `except`, so that a route that's added later is refused too.
@@ -117,6 +126,7 @@ fn set_up_users(name: Str) -> Customer {
     staff: [copy admin, copy clerk],  // They may see every user's data.
     staff_only: [
       "/_calls/people/*", "/_calls/organizing/*", "/_calls/locking/*", "/_calls/results/post",
+      "/_calls/results/post_total",
     ],
     refused: [(signed_out, "/_calls/account/my_name"), (clerk, only_for_admins)],
     leavers: [(leaver, admin.new_call(Server.people.set_disabled(leaver_id, true)))],

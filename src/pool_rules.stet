@@ -1,4 +1,5 @@
 // The rules about pools and brackets. `State.rules` holds every change to each of them.
+import ../share/bracket
 import ./state { Pool, State }
 
 pub fn only_locks_overdue_pools(before: State, after: State, now: Moment) -> Bool {
@@ -58,6 +59,15 @@ pub fn posts_only_after_lock(before: State, after: State) -> Bool {
     pool => pool.locked_at is not none or pool.history.is_empty(),
     is_in_order => is_in_order,
   )
+}
+
+pub fn has_totals_only_for_finals(before: State, after: State) -> Bool {
+  after.pools.all_changes(before.pools, (_, old_pool, new_pool) => {
+    pool = new_pool else return true
+    if old_pool?.history == pool.history { return true }
+    pool.total() is none
+      or (pool.setup.has_tiebreaker and pool.results()[bracket.final] is not none)
+  })
 }
 
 pub fn only_adds_to_history(before: State, after: State) -> Bool {

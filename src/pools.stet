@@ -4,6 +4,7 @@ import server/backend { User }
 import ../share/bracket { Winners }
 import ../share/setup { Setup }
 import ../share/standings { Player }
+import ../share/tiebreaker { Total }
 import ./access
 import ./account
 import ./state { State }
@@ -21,6 +22,7 @@ pub data Pool {
   is_entered: Bool,
   is_locked: Bool,
   results: Winners,
+  total: Total?,
 }
 
 fn shown(db: State, user: User, id: Str, saved: state.Pool) -> Pool {
@@ -33,6 +35,7 @@ fn shown(db: State, user: User, id: Str, saved: state.Pool) -> Pool {
     is_entered: player_ids.has(user.id),
     is_locked: saved.is_locked(),
     results: saved.results(),
+    total: saved.total(),
   }
 }
 
@@ -50,6 +53,7 @@ export query one(user: User, db: State, id: Text) -> Pool {
   claim if succeeds and db.pools.row(id) is some(saved) {
     result.setup == saved.setup
       and result.results == saved.results()
+      and result.total == saved.total()
       and result.is_locked == (saved.locked_at is not none)
   }
 

@@ -5,12 +5,21 @@ import ../share/bracket { winners }
 import ./brackets { entered, shown_winners }
 import ./locking { locking_now }
 import ./main { Delay, play, race }
-import ./organizing { open_cup }
+import ./organizing { guessing_cup, open_cup }
 import ./people { invited }
 import ./pools
 
 pub fn posting(organizer: TestClient, id: Str, game: Game, winner: Team?) -> ExportCall<()> {
-  Server.results.post(id, Seen.of(organizer.send(Server.pools.one(id)).results), game, winner)
+  Server.results.post(id, scoreboard(organizer, id), game, winner)
+}
+
+pub fn posting_total(organizer: TestClient, id: Str, total: Total?) -> ExportCall<()> {
+  Server.results.post_total(id, scoreboard(organizer, id), total)
+}
+
+fn scoreboard(organizer: TestClient, id: Str) -> Seen<Scoreboard> {
+  pool = organizer.send(Server.pools.one(id))
+  Seen.of(Scoreboard { results: pool.results, total: pool.total })
 }
 
 pub fn post_all(organizer: TestClient, id: Str, initials: Str) {
@@ -126,5 +135,115 @@ test "a result is recorded once, even if the server crashes or its disk fails" w
     same_caller.send(call)
     expect ann.send(Server.pools.one(id)).results == winners("B... .. .")
     expect ann.send(Server.results.history(id)).map(item => item.organizer) == ["Admin"]
+  })
+}
+
+// ## The final's total
+
+// As `locked_cup`, but with the tiebreaker and these results.
+fn guessing_cup_at(initials: Str) -> (TestClient, TestClient, Text) {
+  (admin, id) = open_cup(guessing_cup)
+  ann = entered("ann", id, "ACEG AE A", 40)
+  admin.send(locking_now(admin, id))
+  post_all(admin, id, initials)
+  (admin, ann, id)
+}
+
+test "only an organizer posts a total, from 0 to 999, once the final has a winner" with scenarios {
+  play(() => {
+    (admin, ann, id) = guessing_cup_at("ACEG AE .")
+    expect admin.send(posting_total(admin, id, 44)) fails e
+      and e.message == "Post the final's winner before its total."
+    post_all(admin, id, "ACEG AE A")
+    good = posting_total(admin, id, 44)
+    expect ann.send(good) fails e and e.kind is :forbidden
+    for sent in ["-1", "1000"] {
+      forged = ExportCall { ..good, body: good.body.replace(`"total":44`, `"total":` + sent) }
+      expect admin.post_call(forged).contains("Enter a total from 0 to 999.")
+    }
+
+    for _ in 0..2 { admin.send(posting_total(admin, id, 44)) }
+    expect ann.send(Server.pools.one(id)).total == 44
+    expect ann.send(Server.results.history(id)).size == 7 + 1
+  })
+}
+
+test "a pool without the tiebreaker refuses a total" with scenarios {
+  play(() => {
+    (admin, _, id) = locked_cup()
+    post_all(admin, id, "ACEG AE A")
+    expect admin.send(posting_total(admin, id, 44)) fails e
+      and e.message == "This pool has no tiebreaker, so it takes no total."
+  })
+}
+
+test "the history has each total, with who posted it and when" with scenarios {
+  play(() => {
+    ((admin, ann, id), (olga, _)) = (guessing_cup_at("ACEG AE A"), invited("olga", :organizer))
+    start = Clock.now()
+    for (organizer, total) in [(copy admin, 44), (olga, 45), (admin, 56)] {
+      wait(1m)
+      organizer.send(posting_total(organizer, id, total))
+    }
+
+    items = ann.send(Server.results.history(id)).filter(item => item.total_change is not none)
+    expect items.filter_map(item => item.total_change?.to) == [56, 45, 44]
+    expect items.map(item => item.organizer) == ["Admin", "olga", "Admin"]
+    expect items.map(item => (item.at - start).ms() / 60_000) == [3, 2, 1]
+  })
+}
+
+test "nothing is posted from a screen that's behind on the total or the results" with scenarios {
+  play(() => {
+    (admin, _, id) = guessing_cup_at("ACEG AE A")
+    admin.send(posting_total(admin, id, 44))
+    stale_calls = [
+      posting_total(admin, id, 56),
+      posting_total(admin, id, none),
+      posting(admin, id, 6, none),
+    ]
+    admin.send(each(posting_total(admin, id, 45), posting(admin, id, 6, 4)))
+    for call in stale_calls {
+      expect admin.send(call) fails e and e.code == "changed_elsewhere"
+    }
+  })
+}
+
+test "a total stays just while the final has a winner, and goes in the same history item"
+    with scenarios {
+  (game, winner, is_kept) = each<(Game, Team?, Bool)>(
+    (6, some(4), true),
+    (5, some(6), true),
+    (1, none, true),
+    (6, none, false),
+    (4, some(2), false),
+    (0, none, false),
+  )
+  play(() => {
+    (admin, ann, id) = guessing_cup_at("ACEG AE A")
+    admin.send(posting_total(admin, id, 0))
+    admin.send(posting(admin, id, game, winner))
+    items = ann.send(Server.results.history(id))
+    expect ann.send(Server.pools.one(id)).total == if is_kept { some(0) } else { none }
+    expect items.size == 7 + 2 and (items[0].total_change is none) == is_kept
+  })
+}
+
+test "if a total races another, and the final's taking back, just one is accepted" (
+  delays: [Delay; 3],
+) with scenarios {
+  set_time_limit(5m)
+  play(() => {
+    (admin, _, id) = guessing_cup_at("ACEG AE A")
+    postings = [
+      posting_total(admin, id, 44),
+      posting_total(admin, id, 45),
+      posting(admin, id, 6, none),
+    ]
+    replies = race(postings.map(call => admin.new_call(call)), delays)
+    pool = admin.send(Server.pools.one(id))
+    expect replies.count(reply => reply.contains("The results have just changed.")) == 2
+    expect replies.map(reply => reply.status() == 200)
+      == [pool.total == 44, pool.total == 45, pool.results[6] is none]
   })
 }

@@ -2,7 +2,7 @@
 // same call in two worlds that differ only in that bracket. The server never runs this code.
 import calls { Edit, Seen }
 import server/backend { Staff, Tx, User }
-import ../share/bracket { Bracket, Game, Team, Winners }
+import ../share/bracket { Bracket, Game, Team }
 import ../share/setup { Setup }
 import ../share/standings { Player }
 import ../share/tiebreaker { Total }
@@ -12,7 +12,7 @@ import ./brackets { Sheet }
 import ./locking
 import ./organizing
 import ./pools { Pool, Roster }
-import ./results { HistoryItem }
+import ./results { HistoryItem, Scoreboard }
 import ./state { State }
 
 // Two states that are the same, apart from what's inside this player's bracket in this pool.
@@ -193,13 +193,25 @@ pub fn Worlds.posting_does_not_tell(
   self,
   staff: Staff,
   id: Text,
-  seen: Seen<Winners>,
+  seen: Seen<Scoreboard>,
   game: Game,
   winner: Team?,
 ) -> ProofOnly<Bool> fails nothing {
   claim result
 
   @end_alike((db, tx) => results.post(staff, edit db, edit tx, id, seen, game, winner))
+}
+
+pub fn Worlds.posting_a_total_does_not_tell(
+  self,
+  staff: Staff,
+  id: Text,
+  seen: Seen<Scoreboard>,
+  total: Total?,
+) -> ProofOnly<Bool> fails nothing {
+  claim result
+
+  @end_alike((db, tx) => results.post_total(staff, edit db, edit tx, id, seen, total))
 }
 
 // ## Who has entered is the same in both worlds

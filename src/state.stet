@@ -22,8 +22,8 @@ pub NameIndexes is store.Indexes<Text, UserName> {
   fn add_keys(edit self, _id: Text, name: UserName) { @name.add(names.key_of(name)) }
 }
 
-// All of the results, as they stood after an organizer's change.
-pub data Posting { at: Moment, organizer_id: Text, results: Winners }
+// All of the results and the final's total, as they stood after an organizer's change.
+pub data Posting { at: Moment, organizer_id: Text, results: Winners, total: Total? = none }
 
 // The results are only kept in the history, so none can change unrecorded. Scores aren't kept at
 // all, so none can be left behind by a correction.
@@ -39,6 +39,16 @@ pub fn Pool.results(self) -> Winners {
   }
 
   @history.last()?.results else bracket.undecided
+}
+
+pub fn Pool.total(self) -> Total? {
+  claim if @history.is_empty() {
+    result is none
+  } else {
+    result == @history[@history.size - 1].total
+  }
+
+  @history.last()?.total
 }
 
 pub fn Pool.is_locked(self) -> Bool { @locked_at is not none }
@@ -167,6 +177,12 @@ pub State is saved_state.Stored {
       pool_rules.posts_only_after_lock(before, after),
     )
     proved require kept_order
+
+    kept_totals = tx.keeps_rule(
+      "a pool only has a total with the tiebreaker, and while its final has a winner",
+      pool_rules.has_totals_only_for_finals(before, after),
+    )
+    proved require kept_totals
 
     kept_history = tx.keeps_rule(
       "nobody rewrites a pool's history",

@@ -109,6 +109,14 @@ test "no result is posted before the lock" {
   expect not is_allowed("bo", Role.admin.rank(), db => db.pools.put(each("open", "new"), early))
 }
 
+test "a pool only has a total with the tiebreaker, and while its final has a winner" {
+  (has_tiebreaker, initials) = (each(false, true), each("ACEG AE .", "ACEG AE A"))
+  history: List<Posting> = [Posting { ..first_result, results: winners(initials), total: 44 }]
+  pool = Pool { ..locked_cup, setup: Setup { ..cup, has_tiebreaker }, history }
+  expect is_allowed("bo", Role.admin.rank(), db => db.pools.put("new", pool))
+    == (has_tiebreaker and initials == "ACEG AE A")
+}
+
 test "nobody rewrites a pool's history" {
   correction = Posting { ..first_result, results: winners("B... .. .") }
   corrected = Pool { ..locked_cup, history: [first_result, correction] }

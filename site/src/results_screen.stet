@@ -7,7 +7,7 @@ import ../../share/bracket { Game, Team }
 import ../../share/setup { TeamNames }
 import ../../src/account
 import ../../src/pools { Pool }
-import ../../src/results { HistoryItem, ResultChange }
+import ../../src/results { HistoryItem, ResultChange, Scoreboard }
 import ./board { Board }
 import ./pool_layout { PoolLayout }
 
@@ -21,7 +21,7 @@ view ResultsScreen(id: Text) at "/pools/{id}/results" in PoolLayout {
 }
 
 view ResultsBoard(pool: Pool, may_post: Bool) {
-  live decision = calls.deciding_on(pool.results)
+  live decision = calls.deciding_on(Scoreboard { results: pool.results, total: pool.total })
   live open_games = bracket.games.filter(game => may_post and bracket.is_ready(pool.results, game))
 
   action post(game: Game, winner: Team?) {
