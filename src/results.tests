@@ -247,3 +247,97 @@ test "if a total races another, and the final's taking back, just one is accepte
       == [pool.total == 44, pool.total == 45, pool.results[6] is none]
   })
 }
+
+test "an organizer posts, corrects and takes back the total, and players see each step"
+    with scenarios, test_tabs {
+  play(() => {
+    (admin, ann, id) = guessing_cup_at("ACEG AE A")
+    (office, tab) = (admin.open_tab("/pools/{id}/results"), ann.open_tab("/pools/{id}/results"))
+    expect tab.texts(css(".pool-status span")) == ["Waiting for the total", "1 bracket"]
+    expect not tab.is_visible("Post the total")
+      and ann.open_tab("/").is_visible("See the standings")
+
+    office.type("The final's total", "44")
+    office.click("Post the total")
+    office.click("Cancel")
+    expect ann.send(Server.pools.one(id)).total is none
+    office.click("Post the total")
+    office.click("Confirm")
+    for typed in ["", "-1", "1000", "40.5"] {
+      office.type("Corrected total", typed)
+      office.click("Post the total")
+      expect office.is_visible("Enter a total from 0 to 999.") and not office.is_visible("Confirm")
+    }
+
+    office.type("Corrected total", "45")
+    office.click("Post the total")
+    expect office.has_text(css("dialog"), "Final's total: 45, not 44")
+    office.click("Confirm")
+    wait(5s)
+    expect tab.texts(css(".pool-status span")) == ["Finished", "Final's total: 45", "1 bracket"]
+    expect ann.open_tab("/").is_visible("See who won")
+
+    office.click("Take back the total")
+    office.click("Confirm")
+    expect becomes_true(5s, () => tab.is_visible("Waiting for the total"))
+    expect tab.texts(css(".history p"))[..4] == [
+      "Final's total: 45 taken back",
+      "Final's total: 45, not 44",
+      "Final's total: 44",
+      "Final: won by Ants",
+    ]
+    expect tab.count(css(".history .badge")) == 2
+  })
+}
+
+test "no total is asked for without the tiebreaker, or before the final has a winner"
+    with scenarios, test_tabs {
+  play(() => {
+    has_tiebreaker = each(false, true)
+    (admin, _, id) = if has_tiebreaker { guessing_cup_at("ACEG AE .") } else { locked_cup() }
+    if not has_tiebreaker { post_all(admin, id, "ACEG AE A") }
+    expect not admin.open_tab("/pools/{id}/results").screen().contains("total")
+  })
+}
+
+test "a result's dialog says when it takes back the total" with scenarios, test_tabs {
+  play(() => {
+    (admin, _, id) = guessing_cup_at("ACEG AE A")
+    admin.send(posting_total(admin, id, 56))
+    office = admin.open_tab("/pools/{id}/results")
+    office.click("Eels in Final")
+    expect not office.has_text(css("dialog"), "total")
+    office.click("Confirm")
+    expect office.is_visible("The final's total is 56.")
+
+    office.click("Take back Final")
+    expect office.has_text(css("dialog"), "The final's total of 56 is taken back too.")
+    office.click("Cancel")
+    office.click("Foxes in Quarterfinal 3")
+    expect office.has_text(css("dialog"), "Semifinal 2 and Final. The final's total of 56 is taken")
+    office.click("Confirm")
+    expect office.texts(css(".history li:first-child p")) == [
+      "Quarterfinal 3: won by Foxes, not Eels",
+      "Semifinal 2: win by Eels taken back",
+      "Final: win by Eels taken back",
+      "Final's total: 56 taken back",
+    ]
+  })
+}
+
+test "a total that changes while a dialog is open isn't overwritten" with scenarios, test_tabs {
+  play(() => {
+    (admin, ann, id) = guessing_cup_at("ACEG AE A")
+    admin.send(posting_total(admin, id, 44))
+    office = admin.open_tab("/pools/{id}/results")
+    office.type("Corrected total", "56")
+    office.click(each("Post the total", "Take back the total", "Take back Final"))
+    office.set_network(each(:ok, :offline))
+    admin.send(posting_total(admin, id, 45))
+    wait(5s)
+    office.click("Confirm")
+    office.set_network(:ok)
+    wait(20s)
+    expect ann.send(Server.pools.one(id)).total == 45 and office.screen().contains("changed")
+  })
+}

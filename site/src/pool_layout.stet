@@ -43,15 +43,22 @@ pub view PoolStatus(pool: Pool) {
   <p class="row pool-status">
     if not pool.is_locked {
       <span class="badge success">"Open for picks"</span>
+    } else if is_waiting_for_total(pool) {
+      <span class="badge warning">"Waiting for the total"</span>
     } else if bracket.is_complete(pool.results) {
       <span class="badge">"Finished"</span>
     } else {
       <span class="badge primary">"Locked"</span>
       <span>"{bracket.decided_count(pool.results)} of 7 games played"</span>
     }
+    if pool.total is some(total) { <span>"Final's total: {total}"</span> }
     <span>{pool.entrants.size.with_noun("bracket", "brackets")}</span>
     if not pool.is_locked and pool.setup.deadline is some(deadline) {
       <span>"Locks {locale.date_time(deadline)}"</span>
     }
   </p>
+}
+
+pub fn is_waiting_for_total(pool: Pool) -> Bool {
+  pool.setup.has_tiebreaker and bracket.is_complete(pool.results) and pool.total is none
 }

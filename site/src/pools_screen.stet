@@ -5,7 +5,7 @@ import ../../src/account
 import ../../src/pools { Pool }
 import ./board { TeamLabel }
 import ./layout { Shell }
-import ./pool_layout { PoolStatus }
+import ./pool_layout { PoolStatus, is_waiting_for_total }
 
 view PoolsScreen() at "/" in Shell {
   live all_pools = await Server.pools.list()
@@ -49,7 +49,8 @@ view PoolCard(pool: Pool) {
 }
 
 fn next_step(pool: Pool) -> Literal {
-  if bracket.is_complete(pool.results) and not pool.entrants.is_empty() { return "See who won" }
+  is_finished = bracket.is_complete(pool.results) and not is_waiting_for_total(pool)
+  if is_finished and not pool.entrants.is_empty() { return "See who won" }
   if pool.is_locked { return "See the standings" }
   if pool.is_entered { "You're in. Review your picks" } else { "Fill in your bracket" }
 }

@@ -5,11 +5,13 @@ import widgets/dialog
 import widgets/relative_time { RelativeTime }
 import ../../share/bracket { Game, Team }
 import ../../share/setup { TeamNames }
+import ../../share/tiebreaker { Total }
 import ../../src/account
 import ../../src/pools { Pool }
-import ../../src/results { HistoryItem, ResultChange, Scoreboard }
+import ../../src/results { HistoryItem, ResultChange, Scoreboard, TotalChange }
 import ./board { Board }
 import ./pool_layout { PoolLayout }
+import ./total_field { TotalField }
 
 view ResultsScreen(id: Text) at "/pools/{id}/results" in PoolLayout {
   live pool = await Server.pools.one(id)
@@ -17,6 +19,9 @@ view ResultsScreen(id: Text) at "/pools/{id}/results" in PoolLayout {
   live is_organizer = await Server.account.is_organizer()
 
   <ResultsBoard pool={@pool} may_post={@is_organizer and @pool.is_locked}/>
+  if @is_organizer and @pool.setup.has_tiebreaker and @pool.results[bracket.final] is not none {
+    <TotalForm pool={@pool}/>
+  }
   <History teams={@pool.setup.teams} items={@history}/>
 }
 
@@ -61,6 +66,55 @@ view ResultsBoard(pool: Pool, may_post: Bool) {
   </Board>
 }
 
+view TotalForm(pool: Pool) {
+  live decision = calls.deciding_on(Scoreboard { results: pool.results, total: pool.total })
+  var typed = ""
+  var is_refused = false
+
+  fn submit() {
+    total = tiebreaker.parse_total(@typed)
+    @is_refused = total is none
+    if not @is_refused { post(total) }
+  }
+
+  action post(total: Total?) {
+    skip if running
+
+    if total == pool.total { return }
+    change = TotalChange { from: pool.total, to: total }
+    if await dialog.confirm(
+      describe_total(change),
+      "Players on equal points will be placed again.",
+      accept: "Confirm",
+    ) {
+      await Server.results.post_total(pool.id, @decision.seen, total)
+      @typed = ""
+    }
+  }
+
+  <form class="total-form card row" on.submit={submit()}>
+    <p>
+      if pool.total is some(total) {
+        <strong>"The final's total is {total}."</strong>
+      } else {
+        "Add the two finalists' scores together, to break any ties."
+      }
+    </p>
+    <div class="row end">
+      <TotalField
+        label={if pool.total is none { "The final's total" } else { "Corrected total" }}
+        is_refused={@is_refused}
+        value={@typed}
+        on.input={(@typed, @is_refused) = (value, false)}
+      />
+      <button class="primary">"Post the total"</button>
+      if pool.total is not none {
+        <button type="button" class="ghost" on.click={post(none)}>"Take back the total"</button>
+      }
+    </div>
+  </form>
+}
+
 view History(teams: TeamNames, items: List<HistoryItem>) {
   <section>
     <h2>"History"</h2>
@@ -70,9 +124,11 @@ view History(teams: TeamNames, items: List<HistoryItem>) {
         <li>
           <div>
             for change in item.changes key change.game { <p>{describe(teams, change)}</p> }
+            if item.total_change is some(change) { <p>{describe_total(change)}</p> }
             <small>"{item.organizer}, " <RelativeTime at={item.at} is_past={true}/></small>
           </div>
-          if item.changes.any(change => change.from is not none) {
+          if item.changes.any(change => change.from is not none)
+              or item.total_change?.from is not none {
             <span class="badge warning">"Correction"</span>
           }
         </li>
@@ -91,10 +147,27 @@ fn describe(teams: TeamNames, change: ResultChange) -> Text {
   }
 }
 
+fn describe_total(change: TotalChange) -> Text {
+  match (change.from, change.to) {
+    (none, some(total)) => "Final's total: {total}"
+    (some(wrong), some(total)) => "Final's total: {total}, not {wrong}"
+    (some(total), none) => "Final's total: {total} taken back"
+    (none, none) => "Final's total: none"
+  }
+}
+
 fn consequences(pool: Pool, change: ResultChange) -> Text {
   after = bracket.with_winner(pool.results, change.game, change.to)
   lost = bracket.games.filter(game => game != change.game and after[game] != pool.results[game])
-  if lost.is_empty() { return "Everyone will be rescored." }
-  names = locale.list(lost.map(game => bracket.game_name(game)))
-  "Everyone will be rescored. This also takes back the later wins of that team: {names}."
+  var text = "Everyone will be rescored."
+  if not lost.is_empty() {
+    names = locale.list(lost.map(game => bracket.game_name(game)))
+    text += " This also takes back the later wins of that team: {names}."
+  }
+
+  if pool.total is some(total) and tiebreaker.total_left(total, after) is none {
+    text += " The final's total of {total} is taken back too."
+  }
+
+  text
 }
