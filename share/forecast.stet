@@ -1,26 +1,49 @@
-// Who can still finish first. This works through every remaining outcome, of which there are at
-// most 128.
+// Who can still finish first. This works through every remaining outcome of the games, of which
+// there are at most 128, and finds the range of totals that a player needs in each.
 part proofs/forecast
 
 import ./bracket { Bracket, Winners }
 import ./outcomes
 import ./scoring { Scoring }
+import ./tiebreaker { Total, Totals, miss }
 
-// Everything that a pool's standings depend on.
-pub data Contest { scoring: Scoring, brackets: List<Bracket>, results: Winners }
+// Without the tiebreaker all the guesses are the same, so none puts anyone ahead.
+pub data Entry { picks: Bracket, guess: Total }
 
-// The brief's own test: `outcome` can still happen, and puts these picks first or tied for first.
-pub spec fn Contest.is_way_to_win(self, picks: Bracket, outcome: Bracket) -> Bool {
-  outcomes.agrees(outcome, @results) and every rival in @brackets {
-    @scoring.score(rival, outcome) <= @scoring.score(picks, outcome)
-  }
+// Everything that a pool's standings depend on. `total` is the final's, once that's posted.
+pub data Contest { scoring: Scoring, entries: List<Entry>, results: Winners, total: Total? }
+
+// The tournament can still end this way.
+pub spec fn Contest.is_possible(self, outcome: Bracket, total: Total) -> Bool {
+  outcomes.agrees(outcome, @results) and (@total is none or @total == total)
 }
 
-// It's a way to win in which no second bracket has as many points.
-pub spec fn Contest.is_outright_win(self, picks: Bracket, outcome: Bracket) -> Bool {
-  @is_way_to_win(picks, outcome)
-    and @brackets.count(rival => @scoring.score(rival, outcome) >= @scoring.score(picks, outcome))
-      == 1
+// Points come first, and then the nearer guess.
+pub spec fn Contest.ends_ahead(
+  self,
+  one: Entry,
+  other: Entry,
+  outcome: Bracket,
+  total: Total,
+) -> Bool {
+  lead = @scoring.score(one.picks, outcome) - @scoring.score(other.picks, outcome)
+  lead > 0 or (lead == 0 and miss(one.guess, total) < miss(other.guess, total))
+}
+
+// The brief's own test: this can still happen, and puts the entry first or tied for first.
+pub spec fn Contest.finishes_first(self, entry: Entry, outcome: Bracket, total: Total) -> Bool {
+  @is_possible(outcome, total)
+    and every rival in @entries { not @ends_ahead(rival, entry, outcome, total) }
+}
+
+// It finishes first, and is ahead of every entry but itself.
+pub spec fn Contest.is_outright_win(self, entry: Entry, outcome: Bracket, total: Total) -> Bool {
+  @finishes_first(entry, outcome, total)
+    and @entries.count(rival => not @ends_ahead(entry, rival, outcome, total)) == 1
+}
+
+pub spec fn Contest.is_way_to_win(self, entry: Entry, outcome: Bracket) -> Bool {
+  any total: Total { @finishes_first(entry, outcome, total) }
 }
 
 // Some remaining outcome gives these picks that many points, and none gives them more.
@@ -33,19 +56,51 @@ pub spec fn Contest.is_best_score(self, picks: Bracket, points: Int) -> Bool {
     }
 }
 
-// Players on equal points share a place, so two in first are followed by one in third.
-pub fn Contest.place(self, picks: Bracket) -> Int {
-  points = @scoring.score(picks, @results)
-  1 + @brackets.count(rival => @scoring.score(rival, @results) > points)
+// Players share a place if neither is ahead, so two in first are followed by one in third.
+pub fn Contest.place(self, entry: Entry) -> Int {
+  points = @scoring.score(entry.picks, @results)
+  1 + @entries.count(rival => {
+    lead = @scoring.score(rival.picks, @results) - points
+    lead > 0
+      or (lead == 0
+        and @total is some(total)
+        and miss(rival.guess, total) < miss(entry.guess, total))
+  })
 }
 
-// One remaining outcome, with the best score in it and how many players have that.
-pub data Ending { outcome: Bracket, top_score: Int, leader_count: Int }
+// One remaining outcome, with the best score in it and the guesses of those who have that, in
+// order.
+pub data Ending { outcome: Bracket, top_score: Int, guesses: List<Total> }
 
 fn Contest.ending(self, outcome: Bracket) -> Ending {
-  scores = @brackets.map(picks => @scoring.score(picks, outcome))
-  top_score = scores.max() else 0
-  Ending { outcome, top_score, leader_count: scores.count(score => score == top_score) }
+  scored = @entries.map(entry => (@scoring.score(entry.picks, outcome), entry.guess))
+  top_score = scored.map(((score, _)) => score).max() else 0
+  guesses = scored.filter(((score, _)) => score == top_score).map(((_, guess)) => guess)
+  Ending { outcome, top_score, guesses: guesses.sorted() }
+}
+
+pub fn Contest.possible_totals(self) -> Totals {
+  total = @total else return tiebreaker.all_totals
+  Totals { low: total, high: total }
+}
+
+// An outcome, with the possible totals that put a player first or tied for first in it, and those
+// that leave them there alone.
+pub data Way { outcome: Bracket, totals: Totals, outright: Totals }
+
+fn Contest.way(self, entry: Entry, ending: Ending) -> Way {
+  (outcome, possible) = (ending.outcome, @possible_totals())
+  lead = @scoring.score(entry.picks, outcome) - ending.top_score
+  if lead != 0 {
+    totals = if lead > 0 { possible } else { tiebreaker.no_totals }
+    return Way { outcome, totals, outright: totals }
+  }
+
+  Way {
+    outcome,
+    totals: possible.where_nearest(entry.guess, ending.guesses),
+    outright: possible.where_nearest_alone(entry.guess, ending.guesses),
+  }
 }
 
 // The endings are worked out once, and then serve for every player.
@@ -65,36 +120,30 @@ pub fn Forecast.new(contest: Contest) -> Forecast {
   Forecast { contest, endings }
 }
 
-pub fn Forecast.ways_to_win(self, picks: Bracket) -> List<Ending> {
-  claim every way in result { @contest.is_way_to_win(picks, way.outcome) }
+pub fn Forecast.ways_to_win(self, entry: Entry) -> List<Way> {
+  claim every way in result { @contest.is_way_to_win(entry, way.outcome) }
   claim every outcome: Bracket {
-    if @contest.is_way_to_win(picks, outcome) {
+    if @contest.is_way_to_win(entry, outcome) {
       any way in result { way.outcome == outcome }
     }
   }
 
-  claim result.size == @endings.count(ending => @contest.is_way_to_win(picks, ending.outcome))
-  claim if @contest.brackets.has(picks) {
+  claim result.size == @endings.count(ending => @contest.is_way_to_win(entry, ending.outcome))
+  claim every way in result {
+    every total: Total {
+      way.totals.has(total) == @contest.finishes_first(entry, way.outcome, total)
+    }
+  }
+
+  claim if @contest.entries.has(entry) {
     every way in result {
-      (way.leader_count == 1) == @contest.is_outright_win(picks, way.outcome)
+      every total: Total {
+        way.outright.has(total) == @contest.is_outright_win(entry, way.outcome, total)
+      }
     }
   }
 
-  ways =
-    @endings.filter(ending => @contest.scoring.score(picks, ending.outcome) >= ending.top_score)
-  prove every way in ways {
-    @contest.is_way_to_win(picks, way.outcome) and way == @contest.ending(way.outcome)
-  }
-
-  prove every way in ways {
-    if @contest.brackets.has(picks) {
-      (way.leader_count == 1) == @contest.is_outright_win(picks, way.outcome)
-    }
-  } by {
-    lone_leader_wins_outright(@contest, picks, way.outcome)
-  }
-
-  ways
+  @endings.map(ending => @contest.way(entry, ending)).filter(way => not way.totals.is_empty())
 }
 
 // The most points that these picks can end with.
@@ -108,43 +157,54 @@ pub fn Forecast.best_score(self, picks: Bracket) -> Int {
 // `sure_of_first` may be a tie, and `sure_to_win` can't be.
 pub type Verdict = sure_to_win | sure_of_first | can_win | can_only_tie | eliminated
 
-pub fn Forecast.verdict(self, picks: Bracket) -> Verdict {
+pub fn Forecast.verdict(self, entry: Entry) -> Verdict {
   claim (result is :eliminated)
-    == every outcome: Bracket { not @contest.is_way_to_win(picks, outcome) }
+    == every outcome: Bracket { not @contest.is_way_to_win(entry, outcome) }
 
   // A player is told that they're safe just when nothing could still put another above them.
   claim (result is :sure_to_win | :sure_of_first) == every outcome: Bracket {
-    if outcomes.agrees(outcome, @contest.results) { @contest.is_way_to_win(picks, outcome) }
-  }
-
-  // They're told that they have won, or still can, only of a win that nobody shares.
-  claim if @contest.brackets.has(picks) {
-    (result is :sure_to_win) == every outcome: Bracket {
-      if outcomes.agrees(outcome, @contest.results) { @contest.is_outright_win(picks, outcome) }
+    every total: Total {
+      if @contest.is_possible(outcome, total) { @contest.finishes_first(entry, outcome, total) }
     }
   }
 
-  claim if @contest.brackets.has(picks) and result is :can_win | :can_only_tie {
-    (result is :can_win) == any outcome: Bracket { @contest.is_outright_win(picks, outcome) }
+  // They're told that they have won, or still can, only of a win that nobody shares.
+  claim if @contest.entries.has(entry) {
+    (result is :sure_to_win) == every outcome: Bracket {
+      every total: Total {
+        if @contest.is_possible(outcome, total) { @contest.is_outright_win(entry, outcome, total) }
+      }
+    }
   }
 
-  ways = @ways_to_win(picks)
-  outright = ways.count(way => way.leader_count == 1)
+  claim if @contest.entries.has(entry) and result is :can_win | :can_only_tie {
+    (result is :can_win) == any outcome: Bracket {
+      any total: Total { @contest.is_outright_win(entry, outcome, total) }
+    }
+  }
+
+  (ways, possible) = (@ways_to_win(entry), @contest.possible_totals())
   prove (ways.size == @endings.size)
-    == every ending in @endings { @contest.is_way_to_win(picks, ending.outcome) }
-  prove (outright == ways.size) == every way in ways { way.leader_count == 1 }
-  prove (outright > 0) == any way in ways { way.leader_count == 1 }
+    == every ending in @endings { @contest.is_way_to_win(entry, ending.outcome) }
   if ways.is_empty() { return :eliminated }
-  if ways.size < @endings.size {
-    return if outright > 0 { :can_win } else { :can_only_tie }
+  if ways.size < @endings.size or ways.any(way => way.totals != possible) {
+    return if ways.all(way => way.outright.is_empty()) { :can_only_tie } else { :can_win }
   }
 
-  if outright == ways.size { :sure_to_win } else { :sure_of_first }
+  if ways.all(way => way.outright == possible) { :sure_to_win } else { :sure_of_first }
 }
 
-// Whoever has the most points at the end was never marked eliminated on the way there.
-pub proof fn winner_was_never_eliminated(earlier: Forecast, picks: Bracket, end: Bracket) {
+// Whoever is in first place at the end was never marked eliminated on the way there.
+pub proof fn winner_was_never_eliminated(
+  earlier: Forecast,
+  entry: Entry,
+  end: Bracket,
+  total: Total?,
+) {
   require outcomes.agrees(end, earlier.contest.results)
-  require Contest { ..earlier.contest, results: end }.place(picks) == 1
-  claim earlier.verdict(picks) is not :eliminated
+  require earlier.contest.total is none or earlier.contest.total == total
+  require Contest { ..earlier.contest, results: end, total }.place(entry) == 1
+  claim earlier.verdict(entry) is not :eliminated
+
+  prove earlier.contest.finishes_first(entry, end, total else entry.guess)
 }

@@ -2,7 +2,7 @@
 // initials and scores it by itself. So it doesn't share a mistake that's in a claim too.
 import random
 import ./bracket { picks, winners }
-import ./forecast { Contest, Forecast, Verdict }
+import ./forecast { Contest, Entry, Forecast, Verdict }
 import ./needs { Need, needs_of }
 import ./scoring { Scoring }
 import ./standings { Player, Standing, Standings }
@@ -49,8 +49,12 @@ fn Model.verdict(self) -> Verdict {
 }
 
 fn Model.real_forecast(self) -> Forecast {
-  brackets = ([@mine] + @rivals).map(entry => picks(entry))
-  Forecast(Contest { scoring: @scoring, brackets, results: winners(@results) })
+  entries = ([@mine] + @rivals).map(initials => without_guess(initials))
+  Forecast(Contest { scoring: @scoring, entries, results: winners(@results), total: none })
+}
+
+fn without_guess(initials: Str) -> Entry {
+  Player { id: "", name: "", is_me: false, picks: picks(initials), guess: none }.entry()
 }
 
 // A pool of up to eight players, at any point in its tournament.
@@ -67,11 +71,11 @@ fn random_model(scoring: Scoring, seed: u64) -> Model {
 
 test "a player's figures match the model's" (scoring: Scoring, seed: u64) {
   model = random_model(scoring, seed)
-  (real, mine) = (model.real_forecast(), picks(model.mine))
+  (real, mine) = (model.real_forecast(), without_guess(model.mine))
   expect real.endings.size == model.ends().size
   expect real.ways_to_win(mine).size == model.wins_by(0).size
-  expect real.ways_to_win(mine).count(way => way.leader_count == 1) == model.wins_by(1).size
-  expect real.best_score(mine) == model.ends().map(end => model.points(model.mine, end)).max()
+  expect real.ways_to_win(mine).count(way => not way.outright.is_empty()) == model.wins_by(1).size
+  expect real.best_score(mine.picks) == model.ends().map(end => model.points(model.mine, end)).max()
   expect real.verdict(mine) == model.verdict()
 }
 
@@ -80,12 +84,15 @@ test "no need is missed, and needs are only called enough when they are" (
   seed: u64,
 ) {
   model = random_model(scoring, seed)
-  (found, wins) =
-    (needs_of(model.real_forecast(), picks(model.mine)), model.wins_by(0).map(it => picks(it)))
+  (found, wins) = (
+    needs_of(model.real_forecast(), without_guess(model.mine)),
+    model.wins_by(0).map(it => picks(it)),
+  )
   if wins.is_empty() { return }
   allowed =
     model.ends().map(it => picks(it)).filter(end => found.list.all(need => need.is_met(end)))
-  expect found.are_enough == (allowed == wins)
+  expect found.doubt == if allowed == wins { :nothing } else { :other_games }
+  expect found.totals is none
   for end in allowed {
     for game in bracket.games { expect wins.any(win => win[game] == end[game]) }
   }
@@ -97,7 +104,7 @@ test "each need is still in doubt, and a team that must win is its game's only o
   seed: u64,
 ) {
   model = random_model(scoring, seed)
-  found = needs_of(model.real_forecast(), picks(model.mine))
+  found = needs_of(model.real_forecast(), without_guess(model.mine))
   for need in found.list {
     expect model.ends().any(end => not need.is_met(picks(end)))
     if need.must_win {
@@ -142,7 +149,7 @@ test "the standings have one row for each player, which matches the model's" (
     guess: none,
   })
 
-  rows = copy Standings(scoring, players, winners(model.results)).rows
+  rows = copy Standings(scoring, players, winners(model.results), none).rows
   expect rows.size == players.size and rows == rows.sorted_by(row => (-row.points, -row.ways))
   for i, player in players {
     theirs = Model { ..model, mine: entries[i], rivals: entries[..i] + entries[i + 1..] }

@@ -41,7 +41,7 @@ pub view Outlook(teams: TeamNames, current: Standings, standing: Standing, child
         </p>
         :can_win | :can_only_tie => <NeedList
           teams={teams}
-          found={needs_of(current.forecast, @player.picks)}
+          found={needs_of(current.forecast, @player.entry())}
         />
       }
       children()
@@ -81,7 +81,7 @@ view NeedList(teams: TeamNames, found: Needs) {
     }
   </ul>
   <p class="muted">
-    if found.are_enough {
+    if found.doubt is :nothing {
       "That's enough for at least a share of first."
     } else {
       "That isn't enough by itself, since other games matter too."

@@ -1,6 +1,6 @@
 // One player's bracket, marked against the results, with whom to root for and every way to win.
-import ../../share/bracket { Bracket, Game, Team }
-import ../../share/forecast { Ending, Forecast }
+import ../../share/bracket { Bracket, Game }
+import ../../share/forecast { Entry, Forecast }
 import ../../share/setup { TeamNames }
 import ../../share/standings { Standings }
 import ../../src/pools
@@ -13,7 +13,7 @@ import ./ways_table { WaysTable }
 view PlayerScreen(id: Text, player_id: Text) at "/pools/{id}/players/{player_id}" in PoolLayout {
   live pool = await Server.pools.one(id)
   live players = await Server.pools.players(id)
-  live current = Standings(@pool.setup.scoring, @players, @pool.results)
+  live current = Standings(@pool.setup.scoring, @players, @pool.results, @pool.total)
 
   found = @current.rows.first_where(row => row.player.id == player_id)
 
@@ -33,7 +33,7 @@ view PlayerScreen(id: Text, player_id: Text) at "/pools/{id}/players/{player_id}
 
   <Outlook teams={teams} current={@current} standing={standing}/>
   if is_in_play and standing.ways < @current.outcome_count() {
-    <NextGames teams={teams} future={@current.forecast} picks={player.picks}/>
+    <NextGames teams={teams} future={@current.forecast} entry={player.entry()}/>
   }
   <section>
     <h2>
@@ -66,9 +66,9 @@ view Mark(teams: TeamNames, future: Forecast, picks: Bracket, game: Game) {
   }
 }
 
-view NextGames(teams: TeamNames, future: Forecast, picks: Bracket) {
+view NextGames(teams: TeamNames, future: Forecast, entry: Entry) {
   live results = future.contest.results
-  live ways = future.ways_to_win(picks)
+  live ways = future.ways_to_win(entry)
 
   <section>
     <hgroup>
@@ -80,18 +80,15 @@ view NextGames(teams: TeamNames, future: Forecast, picks: Bracket) {
         <div class="card stack">
           <small class="muted">{bracket.game_name(game)}</small>
           for team in [top, bottom] {
-            left = count_wins(@ways, game, team)
+            left = @ways.count(way => way.outcome[game] == team)
+            total = future.endings.count(ending => ending.outcome[game] == team)
             <p class.favored={2 * left > @ways.size}>
               <TeamLabel teams={teams} team={team}/>
-              <WaysBar ways={left} total={count_wins(future.endings, game, team)}/>
+              <WaysBar ways={left} total={total}/>
             </p>
           }
         </div>
       }
     </div>
   </section>
-}
-
-fn count_wins(endings: [Ending], game: Game, team: Team) -> Int {
-  endings.count(ending => ending.outcome[game] == team)
 }

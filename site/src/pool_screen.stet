@@ -42,7 +42,7 @@ view Entrants(pool: Pool) {
 }
 
 view Race(pool: Pool, players: List<Player>) {
-  live current = Standings(pool.setup.scoring, players, pool.results)
+  live current = Standings(pool.setup.scoring, players, pool.results, pool.total)
 
   if @current.is_final() { <WinnerBanner current={@current}/> }
   if @current.rows.first_where(row => row.player.is_me) is some(mine) {

@@ -2,9 +2,10 @@
 import fields
 import extra/data_table
 import ../../share/bracket { Team }
-import ../../share/forecast { Ending }
+import ../../share/forecast { Way }
 import ../../share/setup { TeamNames }
 import ../../share/standings { Player, Standings }
+import ../../share/tiebreaker { Total, miss }
 import ./board { TeamLabel }
 
 data Row { winners: List<Team>, finish: Text }
@@ -23,7 +24,7 @@ pub view WaysTable(teams: TeamNames, current: Standings, player: Player) {
       has_data: false,
     )
   ) + [data_table.column("finish", "Finish", cell_class: "wrap")]
-  live rows = current.forecast.ways_to_win(player.picks).map(way => Row {
+  live rows = current.forecast.ways_to_win(player.entry()).map(way => Row {
     winners: way.outcome.filter_map(winner => winner),
     finish: finish_in(way, current, player),
   })
@@ -47,13 +48,25 @@ pub view WaysTable(teams: TeamNames, current: Standings, player: Player) {
   </section>
 }
 
-fn finish_in(way: Ending, current: Standings, player: Player) -> Text {
-  if way.leader_count == 1 { return "Outright win" }
-  if way.leader_count > 3 { return "Tie with {way.leader_count - 1} others" }
+fn finish_in(way: Way, current: Standings, player: Player) -> Text {
+  best_total = current.forecast.contest.total else player.entry().guess
+  if way.outright.has(best_total) { return "Outright win" }
+  "Tie with {sharers(way, best_total, current, player)}"
+}
+
+// Who shares first with this player, at one of the way's totals.
+fn sharers(way: Way, total: Total, current: Standings, player: Player) -> Text {
   scoring = current.forecast.contest.scoring
+  points = scoring.score(player.picks, way.outcome)
   level = current.rows.filter(row => {
-    row.player.id != player.id and scoring.score(row.player.picks, way.outcome) == way.top_score
+    row.player.id != player.id
+      and miss(row.player.entry().guess, total) == miss(player.entry().guess, total)
+      and scoring.score(row.player.picks, way.outcome) == points
   })
 
-  "Tie with {level.map(row => row.player.name).join(" and ")}"
+  if level.size > 2 {
+    "{level.size} others"
+  } else {
+    level.map(row => row.player.name).join(" and ")
+  }
 }

@@ -21,7 +21,7 @@ view WhatIfScreen(id: Text) at "/pools/{id}/what-if" in PoolLayout {
 
 view WhatIf(pool: Pool, players: List<Player>) {
   var imagined = pool.results
-  live outcome = Standings(pool.setup.scoring, players, @imagined)
+  live outcome = Standings(pool.setup.scoring, players, @imagined, pool.total)
 
   fn guess(game: Game, team: Team) {
     winner = if @imagined[game] == team { none } else { some(team) }
