@@ -6,6 +6,7 @@ import ./forecast { Contest, Entry, Forecast, Verdict }
 import ./needs { Need, needs_of }
 import ./scoring { Scoring }
 import ./standings { Player, Standing, Standings }
+import ./tiebreaker { Total, Totals }
 
 // The teams stand in a line. Each game takes the next two, and its winner joins the end.
 fn all_tournaments() -> List<Text> {
@@ -155,4 +156,121 @@ test "the standings have one row for each player, which matches the model's" (
     theirs = Model { ..model, mine: entries[i], rivals: entries[..i] + entries[i + 1..] }
     expect rows.filter(row => row.player.id == player.id) == [theirs.standing(player)]
   }
+}
+
+// ## With the tiebreaker
+// This model knows nothing of ranges. It ranks the whole pool again at each of the 1,000 totals.
+
+data GuessingModel { base: Model, entries: List<Text>, guesses: List<Total>, posted: Total? }
+
+// The guesses are close together, so that they're often equal or adjacent, and may be at either
+// end.
+fn random_guessing_model(scoring: Scoring, seed: u64) -> GuessingModel {
+  base = random_model(scoring, seed).with_copycats().with_copycats()
+  entries = [base.mine] + base.rivals
+  var rng = random.new(~seed)
+  lowest = [0, 40, 992][rng.below(3)]
+  guesses = entries.map(_ => Total(lowest + rng.below(8)))
+  is_posted = base.results[6] != '.' and rng.below(2) == 0
+  posted = if is_posted { some(Total(lowest + rng.below(8))) } else { none }
+  GuessingModel { base, entries, guesses, posted }
+}
+
+fn GuessingModel.totals(self) -> List<Total> {
+  List.filled_by(1000, total => Total(total)).filter(total => @posted is none or @posted == total)
+}
+
+fn GuessingModel.points(self, end: Str) -> List<Int> {
+  @entries.map(entry => @base.points(entry, end))
+}
+
+// The higher merit is ahead. No guess is out by 1,000, so none makes up for a point.
+fn GuessingModel.merits(self, points: [Int], total: Total?) -> List<Int> {
+  List.filled_by(
+    points.size,
+    i => 1000 * points[i] - ((total else @guesses[i]) - @guesses[i]).abs(),
+  )
+}
+
+// The totals at which a player is first or tied, and first alone, if the games end this way.
+data Chances { end: Text, first: List<Total> = [], alone: List<Total> = [] }
+
+fn GuessingModel.chances(self, who: Int) -> List<Chances> {
+  @base.ends().map(end => {
+    var found = Chances { end }
+    points = @points(end)
+    for total in @totals() {
+      merits = @merits(points, total)
+      if merits.max() == merits[who] { found.first.push(total) }
+      if merits.count(merit => merit >= merits[who]) == 1 { found.alone.push(total) }
+    }
+
+    found
+  })
+}
+
+fn GuessingModel.verdict(self, chances: [Chances]) -> Verdict {
+  if chances.all(it => it.alone == @totals()) { return :sure_to_win }
+  if chances.all(it => it.first == @totals()) { return :sure_of_first }
+  if chances.any(it => not it.alone.is_empty()) { return :can_win }
+  if chances.all(it => it.first.is_empty()) { :eliminated } else { :can_only_tie }
+}
+
+// The real standings, with one player's row.
+fn GuessingModel.real(self, who: Int) -> (Standings, Standing) {
+  players = List.filled_by(@entries.size, i => Player {
+    id: "{i}",
+    name: "Sam",
+    is_me: i == who,
+    picks: picks(@entries[i]),
+    guess: @guesses[i],
+  })
+
+  real = Standings(@base.scoring, players, winners(@base.results), @posted)
+  mine = real.rows.first_where(row => row.player.is_me) else panic("each player has a row")
+  (real, mine)
+}
+
+fn spelled_out(range: Totals) -> List<Total> {
+  List.filled_by(1000, total => Total(total)).filter(total => range.low <= total <= range.high)
+}
+
+test "with guesses, a player's place, verdict and ways match the model's" (
+  scoring: Scoring,
+  seed: u64,
+  choice: u8,
+) {
+  set_time_limit(2m)
+  model = random_guessing_model(scoring, seed)
+  who = Int(choice) % model.entries.size
+  ((real, mine), chances) = (model.real(who), model.chances(who))
+  merits = model.merits(model.points(model.base.results), model.posted)
+  expect mine.place == 1 + merits.count(merit => merit > merits[who])
+  expect mine.verdict == model.verdict(chances)
+
+  (ways, wins) =
+    (real.forecast.ways_to_win(mine.player.entry()), chances.filter(it => not it.first.is_empty()))
+  expect mine.ways == wins.size and ways.size == wins.size
+  for win in wins {
+    way = ways.first_where(it => it.outcome == picks(win.end)) else panic("a way is missing")
+    expect spelled_out(way.totals) == win.first and spelled_out(way.outright) == win.alone
+  }
+}
+
+test "with guesses, a player's needs match the model's" (scoring: Scoring, seed: u64) {
+  set_time_limit(2m)
+  model = random_guessing_model(scoring, seed)
+  ((real, mine), chances) = (model.real(0), model.chances(0))
+  workable = Set.of(chances.flat_map(it => copy it.first))
+  if workable.size == 0 { return }
+
+  found = needs_of(real.forecast, mine.player.entry())
+  needed = model.totals().filter(total => workable.has(total))
+  expect found.totals.map(range => spelled_out(range))
+    == if needed == model.totals() { none } else { some(needed) }
+
+  allowed = chances.filter(it => found.list.all(need => need.is_met(picks(it.end))))
+  expect allowed.sum(it => it.first.size) == chances.sum(it => it.first.size)
+  expect (found.doubt is :nothing) == allowed.all(it => it.first == needed)
+  expect (found.doubt is :other_games) == allowed.any(it => it.first.is_empty())
 }
