@@ -194,6 +194,24 @@ pub fn Forecast.verdict(self, entry: Entry) -> Verdict {
   if ways.all(way => way.outright == possible) { :sure_to_win } else { :sure_of_first }
 }
 
+// Whether the winners can be announced.
+pub fn Forecast.is_decided(self) -> Bool {
+  // Every game is played, and whoever is first at one possible total is first at all of them.
+  claim result
+    == (bracket.is_complete(@contest.results) and every entry in @contest.entries {
+      every outcome: Bracket {
+        every total: Total {
+          if @contest.is_way_to_win(entry, outcome) and @contest.is_possible(outcome, total) {
+            @contest.finishes_first(entry, outcome, total)
+          }
+        }
+      }
+    })
+
+  bracket.is_complete(@contest.results)
+    and @contest.entries.all(entry => @verdict(entry) is not :can_win | :can_only_tie)
+}
+
 // Whoever is in first place at the end was never marked eliminated on the way there.
 pub proof fn winner_was_never_eliminated(
   earlier: Forecast,

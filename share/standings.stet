@@ -205,3 +205,8 @@ fn standing_of(future: Forecast, player: Player) -> Standing {
 pub fn Standings.outcome_count(self) -> Int { @forecast.endings.size }
 pub fn Standings.is_final(self) -> Bool { bracket.is_complete(@forecast.contest.results) }
 pub fn Standings.is_shared(self, place: Int) -> Bool { @rows.count(row => row.place == place) > 1 }
+
+// They have as many points as the leaders, so only their guess keeps them out of first place.
+pub fn Standings.is_behind_by_guess(self, row: Standing) -> Bool {
+  row.place > 1 and row.points == @rows[0].points
+}

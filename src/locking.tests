@@ -193,7 +193,8 @@ test "a guess that's unsaved at the lock doesn't count, and its player is told"
       "The pool locked before your latest picks were saved, so they don't count."
     )
     expect ann.send(saving(ann, id, "ACEG AE A", 41)) fails e and e.message == too_late
-    expect saved_guess(ann, id) == 40
+    expect saved_guess(ann, id) == 40 and tab.texts(css(".guess")) == ["40"]
+    expect admin.open_tab("/pools/{id}").texts(css(".guess")) == ["40"]
   })
 }
 

@@ -9,14 +9,15 @@
 //     ed   BDEH BE E    1     3      7      1      1      3      7*     1      1
 import calls
 import test_tabs { BrowserTab, css }
-import server/scenarios { TestClient, becomes_true, kill, start }
+import server/scenarios { TestClient, becomes_true, kill, start, wait }
+import ../share/tiebreaker { Total }
 import ./account { signed_in }
 import ./brackets { entered, saving, shown_winners }
 import ./locking { locking_now }
 import ./main { play }
-import ./organizing { cup, open_cup }
+import ./organizing { cup, guessing_cup, open_cup }
 import ./people { invited }
-import ./results { post_all, posting }
+import ./results { post_all, posting, posting_total }
 
 // Returns the organizer, Ann and the id of the pool above.
 fn after_quarterfinals() -> (TestClient, TestClient, Text) {
@@ -340,5 +341,196 @@ test "the longest names don't widen any screen of a pool on a phone" with scenar
     player_id = admin.send(Server.pools.players(id))[0].id
     tab.visit("/pools/{id}{each("", "/what-if", "/results", "/players/{player_id}")}")
     expect not tab.overflows_horizontally(css("html"))
+  })
+}
+
+// ## With the tiebreaker
+
+// Returns the organizer and the id of a locked pool, given each player's name, picks and guess.
+fn guessing_pool(entries: [(Str, Str, Total)], results: Str) -> (TestClient, Text) {
+  (admin, id) = open_cup(guessing_cup)
+  for (name, initials, guess) in entries { _ = entered(name, id, initials, guess) }
+  admin.send(locking_now(admin, id))
+  post_all(admin, id, results)
+  (admin, id)
+}
+
+pub fn four_guessers(results: Str) -> (TestClient, Text) {
+  guessing_pool(
+    [
+      ("Ann", "ACEG AE A", 40), ("Bo", "ACEG AE A", 50), ("Cy", "ACEG AE A", 61),
+      ("Di", "ACEG AE E", 44),
+    ],
+    results,
+  )
+}
+
+fn screen_of(name: Str, id: Str) -> BrowserTab { signed_in(name).open_tab("/pools/{id}") }
+fn needs_on(tab: BrowserTab) -> List<Text> { tab.texts(css(".needs li")) }
+fn banner_on(tab: BrowserTab) -> Text { tab.texts(css(".winner-banner")).join("") }
+
+// Posts a total, and gives the open screens time to follow.
+fn set_total(organizer: TestClient, id: Str, total: Total?) {
+  organizer.send(posting_total(organizer, id, total))
+  wait(5s)
+}
+
+const enough = "That's enough for at least a share of first."
+
+test "players with the same bracket are each told the totals that they need"
+    with scenarios, test_tabs {
+  play(() => {
+    (_, id) = four_guessers("ACEG AE .")
+    for (name, range) in [("Ann", "at most 45"), ("Bo", "from 45 to 55"), ("Cy", "at least 56")] {
+      tab = screen_of(name, id)
+      expect needs_on(tab) == ["Ants must win the Final", "The final's total must be {range}"]
+      expect tab.is_visible("You can still win") and tab.is_visible(enough)
+    }
+
+    di = screen_of("Di", id)
+    expect needs_on(di) == ["Eels must win the Final"]
+    expect di.is_visible("You can still win") and di.is_visible(enough)
+    expect column(di, ".name") == "Ann, Bo, Cy, Di" and column(di, ".guess") == "40, 50, 61, 44"
+    expect column(di, ".place") == "1, 1, 1, 1" and column(di, ".points") == "8, 8, 8, 8"
+    expect column(di, ".ways") == "1 of 2, 1 of 2, 1 of 2, 1 of 2"
+  })
+}
+
+test "a pool waits for its total, and each correction of that places everyone again"
+    with scenarios, test_tabs {
+  play(() => {
+    (admin, id) = four_guessers("ACEG AE A")
+    (bo, di) = (screen_of("Bo", id), screen_of("Di", id))
+    expect bo.is_visible("Waiting for the total") and not bo.is_visible("Finished")
+    expect banner_on(bo) == "" and di.is_visible("You are eliminated")
+    expect di.is_visible("Whatever the total, someone else finishes with more points.")
+    expect needs_on(bo) == ["The final's total must be from 45 to 55"] and bo.is_visible(enough)
+    expect needs_on(screen_of("Ann", id)) == ["The final's total must be at most 45"]
+    expect needs_on(screen_of("Cy", id)) == ["The final's total must be at least 56"]
+
+    set_total(admin, id, 44)
+    expect banner_on(bo) == "Ann wins the pool with 12 points, on the tiebreaker"
+    expect column(bo, ".name") == "Ann, Bo, Cy, Di" and column(bo, ".place") == "1, 2, 3, 4"
+    expect bo.is_visible("You lost on the tiebreaker")
+      and di.is_visible("You finished 4 points behind")
+
+    set_total(admin, id, 45)
+    expect banner_on(bo) == "Ann and Bo share the win with 12 points, on the tiebreaker"
+    expect column(bo, ".name") == "Ann, Bo, Cy, Di" and column(bo, ".place") == "1, 1, 3, 4"
+
+    set_total(admin, id, 56)
+    expect column(bo, ".name") == "Cy, Bo, Ann, Di" and column(bo, ".place") == "1, 2, 3, 4"
+  })
+}
+
+test "a total settles the lower places too, until a correction takes it back"
+    with scenarios, test_tabs {
+  play(() => {
+    (admin, id) = four_guessers("ACEG AE A")
+    set_total(admin, id, 56)
+    tab = screen_of("Ann", id)
+    admin.send(posting(admin, id, 6, 4))
+    expect becomes_true(5s, () => banner_on(tab) == "Di wins the pool with 12 points")
+    expect column(tab, ".name") == "Di, Cy, Bo, Ann" and column(tab, ".place") == "1, 2, 3, 4"
+
+    admin.send(posting(admin, id, 2, 5))
+    expect becomes_true(5s, () => column(tab, ".place") == "1, 1, 1, 1")
+    expect column(tab, ".points") == "5, 5, 5, 5"
+  })
+}
+
+test "other games aren't blamed where only the total is in doubt" with scenarios, test_tabs {
+  play(() => {
+    (_, id) = four_guessers("ACFG A. .")
+    (ann, di) = (screen_of("Ann", id), screen_of("Di", id))
+    expect ann.texts(css(".outlook dd")) == ["1 of 4", "5", "4 of 4"]
+    expect ann.is_visible("You can still win")
+    expect needs_on(ann) == ["The final's total must be at most 45"]
+    expect ann.texts(css(".advice p"))
+      == ["That isn't enough by itself, since the total may have to be in a narrower range."]
+
+    expect di.texts(css(".outlook dd")) == ["1 of 4", "5", "2 of 4"] and di.is_visible(enough)
+    expect needs_on(di)
+      == ["Ants must not win the Final", "The final's total must be from 42 to 47"]
+  })
+}
+
+test "players with the same bracket and guess are announced without a total"
+    with scenarios, test_tabs {
+  play(() => {
+    (admin, id) = guessing_pool([("Ann", "ACEG AE A", 40), ("Bo", "ACEG AE A", 40)], ".... .. .")
+    tab = screen_of("Ann", id)
+    expect column(tab, ".badge") == "Clinched a share, Clinched a share" and banner_on(tab) == ""
+    post_all(admin, id, "ACEG AE A")
+    expect becomes_true(5s, () => banner_on(tab) == "Ann and Bo share the win with 12 points")
+    expect column(tab, ".badge") == "Joint winner, Joint winner"
+    expect tab.is_visible("Waiting for the total")
+  })
+}
+
+test "a win isn't put down to the tiebreaker if that parted nobody" with scenarios, test_tabs {
+  play(() => {
+    (admin, id) = guessing_pool([("Ann", "ACEG AE A", 40), ("Bo", "ACEG AE A", 50)], "ACEG AE A")
+    set_total(admin, id, 45)
+    expect banner_on(screen_of("Ann", id)) == "Ann and Bo share the win with 12 points"
+  })
+}
+
+test "a player between two adjacent guesses needs the exact total" with scenarios, test_tabs {
+  play(() => {
+    (_, id) = guessing_pool(
+      [("Ann", "ACEG AE A", 40), ("Bo", "ACEG AE A", 41), ("Cy", "ACEG AE A", 42)],
+      ".... .. .",
+    )
+    for (name, range) in [("Ann", "at most 40"), ("Bo", "exactly 41"), ("Cy", "at least 42")] {
+      tab = screen_of(name, id)
+      expect tab.texts(css(".outlook dd")) == ["1 of 3", "0", "128 of 128"]
+      expect tab.is_visible("You can still win") and tab.is_visible(enough)
+      expect needs_on(tab) == ["The final's total must be {range}"]
+    }
+  })
+}
+
+test "a total outlasts an earlier game's result, and counts until it's taken back"
+    with scenarios, test_tabs {
+  play(() => {
+    (admin, id) = guessing_pool([("Ann", "ACEG AE A", 40), ("Bo", "ADEH AE A", 50)], "ACEH AE A")
+    (ann, bo) = (screen_of("Ann", id), screen_of("Bo", id))
+    set_total(admin, id, 50)
+    expect banner_on(ann) == "Bo wins the pool with 11 points, on the tiebreaker"
+
+    admin.send(posting(admin, id, 1, none))
+    wait(5s)
+    expect ann.is_visible("You are eliminated") and ann.has_text(css(".advice"), "a nearer guess")
+    expect bo.is_visible("You have won") and banner_on(bo) == ""
+    expect bo.has_text(css(".advice"), "nobody else can finish first")
+
+    set_total(admin, id, none)
+    expect ann.is_visible("You can still win")
+    expect needs_on(ann) == ["Cats must win Quarterfinal 2", "The final's total must be at most 45"]
+    expect bo.is_visible("You can still win")
+      and bo.texts(css(".outlook dd")) == ["1 of 2", "11", "2 of 2"]
+    expect bo.texts(css(".advice p")) == [
+      "Nothing yet. No single result can end this run.",
+      "Some of the ways to finish first need certain totals, though.",
+    ]
+  })
+}
+
+test "a pool without the tiebreaker finishes with no word of guesses or totals"
+    with scenarios, test_tabs {
+  play(() => {
+    (admin, id) = open_cup()
+    for name in ["Ann", "Bo"] { _ = entered(name, id, "ACEG AE A") }
+    admin.send(locking_now(admin, id))
+    post_all(admin, id, "ACEG AE A")
+    tab = screen_of("Ann", id)
+    expect tab.is_visible("Finished")
+      and banner_on(tab) == "Ann and Bo share the win with 12 points"
+    for link in ["Bo's bracket", "What if?", "Standings"] {
+      tab.click(link)
+      words = tab.screen().lower_ascii()
+      expect not words.contains("guess") and not words.contains("total")
+    }
   })
 }

@@ -9,6 +9,7 @@ import ../../share/standings { Standing, Standings }
 
 pub view Outlook(teams: TeamNames, current: Standings, standing: Standing, children: view()) {
   live player = standing.player
+  live has_total = current.forecast.contest.total is not none
 
   <div class="outlook {standing.verdict.name}">
     <div class="summary">
@@ -31,9 +32,18 @@ pub view Outlook(teams: TeamNames, current: Standings, standing: Standing, child
     </div>
     <div class="advice">
       match standing.verdict {
-        _ if current.is_final() => <p>"Every game has been played."</p>
+        _ if current.forecast.is_decided() => <p>"Every game has been played."</p>
+        :eliminated if current.is_final() => <p>
+          "Whatever the total, someone else finishes with more points."
+        </p>
+        :eliminated if @has_total => <p>
+          "However the remaining games go, someone else finishes with more points, or with as many and a nearer guess."
+        </p>
         :eliminated => <p>
           "However the remaining games go, someone else finishes with more points."
+        </p>
+        :sure_to_win if @has_total => <p>
+          "However the remaining games go, nobody else can finish first."
         </p>
         :sure_to_win => <p>"However the remaining games go, nobody can catch up."</p>
         :sure_of_first => <p>
@@ -52,8 +62,12 @@ pub view Outlook(teams: TeamNames, current: Standings, standing: Standing, child
 fn headline(current: Standings, standing: Standing) -> Text {
   who = if standing.player.is_me { "You" } else { standing.player.name }
   gap = current.rows[0].points - standing.points
-  if current.is_final() and gap > 0 {
-    return "{who} finished {gap.with_noun("point", "points")} behind"
+  if current.forecast.is_decided() {
+    if gap > 0 {
+      return "{who} finished {gap.with_noun("point", "points")} behind"
+    }
+
+    if current.is_behind_by_guess(standing) { return "{who} lost on the tiebreaker" }
   }
 
   (for_me, for_them) = news(standing.verdict)
@@ -71,20 +85,29 @@ table news(verdict: Verdict) -> (Literal, Literal) {
 
 view NeedList(teams: TeamNames, found: Needs) {
   <h3>"What must happen"</h3>
-  if found.list.is_empty() {
+  if found.list.is_empty() and found.totals is none {
     <p>"Nothing yet. No single result can end this run."</p>
+    if found.doubt is :narrower_total {
+      <p class="muted">"Some of the ways to finish first need certain totals, though."</p>
+    }
     return
   }
   <ul class="needs">
     for game in bracket.games {
       <GameNeeds teams={teams} in_game={found.list.filter(need => need.game == game)}/>
     }
+    if found.totals is some(totals) {
+      <li>
+        <Icon name={icons.target}/>
+        <span>"The final's total must be " <strong>{totals.describe()}</strong></span>
+      </li>
+    }
   </ul>
   <p class="muted">
-    if found.doubt is :nothing {
-      "That's enough for at least a share of first."
-    } else {
-      "That isn't enough by itself, since other games matter too."
+    match found.doubt {
+      :nothing => "That's enough for at least a share of first."
+      :narrower_total => "That isn't enough by itself, since the total may have to be in a narrower range."
+      :other_games => "That isn't enough by itself, since other games matter too."
     }
   </p>
 }

@@ -44,7 +44,7 @@ view Entrants(pool: Pool) {
 view Race(pool: Pool, players: List<Player>) {
   live current = Standings(pool.setup.scoring, players, pool.results, pool.total)
 
-  if @current.is_final() { <WinnerBanner current={@current}/> }
+  if @current.forecast.is_decided() { <WinnerBanner current={@current}/> }
   if @current.rows.first_where(row => row.player.is_me) is some(mine) {
     <Outlook teams={pool.setup.teams} current={@current} standing={mine}>
       <a href="/pools/{pool.id}/players/{mine.player.id}">"See your bracket in full"</a>
@@ -60,9 +60,11 @@ view WinnerBanner(current: Standings) {
 
   top = current.rows.first() else return
   verb = if @names.size == 1 { "wins the pool" } else { "share the win" }
+  was_tie_broken = current.rows.any(row => current.is_behind_by_guess(row))
+  how = if was_tie_broken { ", on the tiebreaker" } else { "" }
 
   <h2 class="winner-banner">
     <Icon name={icons.trophy}/>
-    "{locale.list(@names)} {verb} with {top.points.with_noun("point", "points")}"
+    "{locale.list(@names)} {verb} with {top.points.with_noun("point", "points")}{how}"
   </h2>
 }

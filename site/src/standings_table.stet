@@ -6,6 +6,7 @@ import ../../share/bracket { Team }
 import ../../share/forecast { Verdict }
 import ../../share/setup { TeamNames }
 import ../../share/standings { Standing, Standings }
+import ../../share/tiebreaker { Total }
 import ../../src/pools { Pool }
 import ./board { TeamLabel }
 
@@ -19,6 +20,7 @@ data Row {
   champion: Team,
   champion_name: Text,
   ways: Int,
+  guess: Total?,
   verdict: Verdict,
 }
 
@@ -37,6 +39,7 @@ fn Row.new(standing: Standing, teams: TeamNames) -> Row {
     champion,
     champion_name: teams[champion],
     ways,
+    guess: player.guess,
     verdict,
   }
 }
@@ -49,6 +52,7 @@ pub view StandingsTable(pool: Pool, standings: Standings) {
     data_table.column("best", "Best possible"),
     data_table.column("champion_name", "Picked to win"),
     data_table.column("ways", "Ways to finish first"),
+    data_table.column("guess", "Guess", hidden: not pool.setup.has_tiebreaker),
     data_table.column("verdict", "Outlook"),
   ]
   live rows = standings.rows.map(standing => Row(standing, pool.setup.teams))
@@ -71,6 +75,7 @@ pub view StandingsTable(pool: Pool, standings: Standings) {
         "points" => <strong class="points">{row.points}</strong>
         "champion_name" => <TeamLabel teams={pool.setup.teams} team={row.champion}/>
         "ways" => <WaysBar ways={row.ways} total={standings.outcome_count()}/>
+        "guess" => <span class="guess">{tiebreaker.field_text(row.guess)}</span>
         "verdict" => <VerdictBadge verdict={row.verdict} is_final={standings.is_final()}/>
         else => "{@table.cell_text(row, field)}"
       }
