@@ -90,13 +90,15 @@ fieldset[name=code] { display: contents }
 /* When it's over, the best possible score and the ways to finish first say nothing new. */
 .standings.finished tr > :is(:nth-child(4), :nth-child(6)) { display: none }
 
-/* A phone has room for the place, the name, the points and the outlook. The rest is a tap away. */
+/* A phone has room for the place, the name, the points, any guess and the outlook. The rest is a tap away. */
 @media (width < 60rem) { .standings tr > :nth-child(5) { display: none } }
 @media (width < 46rem) {
   .standings tr > :is(:nth-child(4), :nth-child(6)), .standings .avatar, .standings th svg, .player .muted { display: none }
   .standings :is(th, td) { padding-inline: 0.4rem }
   .standings .badge { margin-inline: 0; font-size: 0.75rem }
   .player { max-width: 28vw }
+  .standings:has(.guess) .player { max-width: 24vw }
+  .standings:has(.guess) .badge { white-space: normal }
 }
 
 /* A player's bracket */

@@ -534,3 +534,107 @@ test "a pool without the tiebreaker finishes with no word of guesses or totals"
     }
   })
 }
+
+test "each way to finish first has its own totals, and any tie at their ends"
+    with scenarios, test_tabs {
+  play(() => {
+    (_, id) = four_guessers("ACFG A. .")
+    tab = screen_of("Ann", id)
+    tab.click("Ann's bracket")
+    expect tab.is_visible("Guess at the final's total: 40")
+    expect tab.texts(css(".ways-table th")) == ["Semifinal 2", "Final", "Final's total", "Finish"]
+    expect tab.texts(css(".ways-table td")).chunks(4).map(cells => cells.join(" | ")) == [
+      "Foxes | Ants | at most 45 | Outright win; at 45, tie with Bo",
+      "Goats | Ants | at most 45 | Outright win; at 45, tie with Bo",
+      "Foxes | Foxes | at most 42 | Outright win; at 42, tie with Di",
+      "Goats | Goats | at most 42 | Outright win; at 42, tie with Di",
+    ]
+
+    tab.click("Standings")
+    tab.click("Bo's bracket")
+    expect tab.texts(css(".ways-table td"))[..4]
+      == ["Foxes", "Ants", "from 45 to 55", "Outright win; at 45, tie with Ann"]
+  })
+}
+
+test "a way that's won on points needs no total" with scenarios, test_tabs {
+  play(() => {
+    (admin, id) = guessing_pool(
+      [("Ann", "ACEG AE A", 40), ("Bo", "ADEH AE A", 50), ("Cy", "ADEH AE A", 50)],
+      "ACEH AE A",
+    )
+    admin.send(posting(admin, id, 1, none))
+    tab = screen_of("Ann", id)
+    tab.click("Bo's bracket")
+    expect tab.texts(css(".ways-table td")).chunks(3).map(cells => cells.join(" | ")) == [
+      "Cats | at least 45 | Tie with Cy; at 45, tie with Cy and Ann",
+      "Dogs | any | Tie with Cy",
+    ]
+  })
+}
+
+const trial_label = "Try a total for the final"
+
+test "a player tries a total once their final has a winner, which saves nothing"
+    with scenarios, test_tabs {
+  play(() => {
+    (admin, id) = four_guessers("ACEG AE .")
+    (tab, before) = (screen_of("Ann", id), admin.send(Server.pools.one(id)))
+    tab.click("What if?")
+    expect not tab.is_visible(trial_label)
+    tab.click("Ants in Final")
+    for (typed, answer) in [
+      ("", "Ann, Bo, and Cy could still finish first."),
+      ("1000", "Ann, Bo, and Cy could still finish first."),
+      ("45", "Ann and Bo would share the win."),
+      ("55", "Bo would win."),
+    ] {
+      tab.type(trial_label, typed)
+      expect tab.is_visible(answer)
+      expect tab.is_visible("Enter a total from 0 to 999.") == (typed == "1000")
+    }
+
+    expect column(tab, ".name") == "Bo, Cy, Ann, Di" and admin.send(Server.pools.one(id)) == before
+    tab.click("Eels in Final")
+    expect column(tab, ".name") == "Di, Bo, Cy, Ann"
+    tab.click(each("Eels in Final", "Start over"))
+    expect column(tab, ".place") == "1, 1, 1, 1"
+    tab.click("Ants in Final")
+    expect tab.value(trial_label) == ""
+  })
+}
+
+test "a total that's being tried gives way to the real one" with scenarios, test_tabs {
+  play(() => {
+    (admin, id) = four_guessers("ACEG AE A")
+    admin.send(posting(admin, id, 1, none))
+    tab = screen_of("Ann", id)
+    tab.click("What if?")
+    tab.type(trial_label, "55")
+    expect not tab.is_disabled("Start over")
+    for (total, answer) in [(44, "Ann would win."), (56, "Cy would win.")] {
+      tab.click("Dogs in Quarterfinal 2")
+      set_total(admin, id, total)
+      expect tab.is_visible(answer) and tab.is_disabled("Start over")
+      expect not tab.is_visible(trial_label)
+    }
+
+    set_total(admin, id, none)
+    expect tab.value(trial_label) == ""
+  })
+}
+
+// This needs a layout, so it only runs with `stet test --browser`.
+test "the standings have room for each guess on a phone" with scenarios, test_tabs {
+  test_tabs.browser_only()
+  play(() => {
+    (_, id) =
+      guessing_pool([("W".repeat(40), "ACEG AE A", 999), ("Bo", "ACEG AE A", 999)], "ACEG AE .")
+    tab = screen_of("Bo", id)
+    tab.resize(each(360, 390), 800)
+    expect tab.texts(css(".guess")) == ["999", "999"]
+    expect tab.bounding_box(css(".standings table")).width
+      <= tab.bounding_box(css(".standings")).width
+    expect not tab.overflows_horizontally(css("html"))
+  })
+}

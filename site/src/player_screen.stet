@@ -44,6 +44,9 @@ view PlayerScreen(id: Text, player_id: Text) at "/pools/{id}/players/{player_id}
         <Mark teams={teams} future={@current.forecast} picks={player.picks} game={game}/>
       }
     </Board>
+    if player.guess is some(guess) {
+      <p>"Guess at the final's total: " <strong>{guess}</strong></p>
+    }
   </section>
   if is_in_play and standing.verdict is not :sure_to_win {
     <WaysTable teams={teams} current={@current} player={player}/>

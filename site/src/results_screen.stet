@@ -92,7 +92,7 @@ view TotalForm(pool: Pool) {
     }
   }
 
-  <form class="total-form card row" on.submit={submit()}>
+  <form class="card" on.submit={submit()}>
     <p>
       if pool.total is some(total) {
         <strong>"The final's total is {total}."</strong>
@@ -100,7 +100,7 @@ view TotalForm(pool: Pool) {
         "Add the two finalists' scores together, to break any ties."
       }
     </p>
-    <div class="row end">
+    <div class="row">
       <TotalField
         label={if pool.total is none { "The final's total" } else { "Corrected total" }}
         is_refused={@is_refused}

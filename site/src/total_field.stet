@@ -15,7 +15,7 @@ pub view TotalField(label: Str, is_refused: Bool, ...input) {
       />
     </label>
     if is_refused {
-      <small class="danger" role="alert">{tiebreaker.not_a_total}</small>
+      <small class="field-error" role="alert">{tiebreaker.not_a_total}</small>
     }
   </div>
 }

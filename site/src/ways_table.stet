@@ -8,12 +8,14 @@ import ../../share/standings { Player, Standings }
 import ../../share/tiebreaker { Total, miss }
 import ./board { TeamLabel }
 
-data Row { winners: List<Team>, finish: Text }
+data Row { winners: List<Team>, totals: Text, finish: Text }
 
 Row is fields.Fields
 
 pub view WaysTable(teams: TeamNames, current: Standings, player: Player) {
   live unplayed = bracket.games.filter(game => current.forecast.contest.results[game] is none)
+  live ways = current.forecast.ways_to_win(player.entry())
+  live possible = current.forecast.contest.possible_totals()
 
   // A game's column has its number for a field.
   live columns = @unplayed.map(
@@ -23,9 +25,18 @@ pub view WaysTable(teams: TeamNames, current: Standings, player: Player) {
       cell_class: "wrap",
       has_data: false,
     )
-  ) + [data_table.column("finish", "Finish", cell_class: "wrap")]
-  live rows = current.forecast.ways_to_win(player.entry()).map(way => Row {
+  )
+    + [
+      data_table.column(
+        "totals",
+        "Final's total",
+        hidden: @ways.all(way => way.totals == @possible),
+      ),
+      data_table.column("finish", "Finish", cell_class: "wrap"),
+    ]
+  live rows = @ways.map(way => Row {
     winners: way.outcome.filter_map(winner => winner),
+    totals: if way.totals == @possible { "any" } else { way.totals.describe() },
     finish: finish_in(way, current, player),
   })
 
@@ -40,7 +51,7 @@ pub view WaysTable(teams: TeamNames, current: Standings, player: Player) {
         if field.to_int() is some(game) {
           <TeamLabel teams={teams} team={row.winners[game]}/>
         } else {
-          {row.finish}
+          {@table.cell_text(row, field)}
         }
       }
     </data_table.Table>
@@ -50,8 +61,17 @@ pub view WaysTable(teams: TeamNames, current: Standings, player: Player) {
 
 fn finish_in(way: Way, current: Standings, player: Player) -> Text {
   best_total = current.forecast.contest.total else player.entry().guess
-  if way.outright.has(best_total) { return "Outright win" }
-  "Tie with {sharers(way, best_total, current, player)}"
+  always = sharers(way, best_total, current, player)
+  var text: Text = if way.outright.has(best_total) { "Outright win" } else { "Tie with {always}" }
+
+  // At either end of the range, a neighboring guess may be just as near.
+  for end in [way.totals.low, way.totals.high] {
+    if end == best_total or end is 0 | tiebreaker.max_total { continue }
+    there = sharers(way, end, current, player)
+    if there != always { text += "; at {end}, tie with {there}" }
+  }
+
+  text
 }
 
 // Who shares first with this player, at one of the way's totals.
