@@ -78,15 +78,12 @@ fn finish_in(way: Way, current: Standings, player: Player) -> Text {
 fn sharers(way: Way, total: Total, current: Standings, player: Player) -> Text {
   scoring = current.forecast.contest.scoring
   points = scoring.score(player.picks, way.outcome)
-  level = current.rows.filter(row => {
-    row.player.id != player.id
+  names = current.rows.filter_map(row => {
+    is_level = row.player.id != player.id
       and miss(row.player.entry().guess, total) == miss(player.entry().guess, total)
       and scoring.score(row.player.picks, way.outcome) == points
+    if is_level { some(row.player.name) } else { none }
   })
 
-  if level.size > 2 {
-    "{level.size} others"
-  } else {
-    level.map(row => row.player.name).join(" and ")
-  }
+  if names.size > 2 { "{names.size} others" } else { names.join(" and ") }
 }
