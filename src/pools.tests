@@ -14,7 +14,7 @@ import ../share/tiebreaker { Total }
 import ./account { signed_in }
 import ./brackets { entered, saving, shown_winners }
 import ./locking { locking_now }
-import ./main { play }
+import ./main { play, play_on }
 import ./organizing { cup, guessing_cup, open_cup }
 import ./people { invited }
 import ./results { post_all, posting, posting_total }
@@ -532,6 +532,44 @@ test "a pool without the tiebreaker finishes with no word of guesses or totals"
       words = tab.screen().lower_ascii()
       expect not words.contains("guess") and not words.contains("total")
     }
+  })
+}
+
+// The store's files, as the last build without the tiebreaker wrote them in a scene. Ann and Bo
+// saved "ACEG AE A", and those are the results, after Bees were first posted as beating Ants.
+const old_state_0: [u8] = embed "../test/before_tiebreaker/state.0"
+const old_state_1: [u8] = embed "../test/before_tiebreaker/state.1"
+
+test "a pool that was saved before there was a tiebreaker opens without one"
+    with scenarios, test_tabs {
+  files: [(Str, [u8])] = [("data/state.0", old_state_0), ("data/state.1", old_state_1)]
+  play_on(files, () => {
+    admin = signed_in("admin")
+    pool = copy admin.send(Server.pools.list())[0]
+    expect pool.setup == cup and pool.total is none
+    expect admin.send(Server.pools.players(pool.id))
+        .map(it => it.picks == bracket.picks("ACEG AE A") and it.guess is none)
+      == [true, true]
+
+    // The scene that wrote those files has used the keys that this one would choose.
+    new_call = admin.with_header("idempotency-key", "after-the-upgrade")
+    expect new_call.send(posting_total(admin, pool.id, 44)) fails e
+      and e.message.contains("no tiebreaker")
+
+    tab = screen_of("Ann", pool.id)
+    expect tab.is_visible("Finished")
+      and banner_on(tab) == "Ann and Bo share the win with 12 points"
+    tab.click("Results")
+    expect tab.texts(css(".history p")) == [
+      "Final: won by Ants",
+      "Semifinal 2: won by Eels",
+      "Semifinal 1: won by Ants",
+      "Quarterfinal 4: won by Goats",
+      "Quarterfinal 3: won by Eels",
+      "Quarterfinal 2: won by Cats",
+      "Quarterfinal 1: won by Ants, not Bees",
+      "Quarterfinal 1: won by Bees",
+    ]
   })
 }
 
