@@ -96,6 +96,12 @@ fn Contest.way(self, entry: Entry, ending: Ending) -> Way {
     return Way { outcome, totals, outright: totals }
   }
 
+  // No total parts equal guesses, which spares a pool without the tiebreaker the searches below.
+  if ending.guesses.first() == entry.guess and ending.guesses.last() == entry.guess {
+    outright = if ending.guesses.size == 1 { possible } else { tiebreaker.no_totals }
+    return Way { outcome, totals: possible, outright }
+  }
+
   Way {
     outcome,
     totals: possible.where_nearest(entry.guess, ending.guesses),

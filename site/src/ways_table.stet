@@ -76,14 +76,16 @@ fn finish_in(way: Way, current: Standings, player: Player) -> Text {
 
 // Who shares first with this player, at one of the way's totals.
 fn sharers(way: Way, total: Total, current: Standings, player: Player) -> Text {
-  scoring = current.forecast.contest.scoring
-  points = scoring.score(player.picks, way.outcome)
-  names = current.rows.filter_map(row => {
-    is_level = row.player.id != player.id
-      and miss(row.player.entry().guess, total) == miss(player.entry().guess, total)
-      and scoring.score(row.player.picks, way.outcome) == points
-    if is_level { some(row.player.name) } else { none }
+  (scoring, distance) = (current.forecast.contest.scoring, miss(player.entry().guess, total))
+  ending = current.forecast.endings.first_where(it => it.outcome == way.outcome)
+    else panic("a way is one of the endings")
+  count = ending.guesses.count(guess => miss(guess, total) == distance) - 1
+  if count == 0 or count > 2 { return "{count} others" }
+  level = current.rows.filter(row => {
+    row.player.id != player.id
+      and scoring.score(row.player.picks, way.outcome) == ending.top_score
+      and miss(row.player.entry().guess, total) == distance
   })
 
-  if names.size > 2 { "{names.size} others" } else { names.join(" and ") }
+  level.map(row => row.player.name).join(" and ")
 }
