@@ -32,12 +32,20 @@ pub spec fn Contest.ends_ahead(
 
 // The brief's own test: this can still happen, and puts the entry first or tied for first.
 pub spec fn Contest.finishes_first(self, entry: Entry, outcome: Bracket, total: Total) -> Bool {
+  opaque
+
+  claim if result { @is_possible(outcome, total) }
+
   @is_possible(outcome, total)
     and every rival in @entries { not @ends_ahead(rival, entry, outcome, total) }
 }
 
 // It finishes first, and is ahead of every entry but itself.
 pub spec fn Contest.is_outright_win(self, entry: Entry, outcome: Bracket, total: Total) -> Bool {
+  opaque
+
+  claim if result { @finishes_first(entry, outcome, total) }
+
   @finishes_first(entry, outcome, total)
     and @entries.count(rival => not @ends_ahead(entry, rival, outcome, total)) == 1
 }
@@ -68,11 +76,15 @@ pub fn Contest.place(self, entry: Entry) -> Int {
   })
 }
 
-// One remaining outcome, with the best score in it and the guesses of those who have that, in
-// order.
+// One remaining outcome, with the best score in it and the sorted guesses of those who have that.
 pub data Ending { outcome: Bracket, top_score: Int, guesses: List<Total> }
 
 fn Contest.ending(self, outcome: Bracket) -> Ending {
+  claim tiebreaker.is_ascending(result.guesses)
+  claim every total: Total {
+    every distance: Int { has_near_leaders(result, self, total, distance) }
+  }
+
   scored = @entries.map(entry => (@scoring.score(entry.picks, outcome), entry.guess))
   top_score = scored.map(((score, _)) => score).max() else 0
   guesses = scored.filter(((score, _)) => score == top_score).map(((_, guess)) => guess)
@@ -80,6 +92,8 @@ fn Contest.ending(self, outcome: Bracket) -> Ending {
 }
 
 pub fn Contest.possible_totals(self) -> Totals {
+  claim every other: Total { result.has(other) == (@total is none or @total == other) }
+
   total = @total else return tiebreaker.all_totals
   Totals { low: total, high: total }
 }
@@ -89,6 +103,8 @@ pub fn Contest.possible_totals(self) -> Totals {
 pub data Way { outcome: Bracket, totals: Totals, outright: Totals }
 
 fn Contest.way(self, entry: Entry, ending: Ending) -> Way {
+  proved require tiebreaker.is_ascending(ending.guesses)
+
   (outcome, possible) = (ending.outcome, @possible_totals())
   lead = @scoring.score(entry.picks, outcome) - ending.top_score
   if lead != 0 {
@@ -149,7 +165,14 @@ pub fn Forecast.ways_to_win(self, entry: Entry) -> List<Way> {
     }
   }
 
-  @endings.map(ending => @contest.way(entry, ending)).filter(way => not way.totals.is_empty())
+  all = @endings.map(ending => @contest.way(entry, ending))
+  prove every i in 0..all.size {
+    all[i].outcome == @endings[i].outcome and is_exact(all[i], @contest, entry)
+  } by {
+    way_is_exact(@contest, entry, @endings[i])
+  }
+
+  all.filter(way => not way.totals.is_empty())
 }
 
 // The most points that these picks can end with.
@@ -192,6 +215,20 @@ pub fn Forecast.verdict(self, entry: Entry) -> Verdict {
   (ways, possible) = (@ways_to_win(entry), @contest.possible_totals())
   prove (ways.size == @endings.size)
     == every ending in @endings { @contest.is_way_to_win(entry, ending.outcome) }
+  prove every way in ways {
+    (way.totals == possible) == every total: Total { way.totals.has(total) == possible.has(total) }
+  } by {
+    tiebreaker.same_totals(way.totals, possible)
+  }
+
+  prove every way in ways {
+    ((way.outright == possible)
+        == every total: Total { way.outright.has(total) == possible.has(total) })
+      and way.outright.is_empty() != way.outright.has(way.outright.low)
+  } by {
+    tiebreaker.same_totals(way.outright, possible)
+  }
+
   if ways.is_empty() { return :eliminated }
   if ways.size < @endings.size or ways.any(way => way.totals != possible) {
     return if ways.all(way => way.outright.is_empty()) { :can_only_tie } else { :can_win }

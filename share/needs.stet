@@ -110,6 +110,7 @@ pub fn needs_of(forecast: Forecast, entry: Entry) -> Needs {
   }
 
   totals = widest_totals(ways)
+  proof widest_totals_are_exact(forecast, entry)
   doubt: Doubt = if left.size != ways.size {
     :other_games
   } else if ways.any(way => way.totals != totals) {

@@ -79,6 +79,12 @@ pub fn Standings.new(
     verdict_is_deserved(future, players, row.player)
   }
 
+  prove every one in rows {
+    every other in rows { is_fairly_placed(one, other, total) }
+  } by {
+    places_are_fair(future.contest, one, other)
+  }
+
   rows.sort_by(row => (row.place, -row.ways, unicode.name_key(row.player.name)))
   prove every i in 1..rows.size { rows[i - 1].points >= rows[i].points } by {
     forecast.more_points_place_higher(
@@ -92,6 +98,8 @@ pub fn Standings.new(
 }
 
 spec fn is_fairly_placed(one: Standing, other: Standing, total: Total?) -> Bool {
+  opaque
+
   is_nearer = total is some(posted)
     and (one.player.entry().guess - posted).abs() < (other.player.entry().guess - posted).abs()
   (one.place < other.place)

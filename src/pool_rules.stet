@@ -64,9 +64,9 @@ pub fn posts_only_after_lock(before: State, after: State) -> Bool {
 pub fn has_totals_only_for_finals(before: State, after: State) -> Bool {
   after.pools.all_changes(before.pools, (_, old_pool, new_pool) => {
     pool = new_pool else return true
-    if old_pool?.history == pool.history { return true }
-    pool.total() is none
-      or (pool.setup.has_tiebreaker and pool.results()[bracket.final] is not none)
+    if old_pool?.history == pool.history or pool.total() is none { return true }
+    is_new = old_pool?.total() != pool.total()
+    pool.results()[bracket.final] is not none and (pool.setup.has_tiebreaker or not is_new)
   })
 }
 
