@@ -151,6 +151,8 @@ pub proof fn survives_any_one_result(
   end = next.endings[0].outcome
   loses = Need { game, team, must_win: false }
   prove outcomes.agrees(end, now.contest.results) and not loses.is_met(end)
+
+  // If they couldn't do without that team's losing, it would have been listed.
   prove not is_essential(loses, now.contest, entry)
   prove every way: Bracket {
     if now.contest.is_way_to_win(entry, way) and way[game] == team {

@@ -83,7 +83,4 @@ pub spec fn is_ascending(guesses: [Total]) -> Bool {
 pub proof fn same_totals(one: Totals, other: Totals) {
   require not other.is_empty()
   claim (one == other) == every total: Total { one.has(total) == other.has(total) }
-
-  prove one == other
-    or [one.low, one.high, other.low, other.high].any(end => one.has(end) != other.has(end))
 }

@@ -1,6 +1,7 @@
-// Lemmas about counting a player's rivals.
+// Lemmas about a player's rivals, of whom only an ending's leaders matter for first place.
 part of forecast
 
+// The way's ranges hold just the totals that they should.
 spec fn is_exact(way: Way, contest: Contest, entry: Entry) -> Bool {
   way.totals.is_empty() != contest.is_way_to_win(entry, way.outcome) and every total: Total {
     way.totals.has(total) == contest.finishes_first(entry, way.outcome, total)
@@ -29,8 +30,6 @@ proof fn way_is_exact(contest: Contest, entry: Entry, ending: Ending) {
   } by {
     alone_among_leaders(contest, entry, ending, total)
   }
-
-  prove way.totals.is_empty() or contest.finishes_first(entry, way.outcome, way.totals.low)
 }
 
 proof fn first_among_leaders(contest: Contest, entry: Entry, ending: Ending, total: Total) {

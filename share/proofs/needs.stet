@@ -31,18 +31,10 @@ proof fn widest_totals_are_exact(future: Forecast, entry: Entry) {
     forecast.own_guess_will_do(future.contest, entry, way.outcome)
   }
 
-  leaves_no_gap(ways, shared)
   prove every way in ways {
     (way.totals == widest_totals(ways))
       == every total: Total { way.totals.has(total) == widest_totals(ways).has(total) }
   } by {
     tiebreaker.same_totals(way.totals, widest_totals(ways))
-  }
-}
-
-proof fn leaves_no_gap(ways: [Way], shared: Total) {
-  require not ways.is_empty() and every way in ways { way.totals.has(shared) }
-  claim every total: Total {
-    widest_totals(ways).has(total) == any way in ways { way.totals.has(total) }
   }
 }
