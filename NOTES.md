@@ -64,7 +64,7 @@ None.
 - The lock's dialog warns an organizer if their screen holds unsaved picks as it opens, including a partial bracket, or one whose save is still on its way. Cancelling keeps those picks.
 - A pool's points are 1, 2 and 4 by round, or 2, 3 and 4, or 1, 3 and 9. A pick is correct if that team wins that game, whoever it beats.
 - "Ways to finish first" counts the games' outcomes in which some possible total puts me first or tied. It isn't a probability.
-- If my needs aren't enough, other games are only blamed when they could meet those needs and still leave me no total that would do. Otherwise I'm told that some of my ways need a narrower range.
+- If my needs aren't enough, other games are only blamed when they could meet those needs and still leave me no total that would do. Otherwise I'm told that the total may have to be in a narrower range.
 - In "Every way to finish first", a row also names each total at the end of its range at which another guess draws level.
 - The winners are announced once all seven games are played and no possible total would change them. The pool says "Waiting for the total" until that's posted, even then, since it can still settle lower places.
 - A win is "on the tiebreaker" only if someone with as many points lost by their guess.

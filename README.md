@@ -2,6 +2,8 @@
 
 A prediction pool for an eight-team knockout. An organizer enters the teams, coworkers fill in sealed brackets, and the pool locks by hand or at a deadline. As results come in, each player sees their standing, whether they can still finish first, the results that they can't do without, and whom to root for. "What if?" lets them try out the remaining games.
 
+A pool can also break ties by the final's total score. Each bracket then has a sealed guess at that, and once an organizer posts it, the nearer guess is ahead among players on equal points.
+
 ## Starting it
 
     ADMIN_EMAIL=you@example.com ADMIN_PASSWORD=choose-a-password stet run --watch
@@ -12,43 +14,48 @@ On the People screen, admins make others organizers or admins, and can demote or
 
 Anyone who confirms an address may join, so one person can enter several times, as ann@ and ann+2@, and nobody can strike out a bracket. **Where there's a prize, make it invitation only,** by setting `anyone_may_join` to false in share/joining.stet.
 
-A pool's teams and points freeze at its first bracket, so check them before you open it.
+A pool's teams, points and tiebreaker freeze at its first bracket, so check them before you open it.
 
 Nobody can take a name that another account has, whatever its case or spacing. **Lookalike characters aren't caught,** such as a Cyrillic А for a Latin A, an invisible character, or an accent that's typed apart from its letter. Accounts that already shared a name keep it.
 
-`stet prove` proves the claims, and `stet test` runs the tests. One checks the layout on a phone, and only runs with `--browser`. The tests and `--watch` need Node 22.15 or later. After changing a saved type, run `stet accept`.
+`stet prove` proves the claims, and `stet test` runs the tests. Two check the layout on a phone, and only run with `--browser`. The tests and `--watch` need Node 22.15 or later. After changing a saved type, run `stet accept`.
 
 ## What's proved
 
 **For every change that the server can make** (src/pool_rules.stet and src/names.stet):
-- No bracket is added, changed or removed after the lock or the deadline.
+- No bracket is added, changed or removed after the lock or the deadline. Here and below, a bracket includes its guess.
 - Nobody changes someone else's bracket, except by deleting its whole pool before the lock. Each bracket is filed under its owner.
-- A pool's teams and points don't change while it holds a bracket.
+- A pool's teams, points and tiebreaker don't change while it holds a bracket.
 - Only an organizer changes a pool, except that it locks at its deadline.
-- A locked pool keeps its lock, its teams and its points, and can only be deleted if nobody entered it.
-- No result is posted before the lock. While a pool lasts, its history of results is only ever added to, and each new posting has the organizer who made it and the time when they did.
+- A locked pool keeps its lock, its teams, its points and its tiebreaker, and can only be deleted if nobody entered it.
+- A pool only gets a total if it has the tiebreaker, and no posting leaves it a total without a winner of the final.
+- No result or total is posted before the lock. While a pool lasts, its history is only ever added to, and each new posting has the organizer who made it and the time when they did.
 - No account takes a name that another has. Which spellings count as one name is only tested.
 
 **For what the server accepts, saves and sends** (the claims on the functions in src/):
-- A bracket is saved or withdrawn exactly when its pool is open and the player's screen is up to date. A save keeps the picks that were sent, and changes nothing else.
+- A bracket is saved or withdrawn exactly when its pool is open and the player's screen is up to date, except that a save has to have a guess just if the pool has the tiebreaker. It keeps the picks and the guess that were sent, and changes nothing else.
 - A pool is locked by hand exactly when it's open and has the very entrants that the organizer's screen sent, who are at least one. The deadline's job, given a pool, locks it exactly when it's overdue.
 - Starting, editing or deleting a pool changes no other pool. One isn't deleted with an entrant whom the organizer's screen left out.
-- A result is posted, corrected or taken back exactly when the pool is locked, the organizer's screen is up to date, and any winner is one of the game's two known teams. The pool then has the corrected results.
+- A result is posted, corrected or taken back exactly when the pool is locked, the organizer's screen is up to date, and any winner is one of the game's two known teams. The pool then has the corrected results. It keeps its total if the final still has a winner, and otherwise loses it in the same posting.
+- A total is posted, corrected or taken back exactly when the pool is locked and has the tiebreaker, its final has a winner, and the organizer's screen is up to date. That changes no result.
 - The function that names an account refuses exactly when the name is another's and isn't already its own, and it renames nobody else. That joining, inviting and renaming pass it what was typed is only tested.
-- A pool's screens are sent its own teams and points, and the results of its latest posting. The history lists every posting, with its time and its organizer's present name.
-- Once a pool is locked, the page is sent each entrant once, with the picks that they saved. Before that it's sent none.
+- A pool's screens are sent its own teams, points and tiebreaker, and the results and total of its latest posting. The history lists every posting, with its time and its organizer's present name.
+- Once a pool is locked, the page is sent each entrant once, with the picks and the guess that they saved. Before that it's sent none.
 
 **For sealed brackets** (src/access.stet and src/secrecy.stet):
 - One function can open a saved bracket, and no index can, which the compiler checks. It gives the bracket that was asked for, to its player at any time, and to others exactly when the pool is locked.
 - Until then, what's in that bracket makes no difference to anyone else's answer or refusal, from any query or mutation of pools, brackets or results. Nor does it to anything else that those mutations save.
 
-**For the code that works out the standings** from a pool's brackets and results (share/):
+**For the code that works out the standings** from a pool's brackets, results and total (share/). An outcome here includes the total, which is any from 0 to 999 until one is posted. Without the tiebreaker, everyone counts as having the same guess.
 - Each player has one row, in order of points. Their points are those of their correct picks, and each round is worth more than the last.
-- A player's place is one more than the number of players ahead. Their best possible score is the most that any remaining outcome gives them.
+- A player's place is one more than the number of players ahead. One player has a better place than another exactly when they have more points, or as many and a guess that's nearer the posted total.
+- A player's best possible score is the most that any remaining outcome gives them.
 - A player is marked eliminated exactly when no remaining outcome puts them first or tied for first, and has clinched exactly when every one does.
 - They "have won" exactly when every remaining outcome leaves them alone in first. If they're neither safe nor out, they "can still win" exactly when some outcome does, and otherwise can only tie.
 - A player has no way to finish first without each result that they're said to need. Any other result that they need follows from those and the results so far.
-- Those needs are called enough exactly when meeting them assures a share of first. If a player in the running has none, no one new result eliminates them.
+- A player in the running is given a range of totals just if some possible total would leave them no way to finish first, and it holds exactly the others. Each of their ways has exactly the totals that put them first in it.
+- Their needs are called enough exactly when meeting them all assures a share of first. Other games are blamed exactly when they could meet those needs and leave no total that would do. If a player in the running needs no game's result, no one new result of a game eliminates them.
+- The winners count as decided exactly when all seven games are played and no possible total changes who is first.
 - Changing a game's winner takes away the old winner's later wins, and leaves every other game alone.
 
 ### Where the proofs stop
@@ -66,20 +73,21 @@ Nobody can take a name that another account has, whatever its case or spacing. *
 
 ## What's only tested
 
-- That the page passes the right brackets and results to the proved code, and shows its answers in the right words, after a correction too.
-- That no route at all hints at a sealed bracket, including those for accounts and any that are added. A test changes one player's picks and compares what an admin, a rival and a visitor are sent. Another does the same for email addresses.
-- That an impossible bracket is refused, and that the deadline's job runs on time.
+- That the page passes the right brackets and results to the proved code, and shows its answers in the right words, after a correction too. That includes whom the banner names, when it says "on the tiebreaker", and whom a way to finish first is shared with.
+- That no route at all hints at a sealed bracket, including those for accounts and any that are added. A test changes one player's picks, or their guess, and compares what an admin, a rival and a visitor are sent. Another does the same for email addresses.
+- That an impossible bracket is refused, as is a guess or a total that isn't a whole number from 0 to 999, and that the deadline's job runs on time.
 - When a pool may be started, edited or deleted, beyond the rules above, that an edit saves what was typed, and that the forms warn of the freeze and show it.
-- That the picker keeps a player's latest picks, and only calls them saved when they are, and that the lock's dialog warns of those that aren't.
+- That the picker keeps a player's latest picks and guess, and only calls them saved when they are, and that the lock's dialog warns of those that aren't.
 - That an invited or disabled account holds its name, that a withdrawn invitation frees it, and that an admin from the settings gets the first that's free.
-- What the list of pools shows, the names beside the brackets, and which games each item in the history says that it changed.
-- Which game feeds which in the draw, the counts of outcomes and ways to win, and that no need is already settled. These and the whole table of standings are compared with a separate, slow model.
-- People acting at once. A save is raced with the lock and with the deadline, a first entry with the lock and with an edit, two postings with each other, and a rename with another, an invitation and a join. `stet test --thorough` runs each about 200 times, with varied delays and orders.
+- What the list of pools shows, the names beside the brackets, what each item in the history says that it changed, and that a dialog warns of taking back the total.
+- That a pool from before the tiebreaker opens as one without it. test/before_tiebreaker/ has a store that the earlier build wrote.
+- Which game feeds which in the draw, the counts of outcomes and ways to win, and that no need is already settled. These and the whole table of standings are compared with a separate, slow model, which tries each of the 1,000 totals where there are guesses.
+- People acting at once. A save is raced with the lock and with the deadline, a first entry with the lock and with an edit, postings of results and totals with each other, and a rename with another, an invitation and a join. `stet test --thorough` runs each about 200 times, with varied delays and orders.
 - Stale screens, lost replies, crashes, restarts and accounts.
 
 ## Reading the code
 
-NOTES.md has the rules in plain words. share/ has the tournament's logic: start at bracket.stet, and go on to outcomes, forecast and needs. Their lemmas are in share/proofs/. src/ is the server, whose data is in state.stet, and site/ is the page. No score is saved. Once a pool is locked, the page works everything out from its brackets and results.
+NOTES.md has the rules in plain words. share/ has the tournament's logic: start at bracket.stet, and go on to outcomes, tiebreaker, forecast and needs. Their lemmas are in share/proofs/. src/ is the server, whose data is in state.stet, and site/ is the page. No score is saved. Once a pool is locked, the page works everything out from its brackets, results and total.
 
 The page uses Stet's look, data_table, dialog, toasts, avatar, relative_time and icons. It leaves out these parts:
 - **tabs,** since a pool's sections are links with addresses of their own.
