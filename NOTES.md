@@ -1,7 +1,7 @@
 # Notes
 
 ## Open questions
-None.
+- **Should an open pool's card name the office's favorite?** The ticket doesn't say to wait for the lock, but the line would give away sealed picks: "1 of 1" is that player's champion, and each new entry would show in the count. So it only appears once the pool is locked. Showing it sooner would mean giving up the rule that brackets are sealed.
 
 ## Rules that always hold
 
@@ -42,6 +42,10 @@ None.
 - I'm told that I've clinched only if nobody can pass me, and that I've won only if nobody can draw level.
 - If I'm told that I can't do without a result, there's no way for me to finish first without it. No such result is left out, unless it follows from those that I'm told, and the same goes for the totals that I need. They're called enough exactly when meeting them all assures a share of first.
 
+### The office's favorite
+- A pool's card says nothing of a favorite until the lock, even to the only player in it, since that would tell of sealed picks.
+- No team is picked as champion by more of a pool's brackets than a favorite that its card names, and the numbers beside it are exact.
+
 ## Other rules
 - Anyone who can reach the server and confirms an email address may join, unless share/joining.stet makes it invitation only.
 - A visitor is only told that a name is taken once they've entered their mailed code. They can then choose another, and use the same code.
@@ -69,3 +73,6 @@ None.
 - The winners are announced once all seven games are played and no possible total would change them. The pool says "Waiting for the total" until that's posted, even then, since it can still settle lower places.
 - A win is "on the tiebreaker" only if someone with as many points lost by their guess.
 - "What if?" saves nothing, and starts over whenever a real result or the real total changes. A total that's tried there goes when its final loses its winner.
+- A locked pool's favorite is the team that the most brackets pick to win the final, counting those of disabled accounts. Everyone sees the same line, and no result changes it. A pool with no brackets has none.
+- Up to three teams that are level as favorites are named, in the order of the draw. With more, the card says "No clear office favorite".
+- While a pool is waiting for the total, an organizer's Results screen shows its form without scrolling in a 1280 by 800 window.
