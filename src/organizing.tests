@@ -95,7 +95,7 @@ test "a deadline has to be ahead, and is read and shown in the person's time zon
     office.click("Open the pool")
     expect office.has_text(css(".pool-status"), "Locks Mar 5, 2027, 6:00")
     saved = signed_in("admin").send(Server.pools.list())
-    expect saved[0].setup.deadline == time.parse("2027-03-05T09:00:00Z")
+    expect saved[0].pool.setup.deadline == time.parse("2027-03-05T09:00:00Z")
   })
 }
 
@@ -299,12 +299,12 @@ test "the tiebreaker is off at first, and either form switches it" with scenario
     fill_in(office, cup)
     if is_ticked { office.click(tiebreaker_label) }
     office.click("Open the pool")
-    expect admin.send(Server.pools.list())[0].setup.has_tiebreaker == is_ticked
+    expect admin.send(Server.pools.list())[0].pool.setup.has_tiebreaker == is_ticked
 
     office.click("Edit")
     office.click(tiebreaker_label)
     office.click("Save changes")
-    expect admin.send(Server.pools.list())[0].setup.has_tiebreaker != is_ticked
+    expect admin.send(Server.pools.list())[0].pool.setup.has_tiebreaker != is_ticked
   })
 }
 

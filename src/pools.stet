@@ -2,6 +2,7 @@
 import unicode
 import server/backend { User }
 import ../share/bracket { Winners }
+import ../share/favorites { Favorites }
 import ../share/setup { Setup }
 import ../share/standings { Player }
 import ../share/tiebreaker { Total }
@@ -44,8 +45,23 @@ fn sorted_names(db: State, player_ids: [Text]) -> List<Text> {
   names.sorted_by(name => unicode.name_key(name))
 }
 
-export query list(user: User, db: State) -> List<Pool> {
-  access.pools(db).map(((id, saved)) => shown(db, user, id, saved))
+// A pool in the list. Only the list has the favorites, since finding them reads every bracket.
+pub data Card { pool: Pool, favorites: Favorites? }
+
+export query list(user: User, db: State) -> List<Card> {
+  access.pools(db).map(((id, saved)) => card(db, user, id, saved))
+}
+
+fn card(db: State, user: User, id: Str, saved: state.Pool) -> Card {
+  pool = shown(db, user, id, saved)
+
+  // Even a count would give away sealed picks.
+  if not pool.is_locked { return Card { pool, favorites: none } }
+  brackets = pool.roster.player_ids.map(player_id => {
+    access.entry(db, user, id, player_id)?.picks else panic("the lock reveals every bracket")
+  })
+
+  Card { pool, favorites: favorites.among(brackets) }
 }
 
 export query one(user: User, db: State, id: Text) -> Pool {

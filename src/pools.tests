@@ -11,12 +11,12 @@ import calls
 import test_tabs { BrowserTab, css }
 import server/scenarios { TestClient, becomes_true, kill, start, wait }
 import ../share/tiebreaker { Total }
-import ./account { signed_in }
-import ./brackets { entered, saving, shown_winners }
+import ./account { joined, signed_in }
+import ./brackets { entered, saving, shown_winners, withdrawing }
 import ./locking { locking_now }
 import ./main { play, play_on }
 import ./organizing { cup, guessing_cup, open_cup }
-import ./people { invited }
+import ./people { id_of, invited }
 import ./results { post_all, posting, posting_total }
 
 // Returns the organizer, Ann and the id of the pool above.
@@ -545,7 +545,7 @@ test "a pool that was saved before there was a tiebreaker opens without one"
   files: [(Str, [u8])] = [("data/state.0", old_state_0), ("data/state.1", old_state_1)]
   play_on(files, () => {
     admin = signed_in("admin")
-    pool = copy admin.send(Server.pools.list())[0]
+    pool = copy admin.send(Server.pools.list())[0].pool
     expect pool.setup == cup and pool.total is none
     expect admin.send(Server.pools.players(pool.id))
         .map(it => it.picks == bracket.picks("ACEG AE A") and it.guess is none)
@@ -674,5 +674,149 @@ test "the standings have room for each guess on a phone" with scenarios, test_ta
     expect tab.bounding_box(css(".standings table")).width
       <= tab.bounding_box(css(".standings")).width
     expect not tab.overflows_horizontally(css("html"))
+  })
+}
+
+// ## The office's favorite
+
+// The newest pool's line comes first.
+fn favorites_on(tab: BrowserTab) -> List<Text> { tab.texts(css(".pool-cards .favorites")) }
+
+const ants_line = "Office favorite: Ants, picked by 3 of 5"
+
+// Returns the organizer and the id of an open pool, in which Ants have three of the five brackets.
+fn backing_ants() -> (TestClient, Text) {
+  (admin, id) = open_cup()
+  for (name, initials) in [
+    ("Ann", "ACEG AE A"), ("Bo", "ACEG AE A"), ("Cy", "ADFH AH A"), ("Di", "ACEG AE E"),
+    ("Ed", "BDFH DH H"),
+  ] {
+    _ = entered(name, id, initials)
+  }
+
+  (admin, id)
+}
+
+test "a card names its favorite to nobody before the lock, and to everyone after"
+    with scenarios, test_tabs {
+  play(() => {
+    (admin, id) = backing_ants()
+    people = [signed_in("Ann"), copy admin, joined("Flo")]
+    tabs = people.map(person => person.open_tab("/"))
+    for person in people { expect person.send(Server.pools.list())[0].favorites is none }
+    for tab in tabs {
+      expect tab.is_visible("5 brackets") and not tab.screen().contains("favorite")
+    }
+
+    admin.send(locking_now(admin, id))
+    for tab in tabs {
+      expect becomes_true(5s, () => favorites_on(tab) == [ants_line])
+    }
+
+    expect tabs[0].texts(css(".pool-status + p")) == [ants_line]
+  })
+}
+
+test "the favorite outlasts results, corrections, a disabled account and a restart"
+    with scenarios, test_tabs {
+  play(() => {
+    (admin, id) = backing_ants()
+    admin.send(locking_now(admin, id))
+    tab = signed_in("Ann").open_tab("/")
+    for winner in [1, 0] {
+      admin.send(posting(admin, id, 0, winner))
+      wait(5s)
+      expect tab.is_visible("1 of 7 games played") and favorites_on(tab) == [ants_line]
+    }
+
+    post_all(admin, id, "ACEG AE E")
+    wait(5s)
+    expect tab.is_visible("Finished") and favorites_on(tab) == [ants_line]
+
+    admin.send(Server.people.set_disabled(id_of(admin, "Cy"), true))
+    wait(5s)
+    expect favorites_on(tab) == [ants_line]
+
+    kill()
+    start([])
+    tab.reload()
+    expect favorites_on(tab) == [ants_line]
+  })
+}
+
+test "two teams are level whatever the guesses, and each pool counts its own brackets"
+    with scenarios, test_tabs {
+  play(() => {
+    ((admin, first_id), (_, id)) = (backing_ants(), open_cup(guessing_cup))
+    admin.send(locking_now(admin, first_id))
+    for (name, initials, guess) in [
+      ("Ann", "ACEG AE E", 40), ("Bo", "ACEG AE E", 50), ("Cy", "ACEG AE A", 41),
+      ("Di", "ACEG AE A", 41), ("Ed", "ACEG CE C", 60),
+    ] {
+      player = signed_in(name)
+      player.send(saving(player, id, initials, guess))
+    }
+
+    tab = admin.open_tab("/")
+    expect favorites_on(tab) == [ants_line]
+    admin.send(locking_now(admin, id))
+    wait(5s)
+    expect favorites_on(tab)
+      == ["Office favorites: Ants and Eels, each picked by 2 of 5", ants_line]
+  })
+}
+
+test "three teams that are level are named, and four aren't" with scenarios, test_tabs {
+  play(() => {
+    ((admin, id), (_, other_id)) = (open_cup(), open_cup())
+    for (name, initials) in [("Ann", "BDFH DH H"), ("Bo", "ACEG CE C"), ("Cy", "ACEG AE A")] {
+      player = entered(name, id, initials)
+      player.send(saving(player, other_id, initials))
+    }
+
+    _ = entered("Di", other_id, "ACEG AE E")
+    admin.send(locking_now(admin, id))
+    admin.send(locking_now(admin, other_id))
+    expect favorites_on(admin.open_tab("/")) == [
+      "No clear office favorite",
+      "Office favorites: Ants, Cats, and Hawks, each picked by 1 of 3",
+    ]
+  })
+}
+
+test "at the deadline an open list gains the favorite of the brackets that are left, if any are"
+    with scenarios, test_tabs {
+  play(() => {
+    due = Setup { ..cup, deadline: Clock.now() + 1m }
+    ((_, id), _) = (open_cup(due), open_cup(due))
+    (ann, bo) = (entered("Ann", id, "ACEG AE A"), entered("Bo", id, "ACEG AE A"))
+    ann.send(saving(ann, id, "BDFH DH H"))
+    bo.send(withdrawing(bo, id))
+    tab = joined("Flo").open_tab("/")
+    expect favorites_on(tab).is_empty() and favorites_on(ann.open_tab("/")).is_empty()
+
+    expect becomes_true(2m, () => tab.texts(css(".badge")) == ["Locked", "Locked"])
+    expect favorites_on(tab) == ["Office favorite: Hawks, picked by 1 of 1"]
+    expect not tab.has_text(css(".pool-cards > li:first-child"), "favorite")
+  })
+}
+
+// This needs a layout, so it only runs with `stet test --browser`.
+test "the longest favorites wrap inside their card on a phone" with scenarios, test_tabs {
+  test_tabs.browser_only()
+  play(() => {
+    teams = cup.teams.map(name => setup.TeamName(name.pad_end(30, fill: 'W')))
+    (admin, id) = open_cup(Setup { ..cup, teams })
+    for (name, initials) in [("Ann", "BDFH DH H"), ("Bo", "ACEG CE C"), ("Cy", "ACEG AE A")] {
+      _ = entered(name, id, initials)
+    }
+
+    admin.send(locking_now(admin, id))
+    tab = admin.open_tab("/")
+    tab.resize(each(360, 390), 800)
+    expect tab.has_text(css(".favorites"), teams[7])
+    for part in [".favorites", ".pool-cards > li", "html"] {
+      expect not tab.overflows_horizontally(css(part))
+    }
   })
 }

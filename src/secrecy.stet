@@ -11,7 +11,7 @@ import ./account
 import ./brackets { Sheet }
 import ./locking
 import ./organizing
-import ./pools { Pool, Roster }
+import ./pools { Card, Pool, Roster }
 import ./results { HistoryItem, Scoreboard }
 import ./state { State }
 
@@ -48,7 +48,7 @@ pub type Query = my_name | pool_list | pool(Text) | players(Text) | sheet(Text) 
 
 type Reply =
   | name(Text)
-  | pool_list(List<Pool>)
+  | pool_list(List<Card>)
   | pool(Pool)
   | players(List<Player>)
   | sheet(Sheet)

@@ -1,6 +1,9 @@
 // The first screen, which lists the pools.
 import icons { Icon }
+import locale
 import ../../share/bracket
+import ../../share/favorites { Favorites }
+import ../../share/setup { TeamNames }
 import ../../src/account
 import ../../src/pools { Pool }
 import ./board { TeamLabel }
@@ -27,14 +30,17 @@ view PoolsScreen() at "/" in Shell {
     </p>
   }
   <ul class="pool-cards">
-    for pool in @all_pools { <PoolCard pool={pool}/> }
+    for card in @all_pools key card.pool.id {
+      <PoolCard pool={card.pool} favorites={card.favorites}/>
+    }
   </ul>
 }
 
-view PoolCard(pool: Pool) {
+view PoolCard(pool: Pool, favorites: Favorites?) {
   <li class="card stack">
     <h2><a href="/pools/{pool.id}">{pool.setup.title}</a></h2>
     <PoolStatus pool={pool}/>
+    if favorites is some(top) { <p class="favorites">{describe(pool.setup.teams, top)}</p> }
     <ul class="matchups">
       for game in 0..4 {
         <li>
@@ -46,6 +52,16 @@ view PoolCard(pool: Pool) {
     </ul>
     <p class="next-step">{next_step(pool)} <Icon name={icons.arrow_right}/></p>
   </li>
+}
+
+fn describe(teams: TeamNames, top: Favorites) -> Text {
+  names = locale.list(top.teams.map(team => Text(teams[team])))
+  share = "picked by {top.picked_by} of {top.bracket_count}"
+  match top.teams.size {
+    1 => "Office favorite: {names}, {share}"
+    2 | 3 => "Office favorites: {names}, each {share}"
+    else => "No clear office favorite"
+  }
 }
 
 fn next_step(pool: Pool) -> Literal {
