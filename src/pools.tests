@@ -8,10 +8,10 @@
 //     di   ADEG AE A    3    11      7      9      5      5      5      3      3
 //     ed   BDEH BE E    1     3      7      1      1      3      7*     1      1
 import calls
-import test_tabs { BrowserTab, css }
+import test_tabs { BrowserTab, css, open_blank_tab }
 import server/scenarios { TestClient, becomes_true, kill, start, wait }
 import ../share/tiebreaker { Total }
-import ./account { joined, signed_in }
+import ./account { joined, sign_in_by_form, signed_in }
 import ./brackets { entered, saving, shown_winners, withdrawing }
 import ./locking { locking_now }
 import ./main { play, play_on }
@@ -766,7 +766,8 @@ test "two teams are level whatever the guesses, and each pool counts its own bra
   })
 }
 
-test "three teams that are level are named, and four aren't" with scenarios, test_tabs {
+test "three teams that are level are named alike for every reader, and four aren't"
+    with scenarios, test_tabs {
   play(() => {
     ((admin, id), (_, other_id)) = (open_cup(), open_cup())
     for (name, initials) in [("Ann", "BDFH DH H"), ("Bo", "ACEG CE C"), ("Cy", "ACEG AE A")] {
@@ -777,7 +778,11 @@ test "three teams that are level are named, and four aren't" with scenarios, tes
     _ = entered("Di", other_id, "ACEG AE E")
     admin.send(locking_now(admin, id))
     admin.send(locking_now(admin, other_id))
-    expect favorites_on(admin.open_tab("/")) == [
+    tab = open_blank_tab()
+    tab.set_language(each("en-US", "en-GB"))
+    tab.visit("/")
+    sign_in_by_form(tab, "Ann", "a-password")
+    expect favorites_on(tab) == [
       "No clear office favorite",
       "Office favorites: Ants, Cats, and Hawks, each picked by 1 of 3",
     ]

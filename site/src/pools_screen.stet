@@ -1,6 +1,5 @@
 // The first screen, which lists the pools.
 import icons { Icon }
-import locale
 import ../../share/bracket
 import ../../share/favorites { Favorites }
 import ../../share/setup { TeamNames }
@@ -54,12 +53,13 @@ view PoolCard(pool: Pool, favorites: Favorites?) {
   </li>
 }
 
+// `locale.list` would punctuate these by the reader's region, and everyone is to get the same line.
 fn describe(teams: TeamNames, top: Favorites) -> Text {
-  names = locale.list(top.teams.map(team => Text(teams[team])))
   share = "picked by {top.picked_by} of {top.bracket_count}"
-  match top.teams.size {
-    1 => "Office favorite: {names}, {share}"
-    2 | 3 => "Office favorites: {names}, each {share}"
+  match top.teams {
+    [a] => "Office favorite: {teams[a]}, {share}"
+    [a, b] => "Office favorites: {teams[a]} and {teams[b]}, each {share}"
+    [a, b, c] => "Office favorites: {teams[a]}, {teams[b]}, and {teams[c]}, each {share}"
     else => "No clear office favorite"
   }
 }
