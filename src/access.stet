@@ -53,7 +53,8 @@ pub fn entry(db: State, user: User, pool_id: Str, player_id: Str) -> Entry? {
     (result is not none) == (db.entries.row((pool_id, player_id))?.owner == player_id)
   }
 
-  is_revealed = db.pools.get(pool_id) is some(found) and found.is_locked()
+  // This runs for each bracket, and `get` would copy the pool's whole history each time.
+  is_revealed = db.pools.read(pool_id, found => found.is_locked()) == true
   if player_id != user.id and not is_revealed { return none }
   stored = try db.entries.get((pool_id, player_id))
   copy stored.read(private_rows.read_as(player_id))
