@@ -347,7 +347,7 @@ test "the longest names don't widen any screen of a pool on a phone" with scenar
 // ## With the tiebreaker
 
 // Returns the organizer and the id of a locked pool, given each player's name, picks and guess.
-fn guessing_pool(entries: [(Str, Str, Total)], results: Str) -> (TestClient, Text) {
+pub fn guessing_pool(entries: [(Str, Str, Total)], results: Str) -> (TestClient, Text) {
   (admin, id) = open_cup(guessing_cup)
   for (name, initials, guess) in entries { _ = entered(name, id, initials, guess) }
   admin.send(locking_now(admin, id))
@@ -744,15 +744,18 @@ test "the favorite outlasts results, corrections, a disabled account and a resta
   })
 }
 
+// Ants and Eels have two of these brackets each.
+pub const split_entries: [(Str, Str, Total)] = [
+  ("Ann", "ACEG AE E", 40), ("Bo", "ACEG AE E", 50), ("Cy", "ACEG AE A", 41),
+  ("Di", "ACEG AE A", 41), ("Ed", "ACEG CE C", 60),
+]
+
 test "two teams are level whatever the guesses, and each pool counts its own brackets"
     with scenarios, test_tabs {
   play(() => {
     ((admin, first_id), (_, id)) = (backing_ants(), open_cup(guessing_cup))
     admin.send(locking_now(admin, first_id))
-    for (name, initials, guess) in [
-      ("Ann", "ACEG AE E", 40), ("Bo", "ACEG AE E", 50), ("Cy", "ACEG AE A", 41),
-      ("Di", "ACEG AE A", 41), ("Ed", "ACEG CE C", 60),
-    ] {
+    for (name, initials, guess) in split_entries {
       player = signed_in(name)
       player.send(saving(player, id, initials, guess))
     }

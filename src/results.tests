@@ -341,3 +341,27 @@ test "a total that changes while a dialog is open isn't overwritten" with scenar
     expect ann.send(Server.pools.one(id)).total == 45 and office.screen().contains("changed")
   })
 }
+
+// This needs a layout, so it only runs with `stet test --browser`.
+test "the total's form is in view once the final is posted, and covers no game"
+    with scenarios, test_tabs {
+  test_tabs.browser_only()
+  play(() => {
+    (admin, id) = pools.guessing_pool(pools.split_entries, "ACEG AE .")
+    office = admin.open_tab("/pools/{id}/results")
+    office.resize(1280, 800)
+    office.scroll_by(css(".board"), 0.0, each(0.0, 400.0))
+    office.click("Ants in Final")
+    office.click("Confirm")
+    for tab in [office, admin.open_tab("/pools/{id}/results")] {
+      tab.resize(1280, 800)
+      for target in [css(".total-field input"), Text("Post the total")] {
+        box = tab.bounding_box(target)
+        expect box.y >= 0.0 and box.y + box.height <= 800.0
+      }
+
+      form = tab.bounding_box(css(".awaited-total"))
+      expect not tab.bounding_boxes(css(".game")).any(game => game.overlaps(form))
+    }
+  })
+}

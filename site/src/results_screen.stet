@@ -10,7 +10,7 @@ import ../../src/account
 import ../../src/pools { Pool }
 import ../../src/results { HistoryItem, ResultChange, Scoreboard, TotalChange }
 import ./board { Board }
-import ./pool_layout { PoolLayout }
+import ./pool_layout { PoolLayout, is_waiting_for_total }
 import ./total_field { TotalField }
 
 view ResultsScreen(id: Text) at "/pools/{id}/results" in PoolLayout {
@@ -92,7 +92,7 @@ view TotalForm(pool: Pool) {
     }
   }
 
-  <form class="card" on.submit={submit()}>
+  <form class="card" class.awaited-total={is_waiting_for_total(pool)} on.submit={submit()}>
     <p>
       if pool.total is some(total) {
         <strong>"The final's total is {total}."</strong>
