@@ -39,7 +39,7 @@ fieldset[name=code] { display: contents }
 
 /* A frozen field is still there to be read, so only its box says that it's fixed. */
 .setup :is(input, select):disabled { opacity: 1; border-style: dashed; color: var(--foreground); -webkit-text-fill-color: currentColor }
-.setup :is(.draw input, select):disabled { background-color: transparent; box-shadow: none }
+.setup :is(.draw input, select, [type=checkbox]):disabled { background-color: transparent; box-shadow: none }
 
 /* Teams */
 .team { display: inline-flex; align-items: baseline; gap: 0.45em; overflow-wrap: anywhere }
