@@ -1,7 +1,8 @@
 // The pools, as every player sees them.
 import unicode
 import server/backend { User }
-import ../share/bracket { Winners }
+import server/private_rows { Private }
+import ../share/bracket { Bracket, Team, Winners }
 import ../share/favorites { Favorites }
 import ../share/setup { Setup }
 import ../share/standings { Player }
@@ -49,19 +50,90 @@ fn sorted_names(db: State, player_ids: [Text]) -> List<Text> {
 pub data Card { pool: Pool, favorites: Favorites? }
 
 export query list(user: User, db: State) -> List<Card> {
+  claim succeeds and every listed in result { has_true_favorites(db, listed) }
+  claim succeeds and every id: Text {
+    db.pools.has(id) == any listed in result { listed.pool.id == id }
+  }
+
+  // This lets src/secrecy.stet compare two lists a card at a time.
+  claim succeeds and result.size == access.pools(db).size and every i, row in access.pools(db) {
+    card(db, user, row.0, row.1) returns _ and identical(result[i], card(db, user, row.0, row.1))
+  }
+
   access.pools(db).map(((id, saved)) => card(db, user, id, saved))
 }
 
-fn card(db: State, user: User, id: Str, saved: state.Pool) -> Card {
+pub fn card(db: State, user: User, id: Str, saved: state.Pool) -> Card {
+  proved require db.pools.row(id) == saved
+  claim has_true_favorites(db, result)
+
   pool = shown(db, user, id, saved)
 
   // Even a count would give away sealed picks.
   if not pool.is_locked { return Card { pool, favorites: none } }
-  brackets = pool.roster.player_ids.map(player_id => {
-    access.entry(db, user, id, player_id)?.picks else panic("the lock reveals every bracket")
-  })
+  brackets = revealed_picks(db, user, id, pool.roster.player_ids)
+  prove every team: Team { favorites.backers(brackets, team) == backers(db, id, team) } by {
+    same_backers(db, id, pool.roster.player_ids, brackets, team)
+  }
 
   Card { pool, favorites: favorites.among(brackets) }
+}
+
+pub fn revealed_picks(db: State, user: User, id: Str, player_ids: [Text]) -> List<Bracket> {
+  claim result.size == player_ids.size
+  claim every i, picks in result {
+    every team: Team {
+      (picks[bracket.final] == team) == has_champion(db, id, player_ids[i], team)
+    }
+  }
+
+  player_ids.map(player_id => {
+    access.entry(db, user, id, player_id)?.picks else panic("the lock reveals every bracket")
+  })
+}
+
+// A card has favorites just if its pool is locked and has brackets. They're all the teams that no
+// other is ahead of, and its numbers are those of the saved brackets.
+spec fn has_true_favorites(db: State, listed: Card) -> Bool {
+  opaque
+
+  id = listed.pool.id
+  saved = db.pools.row(id) else return false
+  bracket_count = access.entrants(db, id).size
+  top = listed.favorites else return saved.locked_at is none or bracket_count == 0
+  saved.locked_at is not none
+    and listed.pool.setup == saved.setup
+    and top.bracket_count == bracket_count
+    and bracket_count > 0
+    and not top.teams.is_empty()
+    and top.teams.strictly_sorted((a, b) => a < b)
+    and every team: Team {
+      backers(db, id, team) <= top.picked_by
+        and top.teams.has(team) == (backers(db, id, team) == top.picked_by)
+    }
+}
+
+spec fn backers(db: State, id: Str, team: Team) -> Int {
+  access.entrants(db, id).count(player_id => has_champion(db, id, player_id, team))
+}
+
+spec fn has_champion(db: State, id: Str, player_id: Str, team: Team) -> Bool {
+  any entry: state.Entry {
+    db.entries.row((id, player_id)) == Private(player_id, entry)
+      and entry.picks[bracket.final] == team
+  }
+}
+
+proof fn same_backers(db: State, id: Str, player_ids: [Text], brackets: [Bracket], team: Team) {
+  require brackets.size == player_ids.size
+  require every i, picks in brackets {
+    (picks[bracket.final] == team) == has_champion(db, id, player_ids[i], team)
+  }
+
+  claim favorites.backers(brackets, team)
+    == player_ids.count(player_id => has_champion(db, id, player_id, team))
+
+  if not brackets.is_empty() { same_backers(db, id, player_ids[1..], brackets[1..], team) }
 }
 
 export query one(user: User, db: State, id: Text) -> Pool {

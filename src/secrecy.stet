@@ -92,10 +92,28 @@ fn Worlds.pool_list_does_not_tell(self, user: User) -> ProofOnly<Bool> fails not
   prove identical(saved, access.pools(@other))
   prove in_one.size == saved.size and in_other.size == saved.size
   prove every i in 0..saved.size { identical(in_one[i], in_other[i]) } by {
-    same_entrants(self, saved[i].0)
+    same_card(self, user, saved[i].0, saved[i].1)
   }
 
   proof_only(identical(in_one, in_other))
+}
+
+// A card only counts the brackets of a locked pool, and the secret is in an open one.
+proof fn same_card(worlds: Worlds, user: User, id: Str, saved: state.Pool) {
+  require worlds.is_hidden_from(user) and worlds.one.pools.row(id) == saved
+  claim if pools.card(worlds.one, user, id, saved) returns in_one {
+    if pools.card(worlds.other, user, id, saved) returns in_other { identical(in_one, in_other) }
+  }
+
+  same_entrants(worlds, id)
+  if saved.is_locked() {
+    player_ids = access.entrants(worlds.one, id)
+    prove if pools.revealed_picks(worlds.one, user, id, player_ids) returns in_one {
+      if pools.revealed_picks(worlds.other, user, id, player_ids) returns in_other {
+        identical(in_one, in_other)
+      }
+    }
+  }
 }
 
 // ## Mutations
