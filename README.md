@@ -1,6 +1,6 @@
 # Office Bracket Pool
 
-A prediction pool for an eight-team knockout. An organizer enters the teams, coworkers fill in sealed brackets, and the pool locks by hand or at a deadline. As results come in, each player sees their standing, whether they can still finish first, the results that they can't do without, and whom to root for. "What if?" lets them try out the remaining games.
+A prediction pool for an eight-team knockout. An organizer enters the teams, coworkers fill in sealed brackets, and the pool locks by hand or at a deadline. As results come in, each player sees their standing, whether they can still finish first, the results that they can't do without, and whom to root for. "What if?" lets them try out the remaining games. Once a pool is locked, its card in the list names the office's favorite, which is the team that the most brackets pick to win the final.
 
 A pool can also break ties by the final's total score. Each bracket then has a sealed guess at that, and once an organizer posts it, the nearer guess is ahead among players on equal points.
 
@@ -18,7 +18,7 @@ A pool's teams, points and tiebreaker freeze at its first bracket, so check them
 
 Nobody can take a name that another account has, whatever its case or spacing. **Lookalike characters aren't caught,** such as a Cyrillic А for a Latin A, an invisible character, or an accent that's typed apart from its letter. Accounts that already shared a name keep it.
 
-`stet prove` proves the claims, and `stet test` runs the tests. Two check the layout on a phone, and only run with `--browser`. The tests and `--watch` need Node 22.15 or later. After changing a saved type, run `stet accept`.
+`stet prove` proves the claims, and `stet test` runs the tests. Four check the layout, and only run with `--browser`. The tests and `--watch` need Node 22.15 or later. After changing a saved type, run `stet accept`.
 
 ## What's proved
 
@@ -41,6 +41,7 @@ Nobody can take a name that another account has, whatever its case or spacing. *
 - The function that names an account refuses exactly when the name is another's and isn't already its own, and it renames nobody else. That joining, inviting and renaming pass it what was typed is only tested.
 - A pool's screens are sent its own teams, points and tiebreaker, and the results and total of its latest posting. The history lists every posting, with its time and its organizer's present name.
 - Once a pool is locked, the page is sent each entrant once, with the picks and the guess that they saved. Before that it's sent none.
+- The list is sent every pool, with favorites just for those that are locked and have brackets. No team is picked as champion by more of the pool's saved brackets than a favorite is, and every team that's level with one is a favorite too, in the order of the draw. Both numbers are exact. Putting those into the card's words is only tested.
 
 **For sealed brackets** (src/access.stet and src/secrecy.stet):
 - One function can open a saved bracket, and no index can, which the compiler checks. It gives the bracket that was asked for, to its player at any time, and to others exactly when the pool is locked.
@@ -79,7 +80,9 @@ Nobody can take a name that another account has, whatever its case or spacing. *
 - When a pool may be started, edited or deleted, beyond the rules above, that an edit saves what was typed, and that the forms warn of the freeze and show it.
 - That the picker keeps a player's latest picks and guess, and only calls them saved when they are, and that the lock's dialog warns of those that aren't.
 - That an invited or disabled account holds its name, that a withdrawn invitation frees it, and that an admin from the settings gets the first that's free.
-- What the list of pools shows, the names beside the brackets, what each item in the history says that it changed, and that a dialog warns of taking back the total.
+- That a card words its favorites rightly, names none if more than three are level, and keeps up without a reload.
+- That long favorites wrap on a phone, and that the total's form is in view while a pool waits for it. These need `--browser`.
+- What else the list of pools shows, the names beside the brackets, what each item in the history says that it changed, and that a dialog warns of taking back the total.
 - That a pool from before the tiebreaker opens as one without it. test/before_tiebreaker/ has a store that the earlier build wrote.
 - Which game feeds which in the draw, the counts of outcomes and ways to win, and that no need is already settled. These and the whole table of standings are compared with a separate, slow model, which tries each of the 1,000 totals where there are guesses.
 - People acting at once. A save is raced with the lock and with the deadline, a first entry with the lock and with an edit, postings of results and totals with each other, and a rename with another, an invitation and a join. `stet test --thorough` runs each about 200 times, with varied delays and orders.
@@ -87,7 +90,7 @@ Nobody can take a name that another account has, whatever its case or spacing. *
 
 ## Reading the code
 
-NOTES.md has the rules in plain words. share/ has the tournament's logic: start at bracket.stet, and go on to outcomes, tiebreaker, forecast and needs. Their lemmas are in share/proofs/. src/ is the server, whose data is in state.stet, and site/ is the page. No score is saved. Once a pool is locked, the page works everything out from its brackets, results and total.
+NOTES.md has the rules in plain words. share/ has the tournament's logic: start at bracket.stet, and go on to outcomes, tiebreaker, forecast and needs. Their lemmas are in share/proofs/, and favorites.stet does the counting for a pool's card. src/ is the server, whose data is in state.stet, and site/ is the page. No score is saved. Once a pool is locked, the page works everything out from its brackets, results and total.
 
 The page uses Stet's look, data_table, dialog, toasts, avatar, relative_time and icons. It leaves out these parts:
 - **tabs,** since a pool's sections are links with addresses of their own.
