@@ -24,38 +24,39 @@ Nobody can take a name that another account has, whatever its case or spacing. *
 
 **For every change that the server can make** (src/pool_rules.stet and src/names.stet):
 - No bracket is added, changed or removed after the lock or the deadline. Here and below, a bracket includes its guess.
-- Nobody changes someone else's bracket, except by deleting its whole pool before the lock. Each bracket is filed under its owner.
+- Nobody changes someone else's bracket, except by deleting its whole pool before the lock. Each bracket is kept under the account that saved it.
 - A pool's teams, points and tiebreaker don't change while it holds a bracket.
-- Only an organizer changes a pool, except that it locks at its deadline.
+- Only an organizer or an admin changes a pool, except that it locks at its deadline. That only an admin can give out those roles is only tested.
 - A locked pool keeps its lock, its teams, its points and its tiebreaker, and can only be deleted if nobody entered it.
-- A pool only gets a total if it has the tiebreaker, and no posting leaves it a total without a winner of the final.
-- No result or total is posted before the lock. While a pool lasts, its history is only ever added to, and each new posting has the organizer who made it and the time when they did.
+- A pool only gets a total if it has the tiebreaker, and only keeps it while the final has a winner.
+- No result or total is posted before the lock. While a pool lasts, its history is only ever added to. Each posting, which is a change to a result or the total, records the account that made it and when.
 - No account takes a name that another has. Which spellings count as one name is only tested.
 
 **For what the server accepts, saves and sends** (the claims on the functions in src/):
-- A bracket is saved or withdrawn exactly when its pool is open and the player's screen is up to date, except that a save has to have a guess just if the pool has the tiebreaker. It keeps the picks and the guess that were sent, and changes nothing else.
-- A pool is locked by hand exactly when it's open and has the very entrants that the organizer's screen sent, who are at least one. The deadline's job, given a pool, locks it exactly when it's overdue.
-- Starting, editing or deleting a pool changes no other pool. One isn't deleted with an entrant whom the organizer's screen left out.
+- A bracket is saved or withdrawn exactly when its pool is open and the player's screen is up to date. A save also needs a guess if the pool has the tiebreaker, and can't have one otherwise. It keeps the picks and the guess that were sent, and changes nothing else.
+- A pool is locked by hand exactly when it's open, someone has entered, and the organizer's screen is up to date on who has. The deadline's job, given a pool, locks it exactly when it's overdue.
+- Starting, editing or deleting a pool changes no other pool. A pool isn't deleted if it has an entrant whom the organizer's screen didn't list.
 - A result is posted, corrected or taken back exactly when the pool is locked, the organizer's screen is up to date, and any winner is one of the game's two known teams. The pool then has the corrected results. It keeps its total if the final still has a winner, and otherwise loses it in the same posting.
 - A total is posted, corrected or taken back exactly when the pool is locked and has the tiebreaker, its final has a winner, and the organizer's screen is up to date. That changes no result.
-- The function that names an account refuses exactly when the name is another's and isn't already its own, and it renames nobody else. That joining, inviting and renaming pass it what was typed is only tested.
-- A pool's screens are sent its own teams, points and tiebreaker, and the results and total of its latest posting. The history lists every posting, with its time and its organizer's present name.
+- Naming an account is refused exactly when another account has that name and this one doesn't. It renames nobody else. That joining, inviting and renaming use the name that was typed is only tested.
+- A pool's screens are sent its own teams, points and tiebreaker, and the results and total of its latest posting. The history lists every posting, with its time.
 - Once a pool is locked, the page is sent each entrant once, with the picks and the guess that they saved. Before that it's sent none.
-- The list is sent every pool, with favorites just for those that are locked and have brackets. No team is picked as champion by more of the pool's saved brackets than a favorite is, and every team that's level with one is a favorite too, in the order of the draw. Both numbers are exact. Putting those into the card's words is only tested.
+- The list of pools has every pool. A pool has a favorite exactly when it's locked and has brackets. No team is picked as champion by more of the pool's saved brackets than a favorite is, and every team that's level with one is a favorite too, in the order of the draw. Both numbers in "picked by 3 of 5" are exact. Putting those into the card's words is only tested.
 
 **For sealed brackets** (src/access.stet and src/secrecy.stet):
-- One function can open a saved bracket, and no index can, which the compiler checks. It gives the bracket that was asked for, to its player at any time, and to others exactly when the pool is locked.
-- Until then, what's in that bracket makes no difference to anyone else's answer or refusal, from any query or mutation of pools, brackets or results. Nor does it to anything else that those mutations save.
+- Only one function can open a saved bracket, which the compiler checks. It gives the bracket that was asked for, to its player at any time, and to others exactly when the pool is locked.
+- Until the lock, what's in a bracket makes no difference to what anyone else is told when they view or change pools, brackets or results, even in a refusal. Nor does it affect anything else that they save.
 
 **For the code that works out the standings** from a pool's brackets, results and total (share/). An outcome here includes the total, which is any from 0 to 999 until one is posted. Without the tiebreaker, everyone counts as having the same guess.
 - Each player has one row, in order of points. Their points are those of their correct picks, and each round is worth more than the last.
 - A player's place is one more than the number of players ahead. One player has a better place than another exactly when they have more points, or as many and a guess that's nearer the posted total.
 - A player's best possible score is the most that any remaining outcome gives them.
-- A player is marked eliminated exactly when no remaining outcome puts them first or tied for first, and has clinched exactly when every one does.
-- They "have won" exactly when every remaining outcome leaves them alone in first. If they're neither safe nor out, they "can still win" exactly when some outcome does, and otherwise can only tie.
+- A player is marked eliminated exactly when no remaining outcome puts them first or tied for first, and has clinched at least a share exactly when every one does.
+- They "have won" exactly when every remaining outcome leaves them alone in first. If they have neither clinched nor been eliminated, they "can still win" exactly when some outcome leaves them alone in first, and otherwise can only tie.
 - A player has no way to finish first without each result that they're said to need. Any other result that they need follows from those and the results so far.
-- A player in the running is given a range of totals just if some possible total would leave them no way to finish first, and it holds exactly the others. Each of their ways has exactly the totals that put them first in it.
-- Their needs are called enough exactly when meeting them all assures a share of first. Other games are blamed exactly when they could meet those needs and leave no total that would do. If a player in the running needs no game's result, no one new result of a game eliminates them.
+- A player in the running is told that they need a range of totals exactly when some possible total would eliminate them. The range has just the totals that wouldn't. Each of their ways to finish first has just the totals that put them first or tied in it.
+- Their needs are called enough exactly when meeting them all assures a share of first. They're told that other games matter too exactly when the games could meet those needs and still keep them from first, whatever the total.
+- If a player in the running needs no game's result, the next game can't eliminate them.
 - The winners count as decided exactly when all seven games are played and no possible total changes who is first.
 - Changing a game's winner takes away the old winner's later wins, and leaves every other game alone.
 
@@ -82,7 +83,7 @@ Nobody can take a name that another account has, whatever its case or spacing. *
 - That an invited or disabled account holds its name, that a withdrawn invitation frees it, and that an admin from the settings gets the first that's free.
 - That a card words its favorites rightly, names none if more than three are level, and keeps up without a reload.
 - That long favorites wrap on a phone, and that the total's form is in view while a pool waits for it. These need `--browser`.
-- What else the list of pools shows, the names beside the brackets, what each item in the history says that it changed, and that a dialog warns of taking back the total.
+- What else the list of pools shows, the names beside the brackets and in the history, what each item in the history says that it changed, and that a dialog warns of taking back the total.
 - That a pool from before the tiebreaker opens as one without it. test/before_tiebreaker/ has a store that the earlier build wrote.
 - Which game feeds which in the draw, the counts of outcomes and ways to win, and that no need is already settled. These and the whole table of standings are compared with a separate, slow model, which tries each of the 1,000 totals where there are guesses.
 - People acting at once. A save is raced with the lock and with the deadline, a first entry with the lock and with an edit, postings of results and totals with each other, and a rename with another, an invitation and a join. `stet test --thorough` runs each about 200 times, with varied delays and orders.
