@@ -1,11 +1,15 @@
 // What a player's screen holds while their bracket or the pool is changed somewhere else.
 import calls { ExportCall }
+import random
 import test_tabs { BrowserTab, css }
 import server/scenarios { TestClient, wait }
-import ./brackets { entered, guess_label, saving, shown_winners, withdrawing }
+import ../share/bracket
+import ./brackets {
+  entered, guess_label, saved_guess, saved_winners, saving, shown_winners, withdrawing,
+}
 import ./locking { locking_now }
 import ./main { play }
-import ./organizing { guessing_cup, open_cup }
+import ./organizing { cup, guessing_cup, open_cup }
 
 const sealed = "Your bracket is saved and sealed."
 const not_saved = "All 7 picked, but not saved yet."
@@ -75,5 +79,81 @@ test "a guess that was refused and then put back is no longer complained of"
     laptop.type(guess_label, "40")
     elsewhere(ann, withdrawing(ann, id))
     expect laptop.value(guess_label) == "" and laptop.count(css(".field-error")) == 0
+  })
+}
+
+// ## Any steps, on two devices
+
+// A bracket by its teams' names, and its guess as a number if it is one.
+data Reading { picks: Text, guess: Text }
+
+fn on_screen(tab: BrowserTab) -> Reading {
+  typed = tab.value(guess_label).trim()
+  Reading { picks: shown_winners(tab), guess: typed.to_int().map(it => "{it}") else typed }
+}
+
+fn on_server(player: TestClient, id: Str) -> Reading {
+  Reading {
+    picks: saved_winners(player, id),
+    guess: saved_guess(player, id).map(it => "{it}") else "",
+  }
+}
+
+// Presses each of these winners, which are written as for `bracket.picks`.
+fn fill_in(tab: BrowserTab, initials: Str) {
+  for game, team in bracket.picks(initials) {
+    tab.click("{cup.teams[team else continue]} in {bracket.game_name(game)}")
+  }
+}
+
+// The first press is stopped if the pool or the saved bracket has changed.
+fn save_on(tab: BrowserTab) {
+  for _ in 0..2 {
+    if tab.is_enabled("Save bracket") { tab.click("Save bracket") }
+    wait(1s)
+  }
+}
+
+type Step = pick | type_guess | discard | save | save_on_phone | withdraw_on_phone
+
+test "a screen shows what's saved, except while it holds a change that its player hasn't saved" (
+  seed: u64,
+) with scenarios, test_tabs {
+  set_time_limit(5m)
+  play(() => {
+    (admin, id) = open_cup(guessing_cup)
+    ann = entered("ann", id, "ACEG AE A", 40)
+    laptop = ann.open_tab("/pools/{id}")
+    var rng = random.new(seed), has_own_picks = false, has_own_guess = false
+    for _ in 0..12 {
+      step = Step.all[rng.below(Step.all.size)]
+      initials = ["ACEG AE A", "ACEG AE E"][rng.below(2)]
+      var wanted = on_screen(laptop)
+      match step {
+        :pick => fill_in(laptop, initials)
+        :type_guess => laptop.type(guess_label, ["40", "41", " 040", "", "x"][rng.below(5)])
+        :discard => if laptop.is_visible("Discard changes") { laptop.click("Discard changes") }
+        :save => save_on(laptop)
+        :save_on_phone => elsewhere(ann, saving(ann, id, initials, 40 + rng.below(2)))
+        :withdraw_on_phone => elsewhere(ann, withdrawing(ann, id))
+      }
+
+      if step is :pick | :type_guess {
+        (wanted, has_own_picks, has_own_guess) = (on_screen(laptop), true, true)
+      }
+
+      saved = on_server(ann, id)
+      if step is :discard or wanted.picks == saved.picks { has_own_picks = false }
+      if step is :discard or wanted.guess == saved.guess { has_own_guess = false }
+      is_unsaved = has_own_picks or has_own_guess
+      expect on_screen(laptop) == if is_unsaved { wanted } else { saved }
+      expect laptop.is_visible("Discard changes") == is_unsaved
+      expect (status(laptop) == sealed) == (not is_unsaved and saved.picks != "")
+      expect is_unsaved or laptop.count(css(".field-error")) == 0
+    }
+
+    _ = entered("bo", id, "ACEG AE A", 40)
+    elsewhere(admin, locking_now(admin, id))
+    expect laptop.is_visible(locked_out) == (has_own_picks or has_own_guess)
   })
 }
