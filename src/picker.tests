@@ -82,6 +82,36 @@ test "a guess that was refused and then put back is no longer complained of"
   })
 }
 
+test "a change that's then saved elsewhere is no longer unsaved, whatever else was saved with it"
+    with scenarios, test_tabs {
+  play(() => {
+    (_, id) = open_cup(guessing_cup)
+    ann = entered("ann", id, "ACEG AE A", 40)
+    laptop = ann.open_tab("/pools/{id}")
+    if each(false, true) { laptop.click("Eels in Final") } else { laptop.type(guess_label, "55") }
+    elsewhere(ann, saving(ann, id, "ACEG AE E", 55))
+    expect on_screen(laptop) == on_server(ann, id) and status(laptop) == sealed
+  })
+}
+
+test "a press that's made during a save outlasts an outage" with scenarios, test_tabs {
+  play(() => {
+    (_, id) = open_cup()
+    ann = entered("ann", id, "ACEG AE A")
+    laptop = ann.open_tab("/pools/{id}")
+    laptop.click("Eels in Final")
+    laptop.set_network(:lost_reply(1))
+    laptop.click("Save bracket")
+    laptop.set_network(:offline)
+    laptop.click("Ants in Final")
+    wait(2m)
+    laptop.set_network(:ok)
+    wait(1m)
+    expect saved_winners(ann, id) == "Ants Cats Eels Goats Ants Eels Eels"
+    expect laptop.texts(css(".champion strong")) == ["Ants"] and status(laptop) == not_saved
+  })
+}
+
 // ## Any steps, on two devices
 
 // A bracket by its teams' names, and its guess as a number if it is one.

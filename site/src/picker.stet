@@ -7,37 +7,30 @@ import ../../share/tiebreaker
 import ../../src/brackets { Sheet }
 import ../../src/pools { Pool }
 import ./board { Board }
+import ./picking { Choices, Picking }
 import ./total_field { TotalField }
 
 // For the lock's dialog, which belongs to the layout around the picker's screen.
 pub var has_unsaved_picks = false
 
-// What the picker shows. The guess is as it was typed.
-pub data Choices { picks: Winners, guess: Text }
-
-fn saved_choices(sheet: Sheet) -> Choices {
-  Choices { picks: sheet.picks else bracket.undecided, guess: tiebreaker.field_text(sheet.guess) }
-}
-
-// A guess may have been typed before the tiebreaker was turned off, and is then no change.
-pub fn Choices.differ_from(self, sheet: Sheet) -> Bool {
-  saved = saved_choices(sheet)
-  @picks != saved.picks or (sheet.has_tiebreaker and @guess != saved.guess)
-}
-
-// `unsaved` has what's on the screen, from the first change until it's saved or discarded.
-pub view Picker(pool: Pool, sheet: Sheet, edit unsaved: Choices?) {
-  live saved = saved_choices(sheet)
-  live shown = @unsaved else @saved
+pub view Picker(pool: Pool, sheet: Sheet, edit held: Picking) {
+  live is_sending = save.running or withdraw.running
+  live current = @held.following(sheet, @is_sending)
+  live has_changes = @current.has_changes(sheet, @is_sending)
+  live shown = @current.choices
   live picks = @shown.picks
   live guess = if sheet.has_tiebreaker { tiebreaker.parse_total(@shown.guess) } else { none }
   live lacks_guess = sheet.has_tiebreaker and @guess is none
   live decision = calls.deciding_on(sheet)
   var was_refused = false
 
-  // Meanwhile `saved` may be about to change, so picks that match it aren't safe yet.
-  live is_sending = save.running or withdraw.running
-  live has_changes = @unsaved is some(changed) and (changed.differ_from(sheet) or @is_sending)
+  // What has once matched the sheet stays given up, whatever the next sheet says.
+  task keep_up {
+    restart on @held, @current
+
+    @held = @current
+    if not @has_changes { @was_refused = false }
+  }
 
   task protect_unsaved_picks {
     run while @has_changes
@@ -47,13 +40,15 @@ pub view Picker(pool: Pool, sheet: Sheet, edit unsaved: Choices?) {
     await router.ask_before_leaving("Leave without saving your picks?")
   }
 
+  fn change_to(choices: Choices) { @held = @current.changed_to(choices) }
+
   fn pick(game: Game, team: Team) {
-    @unsaved = Choices { ..@shown, picks: bracket.with_winner(@picks, game, team) }
+    change_to(Choices { ..@shown, picks: bracket.with_winner(@picks, game, team) })
   }
 
   fn discard() {
     @was_refused = false
-    @unsaved = if @is_sending { @saved } else { none }
+    change_to(picking.saved_choices(sheet))
   }
 
   action save() {
@@ -66,7 +61,7 @@ pub view Picker(pool: Pool, sheet: Sheet, edit unsaved: Choices?) {
     await Server.brackets.save(pool.id, @decision.seen, complete, @guess)
 
     // They may have gone on picking while that was on its way.
-    if @unsaved == sent { @unsaved = none }
+    if @held.choices == sent { @held = Picking.of(sheet) }
   }
 
   action withdraw() {
@@ -79,7 +74,6 @@ pub view Picker(pool: Pool, sheet: Sheet, edit unsaved: Choices?) {
       accept: "Withdraw it",
       is_destructive: true,
     ) {
-      @unsaved = none
       await Server.brackets.withdraw(pool.id, @decision.seen)
     }
   }
@@ -105,7 +99,7 @@ pub view Picker(pool: Pool, sheet: Sheet, edit unsaved: Choices?) {
         label="Your guess at the final's total"
         is_refused={@was_refused and @lacks_guess}
         value={@shown.guess}
-        on.input={@unsaved = Choices { ..@shown, guess: value }}
+        on.input={change_to(Choices { ..@shown, guess: value })}
       />
     }
     <Progress picks={@picks} is_saved={sheet.picks is not none and not @has_changes}/>

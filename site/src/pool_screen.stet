@@ -6,7 +6,8 @@ import ../../share/standings { Player, Standings }
 import ../../src/brackets
 import ../../src/pools { Pool }
 import ./outlook { Outlook }
-import ./picker { Choices, Picker }
+import ./picker { Picker }
+import ./picking { Picking }
 import ./pool_layout { PoolLayout }
 import ./standings_table { StandingsTable }
 
@@ -14,14 +15,14 @@ view PoolScreen(id: Text) at "/pools/{id}" in PoolLayout {
   live pool = await Server.pools.one(id)
   live players = await Server.pools.players(id)
   live sheet = await Server.brackets.sheet(id)
-  var unsaved: Choices? = none
+  var held = Picking.of(@sheet)
 
   if not @pool.is_locked {
-    <Picker key={id} pool={@pool} sheet={@sheet} unsaved={edit @unsaved}/>
+    <Picker key={id} pool={@pool} sheet={@sheet} held={edit @held}/>
     <Entrants pool={@pool}/>
     return
   }
-  if @unsaved is some(choices) and choices.differ_from(@sheet) {
+  if @held.has_changes(@sheet) {
     <p class="alert warning" role="alert">
       "The pool locked before your latest picks were saved, so they don't count."
     </p>

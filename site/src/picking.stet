@@ -1,0 +1,59 @@
+// What a player's screen holds as they pick, and how that keeps up with the server.
+import ../../share/bracket { Winners }
+import ../../share/tiebreaker
+import ../../src/brackets { Sheet }
+
+// What the picker shows. The guess is as it was typed.
+pub data Choices { picks: Winners, guess: Text }
+
+pub fn saved_choices(sheet: Sheet) -> Choices {
+  Choices { picks: sheet.picks else bracket.undecided, guess: tiebreaker.field_text(sheet.guess) }
+}
+
+fn Choices.has_saved_picks(self, sheet: Sheet) -> Bool { @picks == saved_choices(sheet).picks }
+
+fn Choices.has_saved_guess(self, sheet: Sheet) -> Bool {
+  if sheet.guess is none { @guess.is_blank() } else { tiebreaker.parse_total(@guess) == sheet.guess }
+}
+
+// The picks and the guess are each the player's own from a change on this screen until they're
+// found to be saved.
+pub type Picking {
+  pub readonly choices: Choices,
+  has_own_picks: Bool = false,
+  has_own_guess: Bool = false,
+}
+
+pub fn Picking.of(sheet: Sheet) -> Picking { Picking { choices: saved_choices(sheet) } }
+
+// By changing either part, the player takes all that's on the screen for their own.
+pub fn Picking.changed_to(self, choices: Choices) -> Picking {
+  Picking { choices, has_own_picks: true, has_own_guess: true }
+}
+
+// While a save or a withdrawal is on its way, the sheet may be about to change, so choices that
+// match it aren't safe yet.
+pub fn Picking.has_changes(self, sheet: Sheet, is_sending: Bool = false) -> Bool {
+  has_new_picks = @has_own_picks and (is_sending or not @choices.has_saved_picks(sheet))
+  has_new_guess = @has_own_guess and (is_sending or not @choices.has_saved_guess(sheet))
+
+  // A guess may have been typed before the tiebreaker was turned off, and is then no change.
+  has_new_picks or (sheet.has_tiebreaker and has_new_guess)
+}
+
+// What the screen holds once it has this sheet.
+pub fn Picking.following(self, sheet: Sheet, is_sending: Bool) -> Picking {
+  var next = copy self
+  if not is_sending {
+    if @choices.has_saved_picks(sheet) { next.has_own_picks = false }
+    if @choices.has_saved_guess(sheet) { next.has_own_guess = false }
+  }
+
+  if next.has_changes(sheet, is_sending) { return next }
+  saved = saved_choices(sheet)
+  next.choices.picks = saved.picks
+
+  // If it's the saved guess in another spelling, they may be halfway through typing.
+  if not next.has_own_guess and not @choices.has_saved_guess(sheet) { next.choices.guess = saved.guess }
+  next
+}
