@@ -102,12 +102,12 @@ test "a deadline has to be ahead, and is read and shown in the person's time zon
 const frozen = "Brackets are already in, so the teams and points can't change."
 
 // The call that an organizer's form would make now.
-fn editing_to(organizer: TestClient, id: Str, edited: Setup) -> ExportCall<Setup> {
+pub fn editing_to(organizer: TestClient, id: Str, edited: Setup) -> ExportCall<Setup> {
   Server.organizing.update(id, Edit.of(organizer.send(Server.pools.one(id)).setup, edited))
 }
 
 // The cup, with one team retyped.
-fn cup_with(team: Int, name: setup.TeamName) -> Setup {
+pub fn cup_with(team: Int, name: setup.TeamName) -> Setup {
   var edited = cup
   edited.teams[team] = name
   edited

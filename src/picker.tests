@@ -4,12 +4,14 @@ import random
 import test_tabs { BrowserTab, css }
 import server/scenarios { TestClient, wait }
 import ../share/bracket
+import ../share/setup { Setup }
+import ./account { joined }
 import ./brackets {
   entered, guess_label, saved_guess, saved_winners, saving, shown_winners, withdrawing,
 }
 import ./locking { locking_now }
 import ./main { play }
-import ./organizing { cup, guessing_cup, open_cup }
+import ./organizing { cup, cup_with, editing_to, guessing_cup, open_cup }
 
 const sealed = "Your bracket is saved and sealed."
 const not_saved = "All 7 picked, but not saved yet."
@@ -21,6 +23,21 @@ fn status(tab: BrowserTab) -> Text { tab.texts(css(".board-bar .status")).join("
 fn elsewhere(person: TestClient, call: ExportCall<()>) {
   person.send(call)
   wait(5s)
+}
+
+// Presses each of these winners, which are written as for `bracket.picks`.
+fn fill_in(tab: BrowserTab, initials: Str) {
+  for game, team in bracket.picks(initials) {
+    tab.click("{cup.teams[team else continue]} in {bracket.game_name(game)}")
+  }
+}
+
+// The first press is stopped if the pool or the saved bracket has changed.
+fn save_on(tab: BrowserTab) {
+  for _ in 0..2 {
+    if tab.is_enabled("Save bracket") { tab.click("Save bracket") }
+    wait(1s)
+  }
 }
 
 // ## A save or a withdrawal that's made elsewhere
@@ -112,6 +129,58 @@ test "a press that's made during a save outlasts an outage" with scenarios, test
   })
 }
 
+// ## An edit to the draw
+
+const cleared = "The draw has changed, so your picks were cleared. Please pick again."
+
+fn edit_pool(organizer: TestClient, id: Str, edited: Setup) {
+  _ = organizer.send(editing_to(organizer, id, edited))
+  wait(5s)
+}
+
+test "an edit to the draw clears unsaved picks and says so, and other edits clear nothing"
+    with scenarios, test_tabs {
+  play(() => {
+    ((admin, id), ann) = (open_cup(guessing_cup), joined("ann"))
+    (tab, bo) = (ann.open_tab("/pools/{id}"), joined("bo").open_tab("/pools/{id}"))
+    fill_in(tab, "ACEG AE A")
+    tab.type(guess_label, "40")
+    var edited = Setup { ..guessing_cup, title: "Fall Cup", scoring: :steep }
+    edit_pool(admin, id, edited)
+    expect shown_winners(tab) == "Ants Cats Eels Goats Ants Eels Ants"
+      and not tab.is_visible(cleared)
+
+    edited.teams.swap(0, 1)
+    edit_pool(admin, id, edited)
+    expect status(tab) == "0 of 7 picked." and tab.is_visible(cleared)
+    expect tab.value(guess_label) == "40" and not bo.is_visible(cleared)
+    tab.click("Ants in Quarterfinal 1")
+    expect not tab.is_visible(cleared)
+
+    fill_in(tab, "ACEG AE A")
+    save_on(tab)
+    elsewhere(admin, locking_now(admin, id))
+    expect tab.texts(css(".standings .team")) == ["Ants"] and tab.texts(css(".guess")) == ["40"]
+  })
+}
+
+test "a save from a screen that's behind on the draw saves nothing, and its picks are cleared"
+    with scenarios, test_tabs {
+  play(() => {
+    ((admin, id), ann) = (open_cup(), joined("ann"))
+    tab = ann.open_tab("/pools/{id}")
+    fill_in(tab, "ACEG AE A")
+    tab.set_network(:offline)
+    edit_pool(admin, id, cup_with(3, "Ducks"))
+    expect tab.is_visible("Dogs in Quarterfinal 2")
+    tab.click("Save bracket")
+    tab.set_network(:ok)
+    wait(20s)
+    expect saved_winners(ann, id) == "" and status(tab) == "0 of 7 picked."
+    expect tab.is_visible(cleared)
+  })
+}
+
 // ## Any steps, on two devices
 
 // A bracket by its teams' names, and its guess as a number if it is one.
@@ -126,21 +195,6 @@ fn on_server(player: TestClient, id: Str) -> Reading {
   Reading {
     picks: saved_winners(player, id),
     guess: saved_guess(player, id).map(it => "{it}") else "",
-  }
-}
-
-// Presses each of these winners, which are written as for `bracket.picks`.
-fn fill_in(tab: BrowserTab, initials: Str) {
-  for game, team in bracket.picks(initials) {
-    tab.click("{cup.teams[team else continue]} in {bracket.game_name(game)}")
-  }
-}
-
-// The first press is stopped if the pool or the saved bracket has changed.
-fn save_on(tab: BrowserTab) {
-  for _ in 0..2 {
-    if tab.is_enabled("Save bracket") { tab.click("Save bracket") }
-    wait(1s)
   }
 }
 
