@@ -3,7 +3,7 @@ import calls { ExportCall }
 import random
 import test_tabs { BrowserTab, css }
 import server/scenarios { TestClient, wait }
-import ../share/bracket
+import ../share/bracket { Game }
 import ../share/setup { Setup }
 import ./account { joined }
 import ./brackets {
@@ -198,7 +198,7 @@ fn on_server(player: TestClient, id: Str) -> Reading {
   }
 }
 
-type Step = pick | type_guess | discard | save | save_on_phone | withdraw_on_phone
+type Step = pick | type_guess | discard | save | save_on_phone | withdraw_on_phone | edit_pool
 
 test "a screen shows what's saved, except while it holds a change that its player hasn't saved" (
   seed: u64,
@@ -209,7 +209,8 @@ test "a screen shows what's saved, except while it holds a change that its playe
     ann = entered("ann", id, "ACEG AE A", 40)
     laptop = ann.open_tab("/pools/{id}")
     var rng = random.new(seed), has_own_picks = false, has_own_guess = false
-    for _ in 0..12 {
+    var edited = guessing_cup, is_told = false
+    for turn in 0..12 {
       step = Step.all[rng.below(Step.all.size)]
       initials = ["ACEG AE A", "ACEG AE E"][rng.below(2)]
       var wanted = on_screen(laptop)
@@ -220,6 +221,16 @@ test "a screen shows what's saved, except while it holds a change that its playe
         :save => save_on(laptop)
         :save_on_phone => elsewhere(ann, saving(ann, id, initials, 40 + rng.below(2)))
         :withdraw_on_phone => elsewhere(ann, withdrawing(ann, id))
+        :edit_pool => {
+          edited.title = "Cup {turn}"
+          if saved_winners(ann, id) == "" and rng.below(4) > 0 {
+            edited.teams.swap(0, 1)
+            is_told = is_told or wanted.picks != ""
+            wanted.picks = ""
+          }
+
+          edit_pool(admin, id, edited)
+        }
       }
 
       if step is :pick | :type_guess {
@@ -233,11 +244,73 @@ test "a screen shows what's saved, except while it holds a change that its playe
       expect on_screen(laptop) == if is_unsaved { wanted } else { saved }
       expect laptop.is_visible("Discard changes") == is_unsaved
       expect (status(laptop) == sealed) == (not is_unsaved and saved.picks != "")
+      is_told = is_told and shown_winners(laptop) == ""
+      expect laptop.is_visible(cleared) == is_told
       expect is_unsaved or laptop.count(css(".field-error")) == 0
     }
 
     _ = entered("bo", id, "ACEG AE A", 40)
     elsewhere(admin, locking_now(admin, id))
     expect laptop.is_visible(locked_out) == (has_own_picks or has_own_guess)
+  })
+}
+
+type DrawStep = pick_one | pick_all | save | withdraw_on_phone | swap | respell | switch_network
+
+// The team that's picked in each game, by name.
+fn picked_names(tab: BrowserTab) -> List<Text?> {
+  bracket.games.map(game => {
+    tab.texts(css("[aria-label='{bracket.game_name(game)}'] [aria-pressed=true]")).first()
+  })
+}
+
+// Presses the top or the bottom team of a game, if it's known, and returns its name.
+fn press_side(tab: BrowserTab, game: Game, side: Int) -> Text? {
+  name = copy try tab.texts(css("[aria-label='{bracket.game_name(game)}'] button")).get(side)
+  tab.click("{name} in {bracket.game_name(game)}")
+  name
+}
+
+test "however the draw is edited, a bracket only has teams that its player pressed by name" (
+  seed: u64,
+) with scenarios, test_tabs {
+  set_time_limit(5m)
+  play(() => {
+    ((admin, id), ann) = (open_cup(), joined("ann"))
+    tab = ann.open_tab("/pools/{id}")
+    var rng = random.new(seed), edited = cup, is_offline = false
+    var pressed = List<Text?>.filled(bracket.game_count, none), saved = ""
+    for _ in 0..12 {
+      match DrawStep.all[rng.below(DrawStep.all.size)] {
+        :pick_one => {
+          game = rng.below(bracket.game_count)
+          if press_side(tab, game, rng.below(2)) is some(name) { pressed[game] = name }
+        }
+        :pick_all => for game in bracket.games {
+          pressed[game] = press_side(tab, game, rng.below(2))
+        }
+        :save => {
+          save_on(tab)
+          if is_offline { tab.set_network(:ok) }
+          is_offline = false
+          wait(20s)
+        }
+        :withdraw_on_phone => elsewhere(ann, withdrawing(ann, id))
+        :swap => if saved == "" { edited.teams.swap(rng.below(8), rng.below(8)) }
+        :respell => if saved == "" { edited.teams[rng.below(8)] += "s" }
+        :switch_network => {
+          is_offline = not is_offline
+          tab.set_network(if is_offline { :offline } else { :ok }, optional: true)
+        }
+      }
+
+      edit_pool(admin, id, edited)
+      for game, name in picked_names(tab) { expect name is none or name == pressed[game] }
+      now_saved = saved_winners(ann, id)
+      expect now_saved == ""
+        or now_saved == saved
+        or now_saved == pressed.filter_map(it => it).join(" ")
+      saved = now_saved
+    }
   })
 }
