@@ -22,6 +22,7 @@
 - In a pool with the tiebreaker, every bracket has a guess at the final's total, from 0 to 999. It's part of the bracket, so it's sealed, changed, withdrawn and locked with it. Other pools refuse guesses and totals.
 - While a pool is open, a bracket that I save from an up-to-date screen is accepted, and has the picks and the guess that I sent.
 - My screen only calls my picks unsaved when they hold a change that I made and haven't saved.
+- My bracket never has a team picked that I didn't pick by that name.
 - For as long as my bracket is in a pool, its teams, points and tiebreaker are those that I saved it under.
 - Nobody learns anything of my picks or my guess before the lock, not even an organizer or an admin. After it, every player sees them.
 - Nobody else can enter or change my bracket. It only goes if I withdraw it, or its pool is deleted before the lock. So nobody can strike it out, and if my account is disabled, it stays and can win.
@@ -67,6 +68,7 @@
 - An unsaved guess counts as unsaved picks. It isn't kept on the device, so a reload loses it as it does them.
 - Picks count only once all seven are made and saved. Those made while a save is on its way stay on the screen, unsaved. A player is asked before leaving unsaved picks, and is told if the pool locks on them.
 - A screen holds nothing unsaved once its picks and guess match the saved ones, however they came to, and " 040" matches 40. The same goes if just the picks or just the guess were changed there, and that part is then saved elsewhere. From then on it follows saves and withdrawals that are made elsewhere. Otherwise its picks and guess both stay as they are.
+- Any change to the draw, even of one letter, clears a screen's unsaved picks, and it says so until its player's next pick, or until it shows a bracket that they've saved elsewhere. A guess that's typed and unsaved stays. A screen with no picks says nothing, and no other edit clears anything. Nor does one that was undone before the screen heard of it.
 - The lock's dialog warns an organizer if their screen holds unsaved picks as it opens, including a partial bracket, or one whose save is still on its way. Cancelling keeps those picks.
 - A pool's points are 1, 2 and 4 by round, or 2, 3 and 4, or 1, 3 and 9. A pick is correct if that team wins that game, whoever it beats.
 - "Ways to finish first" counts the games' outcomes in which some possible total puts me first or tied. It isn't a probability.

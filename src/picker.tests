@@ -181,6 +181,51 @@ test "a save from a screen that's behind on the draw saves nothing, and its pick
   })
 }
 
+test "picks are cleared while their save is on its way, and stay so if the draw is put back"
+    with scenarios, test_tabs {
+  play(() => {
+    ((admin, id), ann) = (open_cup(), joined("ann"))
+    tab = ann.open_tab("/pools/{id}")
+    fill_in(tab, "ACEG AE A")
+    tab.set_network(:late_request(1s))
+    tab.click("Save bracket")
+    edit_pool(admin, id, cup_with(7, "hawks"))
+    edit_pool(admin, id, cup)
+    expect saved_winners(ann, id) == "" and shown_winners(tab) == "" and tab.is_visible(cleared)
+    tab.click("Pools")
+    expect tab.browser_messages().is_empty()
+  })
+}
+
+test "a screen that has missed a new draw, and a save under that, shows what was saved"
+    with scenarios, test_tabs {
+  play(() => {
+    ((admin, id), ann) = (open_cup(), joined("ann"))
+    laptop = ann.open_tab("/pools/{id}")
+    fill_in(laptop, "ACEG AE A")
+    laptop.set_network(:offline)
+    edit_pool(admin, id, cup_with(1, "Wasps"))
+    elsewhere(ann, saving(ann, id, "BDFH BH B"))
+    laptop.set_network(:ok)
+    wait(20s)
+    expect shown_winners(laptop) == "Wasps Dogs Foxes Hawks Wasps Hawks Wasps"
+    expect status(laptop) == sealed and not laptop.is_visible(cleared)
+  })
+}
+
+test "turning the tiebreaker off and on clears neither the picks nor the guess"
+    with scenarios, test_tabs {
+  play(() => {
+    (admin, id) = open_cup(guessing_cup)
+    tab = joined("ann").open_tab("/pools/{id}")
+    if each(false, true) { fill_in(tab, "ACEG AE A") }
+    tab.type(guess_label, "40")
+    before = on_screen(tab)
+    for edited in [cup, guessing_cup] { edit_pool(admin, id, edited) }
+    expect on_screen(tab) == before and not tab.is_visible(cleared)
+  })
+}
+
 // ## Any steps, on two devices
 
 // A bracket by its teams' names, and its guess as a number if it is one.

@@ -3,6 +3,7 @@ import calls
 import router
 import widgets/dialog
 import ../../share/bracket { Bracket, Game, Team, Winners }
+import ../../share/setup { Setup }
 import ../../share/tiebreaker
 import ../../src/brackets { Sheet }
 import ../../src/pools { Pool }
@@ -24,7 +25,7 @@ pub view Picker(pool: Pool, sheet: Sheet, edit held: Picking) {
   live decision = calls.deciding_on(sheet)
   var was_refused = false
 
-  // What has once matched the sheet stays given up, whatever the next sheet says.
+  // What has been given up or cleared doesn't come back, whatever the next sheet says.
   task keep_up {
     restart on @held, @current
 
@@ -87,8 +88,15 @@ pub view Picker(pool: Pool, sheet: Sheet, edit held: Picking) {
       }
     </p>
   </hgroup>
+  if @current.was_cleared {
+    <p class="alert warning" role="alert">
+      "The draw has changed, so your picks were cleared. Please pick again."
+    </p>
+  }
+
+  // The names have to be the sheet's, since its draw is the one that a pick is kept under.
   <Board
-    setup={pool.setup}
+    setup={Setup { ..pool.setup, teams: sheet.teams }}
     winners={@picks}
     open_games={bracket.games}
     on.choose={pick(value.0, value.1)}

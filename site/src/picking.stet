@@ -1,5 +1,6 @@
 // What a player's screen holds as they pick, and how that keeps up with the server.
 import ../../share/bracket { Winners }
+import ../../share/setup { TeamNames }
 import ../../share/tiebreaker
 import ../../src/brackets { Sheet }
 
@@ -13,22 +14,30 @@ pub fn saved_choices(sheet: Sheet) -> Choices {
 fn Choices.has_saved_picks(self, sheet: Sheet) -> Bool { @picks == saved_choices(sheet).picks }
 
 fn Choices.has_saved_guess(self, sheet: Sheet) -> Bool {
-  if sheet.guess is none { @guess.is_blank() } else { tiebreaker.parse_total(@guess) == sheet.guess }
+  if sheet.guess is none {
+    @guess.is_blank()
+  } else {
+    tiebreaker.parse_total(@guess) == sheet.guess
+  }
 }
 
 // The picks and the guess are each the player's own from a change on this screen until they're
 // found to be saved.
 pub type Picking {
   pub readonly choices: Choices,
+  teams: TeamNames,  // A pick is only a place in the draw, so these say whom it means.
   has_own_picks: Bool = false,
   has_own_guess: Bool = false,
+  pub readonly was_cleared: Bool = false,  // by an edit to the draw, with no pick since
 }
 
-pub fn Picking.of(sheet: Sheet) -> Picking { Picking { choices: saved_choices(sheet) } }
+pub fn Picking.of(sheet: Sheet) -> Picking {
+  Picking { choices: saved_choices(sheet), teams: sheet.teams }
+}
 
 // By changing either part, the player takes all that's on the screen for their own.
 pub fn Picking.changed_to(self, choices: Choices) -> Picking {
-  Picking { choices, has_own_picks: true, has_own_guess: true }
+  Picking { ..self, choices, has_own_picks: true, has_own_guess: true }
 }
 
 // While a save or a withdrawal is on its way, the sheet may be about to change, so choices that
@@ -49,11 +58,22 @@ pub fn Picking.following(self, sheet: Sheet, is_sending: Bool) -> Picking {
     if @choices.has_saved_guess(sheet) { next.has_own_guess = false }
   }
 
-  if next.has_changes(sheet, is_sending) { return next }
   saved = saved_choices(sheet)
-  next.choices.picks = saved.picks
+  if @teams != sheet.teams {
+    has_unsaved_picks = @choices.picks != bracket.undecided and next.has_changes(sheet, is_sending)
+    if has_unsaved_picks { next.was_cleared = true }
+    (next.teams, next.choices.picks, next.has_own_picks) = (sheet.teams, saved.picks, false)
+  }
 
-  // If it's the saved guess in another spelling, they may be halfway through typing.
-  if not next.has_own_guess and not @choices.has_saved_guess(sheet) { next.choices.guess = saved.guess }
+  if not next.has_changes(sheet, is_sending) {
+    next.choices.picks = saved.picks
+
+    // If it's the saved guess in another spelling, they may be halfway through typing.
+    if not next.has_own_guess and not @choices.has_saved_guess(sheet) {
+      next.choices.guess = saved.guess
+    }
+  }
+
+  if next.choices.picks != bracket.undecided { next.was_cleared = false }
   next
 }
