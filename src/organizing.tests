@@ -8,6 +8,7 @@ import ./account { joined, sign_in_by_form, signed_in }
 import ./brackets { entered, saved_picks, saving, withdrawing }
 import ./locking { locking_now }
 import ./main { Delay, play, race }
+import ./people { invited }
 import ./pools
 import ./results { post_all }
 
@@ -382,5 +383,52 @@ test "a pool that reached its deadline with nobody in it can be deleted" with sc
     wait(2m)
     admin.send(Server.organizing.delete(id, Seen.of(Roster { player_ids: [] })))
     expect admin.send(Server.pools.list()).is_empty()
+  })
+}
+
+// ## Two organizers in one draw
+
+// What's said beside each team's field, which is "" for most.
+fn notes_on(tab: BrowserTab) -> List<Text> {
+  List.filled_by(8, team => tab.texts(css("[aria-label='Team {team + 1}'] ~ small")).join(""))
+}
+
+test "an organizer is shown the team that another has changed, and can keep both edits"
+    with scenarios, test_tabs {
+  play(() => {
+    ((admin, id), (olga, _)) = (open_cup(), invited("olga", :organizer))
+    (first, second) = (admin.open_tab("/edit-pool/{id}"), olga.open_tab("/edit-pool/{id}"))
+    second.type("Team 1", "Apes")
+    is_behind = each(false, true)
+    if is_behind { second.set_network(:offline) }
+    first.type("Team 8", "Herons")
+    first.click("Save changes")
+    second.click("Save changes")
+    second.set_network(:ok)
+    expect becomes_true(20s, () => second.is_visible("Keep mine"))
+    expect notes_on(second) == ["", "", "", "", "", "", "", "Now saved as Herons"]
+
+    second.type("Team 8", "Herons")
+    second.click("Keep mine")
+    second.click("Save changes")
+    expect admin.send(Server.pools.one(id)).setup.teams.join(" ")
+      == "Apes Bees Cats Dogs Eels Foxes Goats Herons"
+  })
+}
+
+test "an organizer is shown the deadline that another has changed" with scenarios, test_tabs {
+  play(() => {
+    (admin, id) = open_cup(Setup { ..cup, deadline: time.parse("2027-03-04T09:00:00Z") })
+    office = admin.open_tab("/edit-pool/{id}")
+    office.type("Deadline", "2027-03-05T18:00")
+    (deadline, note) = each(
+      (time.parse("2027-03-09T09:00:00Z"), "Now saved as Mar 9, 2027, 9:00"),
+      (none, "Now saved with no deadline"),
+    )
+    _ = admin.send(editing_to(admin, id, Setup { ..cup, deadline }))
+    office.click("Save changes")
+    expect office.is_visible("Keep mine") and office.has_text(css("form"), note)
+    office.click("Use theirs")
+    expect not office.has_text(css("form"), "Now saved")
   })
 }
