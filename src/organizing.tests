@@ -432,3 +432,56 @@ test "an organizer is shown the deadline that another has changed" with scenario
     expect not office.has_text(css("form"), "Now saved")
   })
 }
+
+fn typed_teams(tab: BrowserTab) -> List<Text> {
+  List.filled_by(8, team => tab.value("Team {team + 1}"))
+}
+
+type EditStep = type_team | change_elsewhere | save | keep_mine | use_theirs
+
+test "no team is saved over by an organizer who wasn't shown its new name" (seed: u64)
+    with scenarios, test_tabs {
+  set_time_limit(5m)
+  play(() => {
+    (admin, id) = open_cup()
+    office = admin.open_tab("/edit-pool/{id}")
+    var rng = random.new(seed), saved = cup
+
+    // The teams that were changed elsewhere since the form's draw was last the saved one.
+    var are_changed = [false; 8]
+    for _ in 0..16 {
+      team = [0, 3, 7][rng.below(3)]
+      name = "{cup.teams[team]}{["", " II", " III"][rng.below(3)]}"
+      typed = typed_teams(office)
+      match EditStep.all[rng.below(EditStep.all.size)] {
+        :type_team => office.type("Team {team + 1}", name)
+        :change_elsewhere => {
+          if name != saved.teams[team] { are_changed[team] = true }
+          saved.teams[team] = name
+          _ = admin.send(editing_to(admin, id, saved))
+        }
+        :save => office.click("Save changes")
+        :keep_mine => if office.is_visible("Keep mine") {
+          office.click("Keep mine")
+          expect typed_teams(office) == typed
+        }
+        :use_theirs => if office.is_visible("Use theirs") {
+          office.click("Use theirs")
+          expect typed_teams(office) == saved.teams
+        }
+      }
+
+      wait(5s)
+      if office.address() == "/pools/{id}" {
+        saved = admin.send(Server.pools.one(id)).setup
+        expect saved.teams == typed
+        office.click("Edit")
+      }
+
+      if typed_teams(office) == saved.teams { are_changed.fill(false) }
+      for i, note in notes_on(office) {
+        expect note == if are_changed[i] { "Now saved as {saved.teams[i]}" } else { "" }
+      }
+    }
+  })
+}
