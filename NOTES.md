@@ -61,6 +61,7 @@
 - While a pool holds any bracket, an edit that changes its teams, points or tiebreaker, even by one letter, is refused whole. Its title and deadline can still be edited. Once every bracket is withdrawn, everything can.
 - A pool that was edited with brackets in, before there was a freeze, is frozen as it now stands.
 - Both pool forms warn that the teams, points and tiebreaker freeze at the first bracket. After that, the edit form shows the saved ones as fixed, in place of any that were typed, and says why.
+- If another organizer changes a team while I'm editing the draw, its field says "Now saved as Herons", until my draw is the saved one again. The deadline has such a note too. "Keep mine" and "Use theirs" choose for the whole draw.
 - A bracket isn't saved or withdrawn if the teams, the points, the tiebreaker or the saved bracket have changed since the player saw them. They're told, and can press again.
 - A game's result can be posted once both of its teams are known, and can be taken back at any time. A later result that doesn't depend on it stays.
 - No result or total is posted from a screen that's behind on either the results or the total.

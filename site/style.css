@@ -36,6 +36,7 @@ fieldset[name=code] { display: contents }
 .draw { display: grid; grid-template-columns: repeat(auto-fit, minmax(min(15rem, 100%), 1fr)); gap: 0.75rem; width: 100% }
 .draw > div { --gap: 0.5rem; padding: 0.75rem; border-radius: var(--radius); background: var(--muted) }
 .draw input { width: 100% }
+.change-note { display: block; margin-top: 0.25rem; font-weight: 600; overflow-wrap: anywhere }
 
 /* A frozen field is still there to be read, so only its box says that it's fixed. */
 .setup :is(input, select):disabled { opacity: 1; border-style: dashed; color: var(--foreground); -webkit-text-fill-color: currentColor }

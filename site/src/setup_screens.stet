@@ -1,5 +1,6 @@
 // Where an organizer sets up a pool.
 import editing { Draft }
+import locale
 import router
 import ../../share/scoring { Scoring }
 import ../../share/setup { Setup }
@@ -68,7 +69,7 @@ view EditPoolScreen(id: Text) at "/edit-pool/{id}" in Shell {
       router.push("/pools/{id}")
     }
   >
-    <SetupFields draft={edit @draft} is_frozen={@is_frozen}/>
+    <SetupFields draft={edit @draft} saved={@pool.setup} is_frozen={@is_frozen}/>
     <footer>
       <button class="primary">"Save changes"</button>
       <button type="button" on.click={router.push("/pools/{id}")}>"Cancel"</button>
@@ -76,7 +77,7 @@ view EditPoolScreen(id: Text) at "/edit-pool/{id}" in Shell {
   </form>
 }
 
-view SetupFields(edit draft: Draft<Setup>, is_frozen: Bool = false) {
+view SetupFields(edit draft: Draft<Setup>, saved: Setup? = none, is_frozen: Bool = false) {
   <Field label="Pool name" value={edit @draft.title} placeholder="Spring Cup" required/>
   <p class="alert" class.warning={is_frozen} role="status">
     if is_frozen {
@@ -103,6 +104,13 @@ view SetupFields(edit draft: Draft<Setup>, is_frozen: Bool = false) {
                 disabled={is_frozen}
                 required
               />
+              if saved?.teams is some(teams) {
+                // The form keeps or gives up the draw as a whole.
+                <ChangeNote
+                  text="Now saved as {teams[team]}"
+                  is_as_saved={@draft.teams.value() == teams}
+                />
+              }
             </div>
           }
         </div>
@@ -128,8 +136,39 @@ view SetupFields(edit draft: Draft<Setup>, is_frozen: Bool = false) {
   </div>
   <div>
     <Field label="Deadline" type="datetime-local" value={edit @draft.deadline}/>
+    if saved is some(setup) {
+      <ChangeNote
+        text={describe_saved(setup.deadline)}
+        is_as_saved={@draft.deadline.value() == setup.deadline}
+      />
+    }
     <small class="muted">
       "The pool locks by itself then, in your time zone. Leave it blank to lock it by hand."
     </small>
   </div>
+}
+
+// Shows what another organizer has saved, which "Keep mine" would undo. The form only quotes that
+// by itself for the title and the points. `text` appears once it changes, and stays until that part
+// of the form is as it's saved.
+view ChangeNote(text: Str, is_as_saved: Bool) {
+  var unchanged_text: Text? = text
+
+  task notice_change {
+    restart on text, is_as_saved
+
+    if is_as_saved {
+      @unchanged_text = text
+    } else if @unchanged_text != text {
+      @unchanged_text = none
+    }
+  }
+
+  if not is_as_saved and @unchanged_text != text {
+    <small class="change-note warning" role="status">{text}</small>
+  }
+}
+
+fn describe_saved(deadline: Moment?) -> Text {
+  "Now saved as {locale.date_time(deadline else return "Now saved with no deadline")}"
 }
