@@ -1,5 +1,5 @@
 import calls { ExportCall }
-import test_tabs { css }
+import test_tabs { BrowserTab, css }
 import server/scenarios { TestClient, becomes_true, wait }
 import ../share/bracket { winners }
 import ./brackets { entered, shown_winners }
@@ -363,5 +363,26 @@ test "the total's form is in view once the final is posted, and covers no game"
       form = tab.bounding_box(css(".awaited-total"))
       expect not tab.bounding_boxes(css(".game")).any(game => game.overlaps(form))
     }
+  })
+}
+
+// Scrolls from the top to past the board, and leaves the screen there.
+fn expect_form_covers_nothing(tab: BrowserTab) {
+  for _ in 0..12 {
+    form = tab.bounding_box(css("form"))
+    expect not tab.bounding_boxes(css(".game, .champion")).any(box => box.overlaps(form))
+    tab.scroll_by(css("main"), 0.0, 80.0)
+  }
+}
+
+test "the total's form covers no game and not the champion, in a small window either"
+    with scenarios, test_tabs {
+  test_tabs.browser_only()
+  play(() => {
+    (admin, _, id) = guessing_cup_at("ACEG AE A")
+    tab = admin.open_tab("/pools/{id}/results")
+    (width, height) = each((1366, 650), (1280, 720), (1024, 600), (1280, 800), (390, 800))
+    tab.resize(width, height)
+    expect_form_covers_nothing(tab)
   })
 }
