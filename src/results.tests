@@ -2,6 +2,7 @@ import calls { ExportCall }
 import test_tabs { BrowserTab, css }
 import server/scenarios { TestClient, becomes_true, wait }
 import ../share/bracket { winners }
+import ../share/setup { Setup }
 import ./brackets { entered, shown_winners }
 import ./locking { locking_now }
 import ./main { Delay, play, race }
@@ -342,7 +343,18 @@ test "a total that changes while a dialog is open isn't overwritten" with scenar
   })
 }
 
-// This needs a layout, so it only runs with `stet test --browser`.
+// ## The form's place
+// These need a layout, so they only run with `stet test --browser`.
+
+// It has to be below the bar that stays at the top of the window.
+fn expect_form_in_view(tab: BrowserTab) {
+  bar = tab.bounding_box(css(".shell > header"))
+  for target in [css(".total-field input"), Text("Post the total")] {
+    box = tab.bounding_box(target)
+    expect box.y >= max(0.0, bar.y + bar.height) and box.y + box.height <= 800.0
+  }
+}
+
 test "the total's form is in view once the final is posted, and covers no game"
     with scenarios, test_tabs {
   test_tabs.browser_only()
@@ -355,12 +367,8 @@ test "the total's form is in view once the final is posted, and covers no game"
     office.click("Confirm")
     for tab in [office, admin.open_tab("/pools/{id}/results")] {
       tab.resize(1280, 800)
-      for target in [css(".total-field input"), Text("Post the total")] {
-        box = tab.bounding_box(target)
-        expect box.y >= 0.0 and box.y + box.height <= 800.0
-      }
-
-      form = tab.bounding_box(css(".awaited-total"))
+      expect_form_in_view(tab)
+      form = tab.bounding_box(css("form"))
       expect not tab.bounding_boxes(css(".game")).any(game => game.overlaps(form))
     }
   })
@@ -384,5 +392,36 @@ test "the total's form covers no game and not the champion, in a small window ei
     (width, height) = each((1366, 650), (1280, 720), (1024, 600), (1280, 800), (390, 800))
     tab.resize(width, height)
     expect_form_covers_nothing(tab)
+  })
+}
+
+type Width = Int where 320 <= it <= 2000
+type Height = Int where 400 <= it <= 1200
+type NameLength = Int where 5 <= it <= 30
+
+test "whatever the window and the names, the total's form covers nothing, and shows at 1280 by 800" (
+  width: Width,
+  height: Height,
+  lengths: [NameLength; 8],
+) with scenarios, test_tabs {
+  test_tabs.browser_only()
+  set_time_limit(5m)
+  play(() => {
+    var long_cup = Setup { ..guessing_cup, title: "W".repeat(2 * lengths[0]) }
+    for team, edit name in long_cup.teams { name = name.pad_end(lengths[team], fill: 'W') }
+    (admin, id) = open_cup(long_cup)
+    _ = entered("ann", id, "ACEG AE A", 40)
+    admin.send(locking_now(admin, id))
+    post_all(admin, id, "ACEG AE A")
+    tab = admin.open_tab("/pools/{id}/results")
+    tab.resize(1280, 800)
+    expect_form_in_view(tab)
+
+    tab.click("Post the total")         // The refusal makes the form taller.
+    for window_width in [width, 832] {  // That's the narrowest with the rounds side by side.
+      tab.resize(window_width, height)
+      tab.scroll_by(css("main"), 0.0, -5000.0)
+      expect_form_covers_nothing(tab)
+    }
   })
 }
