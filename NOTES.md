@@ -80,4 +80,4 @@
 - "What if?" saves nothing, and starts over whenever a real result or the real total changes. A total that's tried there goes when its final loses its winner.
 - A locked pool's favorite is the team that the most brackets pick to win the final, counting those of disabled accounts. Everyone sees the same line, and no result changes it. A pool with no brackets has none.
 - Up to three teams that are level as favorites are named, in the order of the draw. With more, the card says "No clear office favorite".
-- While a pool is waiting for the total, an organizer's Results screen shows its form without scrolling in a 1280 by 800 window.
+- While a pool is waiting for the total, an organizer's Results screen shows its form without scrolling in a 1280 by 800 window, and posting the result that starts the wait brings it into view. At no size does it cover a game or the champion.

@@ -74,11 +74,6 @@ fieldset[name=code] { display: contents }
 /* Results */
 .game .link { min-height: 0; font-size: inherit }
 
-/* While the pool waits for its total, the form stays in view, in the empty corner under the final. */
-@media (width >= 52rem) {
-  .awaited-total { position: sticky; bottom: 0.5rem; width: 44%; margin-inline-start: auto; box-shadow: 0 4px 16px #0002 }
-}
-
 /* Standings */
 .winner-banner { display: flex; align-items: center; gap: 1rem; padding: 1.25rem 1.5rem; border: 2px solid var(--gold); border-radius: var(--radius); background: color-mix(in oklab, var(--gold) 14%, var(--card)); font-size: 1.35rem }
 .winner-banner svg { flex: none; width: 2.5rem; height: 2.5rem; color: var(--gold) }

@@ -21,6 +21,7 @@ h3 small { font-size: inherit; font-weight: 500; color: var(--muted-foreground) 
 .champion strong { font-size: 1.15rem; line-height: 1.2 }
 .crowned { border: 2px solid var(--gold); color: var(--foreground); background: color-mix(in oklab, var(--gold) 14%, var(--card)) }
 .crowned :global(svg) { color: var(--gold) }
+.corner:empty { display: none }
 
 /* On a phone the rounds are stacked, and two games that lead to the same one sit side by side. */
 @media (width < 52rem) {
@@ -31,8 +32,17 @@ h3 small { font-size: inherit; font-weight: 500; color: var(--muted-foreground) 
 
 /* Elsewhere, lines join each game to the two that lead to it. */
 @media (width >= 52rem) {
-  .board { grid-template-columns: 1fr 1fr 1fr 0.65fr }
-  .champion { margin-top: 1.75rem }
+  .board { grid-template: 1.75rem 1fr auto 1fr / 1fr 1fr 1fr 0.65fr; row-gap: 0 }
+  .round { grid-row: 1 / -1 }
+
+  /* The final and the champion have the middle row to themselves, so the corner can't reach them. */
+  .final, .final .games, .final .slot { grid-template-rows: subgrid }
+  .final { grid-column: 3 }
+  .final .games, .final .slot { grid-row: span 3 }
+  .final .game { grid-row: 2 }
+  .champion { grid-area: 3 / 4 }
+  .corner { position: relative; grid-area: 2 / 3 / auto / span 2; padding-block: 0.35rem 1rem }
+
   .slot::after { content: ""; position: absolute; top: calc(50% - 1px); left: 100%; width: calc(var(--gutter) / 2); border-top: var(--line) }
   .final .slot::after { width: var(--gutter) }
   .round:not(.quarterfinal) .slot::before { content: ""; position: absolute; inset: calc(25% - 1px) 100% calc(25% - 1px) auto; width: calc(var(--gutter) / 2); border-left: var(--line); background: linear-gradient(var(--border) 0 0) center / 100% 2px no-repeat }

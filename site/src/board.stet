@@ -3,12 +3,14 @@ import icons { Icon }
 import ../../share/bracket { Game, Round, Team, Winners }
 import ../../share/setup { Setup, TeamNames }
 
-// A team can be pressed in each of `open_games`. `note` is drawn beside each game's name.
+// A team can be pressed in each of `open_games`. `note` is drawn beside each game's name, and
+// `corner` in the room above the final, or last on a phone.
 pub view Board(
   setup: Setup,
   winners: Winners,
   open_games: List<Game> = [],
   note: view(Game),
+  corner: view(),
   on.choose: (Game, Team),
 ) {
   <div class="board">
@@ -40,6 +42,7 @@ pub view Board(
       </div>
     }
     <Champion teams={setup.teams} winner={winners[bracket.final]}/>
+    <div class="corner">corner()</div>
   </div>
 }
 

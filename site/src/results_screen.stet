@@ -10,7 +10,7 @@ import ../../src/account
 import ../../src/pools { Pool }
 import ../../src/results { HistoryItem, ResultChange, Scoreboard, TotalChange }
 import ./board { Board }
-import ./pool_layout { PoolLayout, is_waiting_for_total }
+import ./pool_layout { PoolLayout }
 import ./total_field { TotalField }
 
 view ResultsScreen(id: Text) at "/pools/{id}/results" in PoolLayout {
@@ -19,9 +19,6 @@ view ResultsScreen(id: Text) at "/pools/{id}/results" in PoolLayout {
   live is_organizer = await Server.account.is_organizer()
 
   <ResultsBoard pool={@pool} may_post={@is_organizer and @pool.is_locked}/>
-  if @is_organizer and @pool.setup.has_tiebreaker and @pool.results[bracket.final] is not none {
-    <TotalForm pool={@pool}/>
-  }
   <History teams={@pool.setup.teams} items={@history}/>
 }
 
@@ -40,6 +37,11 @@ view ResultsBoard(pool: Pool, may_post: Bool) {
       accept: "Confirm",
     ) {
       await Server.results.post(pool.id, @decision.seen, game, winner)
+
+      // The total is wanted next, and they may have scrolled past its form's place.
+      if game == bracket.final and winner is not none and pool.setup.has_tiebreaker {
+        Window.scroll_into_view("total-form")
+      }
     }
   }
 
@@ -61,6 +63,11 @@ view ResultsBoard(pool: Pool, may_post: Bool) {
         >
           "Take back"
         </button>
+      }
+    }
+    view corner() {
+      if may_post and pool.setup.has_tiebreaker and pool.results[bracket.final] is not none {
+        <TotalForm pool={pool}/>
       }
     }
   </Board>
@@ -92,7 +99,7 @@ view TotalForm(pool: Pool) {
     }
   }
 
-  <form class="card" class.awaited-total={is_waiting_for_total(pool)} on.submit={submit()}>
+  <form id="total-form" class="card" on.submit={submit()}>
     <p>
       if pool.total is some(total) {
         <strong>"The final's total is {total}."</strong>
