@@ -129,6 +129,39 @@ test "a press that's made during a save outlasts an outage" with scenarios, test
   })
 }
 
+// A hidden tab follows no changes, so it only hears of the save by its reply.
+test "a press that's made during a save stays if the tab is hidden meanwhile"
+    with scenarios, test_tabs {
+  play(() => {
+    (_, id) = open_cup()
+    laptop = entered("ann", id, "ACEG AE A").open_tab("/pools/{id}")
+    laptop.click("Eels in Final")
+    laptop.set_network(each(:late_request(1s), :late_reply(1s)))
+    laptop.click("Save bracket")
+    laptop.click("Ants in Final")
+    laptop.hide()
+    wait(10s)
+    laptop.show()
+    expect laptop.texts(css(".champion strong")) == ["Ants"] and status(laptop) == not_saved
+  })
+}
+
+test "a guess that was typed back isn't brought back over a newer one" with scenarios, test_tabs {
+  play(() => {
+    (_, id) = open_cup(guessing_cup)
+    ann = entered("ann", id, "ACEG AE A", 40)
+    laptop = ann.open_tab("/pools/{id}")
+    for typed in ["41", "40"] { laptop.type(guess_label, typed) }
+    is_saved_first = each(false, true)
+    if is_saved_first { elsewhere(ann, saving(ann, id, "ACEG AE A", 55)) }
+    laptop.click("Account")
+    if not is_saved_first { elsewhere(ann, saving(ann, id, "ACEG AE A", 55)) }
+    laptop.back()
+    wait(5s)
+    expect laptop.value(guess_label) == "55" and status(laptop) == sealed
+  })
+}
+
 // ## An edit to the draw
 
 const cleared = "The draw has changed, so your picks were cleared. Please pick again."
