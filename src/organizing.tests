@@ -30,7 +30,7 @@ pub fn deleting_now(organizer: TestClient, id: Str) -> ExportCall<()> {
   Server.organizing.delete(id, Seen.of(organizer.send(Server.pools.one(id)).roster))
 }
 
-fn fill_in(tab: BrowserTab, setup: Setup) {
+pub fn fill_in(tab: BrowserTab, setup: Setup) {
   tab.type("Pool name", setup.title)
   for team, name in setup.teams { tab.type("Team {team + 1}", name) }
 }
