@@ -45,3 +45,16 @@ pub fn takes_only_free_names(before: State, after: State) -> Bool {
     (old_name is some(was) and key_of(was) == key_of(name)) or holder_count(after, name) == 1
   })
 }
+
+// Each of these hidden characters also turns whatever follows the name, such as the winner's score.
+pub fn changes_direction(name: Str) -> Bool {
+  name.chars.any(c => c is '\u{202a}'..='\u{202e}' | '\u{2066}'..='\u{2069}')
+}
+
+// `State.rules` holds every change to this too. A name that's already saved may stay.
+pub fn no_new_name_changes_direction(before: State, after: State) -> Bool {
+  after.names.all_changes(before.names, (_, old_name, new_name) => {
+    name = new_name else return true
+    old_name == name or not changes_direction(name)
+  })
+}

@@ -38,6 +38,11 @@ test "accounts that already share a name keep it, but can't go back to it" {
 const refusal =
   "That name has a hidden character that changes the direction of text. Please type it again."
 
+test "just the nine characters that embed, override or isolate text change its direction" {
+  codes = List.filled_by(0x3000, code => code).filter(code => changes_direction("A{Char(code)}n"))
+  expect codes == [0x202a, 0x202b, 0x202c, 0x202d, 0x202e, 0x2066, 0x2067, 0x2068, 0x2069]
+}
+
 test "nobody renames with a change of direction, but any script is welcome"
     with scenarios, test_tabs {
   play(() => {

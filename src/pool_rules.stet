@@ -1,5 +1,6 @@
 // The rules about pools and brackets. `State.rules` holds every change to each of them.
 import ../share/bracket
+import ./names
 import ./state { Pool, State }
 
 pub fn only_locks_overdue_pools(before: State, after: State, now: Moment) -> Bool {
@@ -39,6 +40,17 @@ pub fn keeps_what_brackets_mean(before: State, after: State) -> Bool {
     pool.setup.teams == was.setup.teams
       and pool.setup.scoring == was.setup.scoring
       and pool.setup.has_tiebreaker == was.setup.has_tiebreaker
+  })
+}
+
+// A name that's already saved may stay, and a team that has one may move in the draw.
+pub fn no_new_name_changes_direction(before: State, after: State) -> Bool {
+  after.pools.all_changes(before.pools, (_, old_pool, new_pool) => {
+    setup = new_pool?.setup else return true
+    (old_pool?.setup.title == setup.title or not names.changes_direction(setup.title))
+      and setup.teams.all(name => {
+        (old_pool is some(was) and was.setup.teams.has(name)) or not names.changes_direction(name)
+      })
   })
 }
 

@@ -142,6 +142,18 @@ pub State is saved_state.Stored {
     )
     proved require kept_names
 
+    kept_name_direction = tx.keeps_rule(
+      "no new name for a person changes the direction of text",
+      names.no_new_name_changes_direction(before, after),
+    )
+    proved require kept_name_direction
+
+    kept_pool_direction = tx.keeps_rule(
+      "no new name for a pool or a team changes the direction of text",
+      pool_rules.no_new_name_changes_direction(before, after),
+    )
+    proved require kept_pool_direction
+
     kept_organizer = tx.keeps_rule(
       "only an organizer or its deadline changes a pool",
       is_organizer or pool_rules.only_locks_overdue_pools(before, after, tx.now),

@@ -1,7 +1,7 @@
 // These tests break each rule in `State.rules` on purpose. The mutations never do, so nothing else
 // would notice if a rule were weakened or removed.
 import ../share/bracket { picks, winners }
-import ./organizing { cup, guessing_cup }
+import ./organizing { cup, cup_with, guessing_cup }
 
 const due_cup = Pool { setup: Setup { ..cup, deadline: Moment.epoch() } }
 
@@ -48,6 +48,13 @@ test "nobody takes a name that another account has" {
   })
 
   expect is_allowed("sam", db => db.names.put("sam", each("SAM", "Sam B")))
+}
+
+test "no new name changes the direction of text" {
+  (name, role) = (each("Al", "A\u{202e}l"), Role.admin.rank())
+  expect is_allowed("sam", db => db.names.put("sam", name)) == (name == "Al")
+  named = Pool { setup: each(Setup { ..cup, title: name }, cup_with(7, name)) }
+  expect is_allowed("bo", role, db => db.pools.put(each("due", "new"), named)) == (name == "Al")
 }
 
 test "only an organizer or its deadline changes a pool" {
