@@ -16,6 +16,7 @@
 - Nobody can take a name that another account has, even an invited or disabled one, and even when two people try at once.
 - Names are the same if they differ only in case, in spaces at the ends, or in how many spaces stand between words.
 - My own name never blocks me. A rename or a withdrawn invitation frees the old name.
+- No new name for a person, a team or a pool has a hidden character that changes the direction of text, which is any of U+202A to U+202E or U+2066 to U+2069. A name that's already saved stays, and blocks nothing.
 
 ### Brackets
 - A bracket names a winner for all seven games, and only advances a team that it picked in the round before.
@@ -51,6 +52,7 @@
 ## Other rules
 - Anyone who can reach the server and confirms an email address may join, unless share/joining.stet makes it invitation only.
 - A visitor is only told that a name is taken once they've entered their mailed code. They can then choose another, and use the same code.
+- A name that changes the direction of text is refused before any code is mailed, and the pool forms say so at its field. One that's already saved can be saved again just as it is, even in another place in the draw, but any respelling is a new name.
 - In a name, a tab or a no-break space counts as a space, and ß is the lower case of SS.
 - Accounts that already share a name keep it, and can change its case or spacing. One that gives it up can't go back to it while another has it.
 - An admin from the server's settings is always added, under the first free name of "Admin", "Admin 2", "Admin 3" and so on.

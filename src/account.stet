@@ -39,6 +39,9 @@ export mutation join(
   safe to repeat
 
   if not anyone_may_join { fail calls.forbidden("You need an invitation to join.") }
+
+  // Unlike a name that's taken, this tells a stranger nothing, so it needn't wait for the code.
+  if names.changes_direction(name) { fail calls.invalid(names.direction_refusal, field: "name") }
   account_mail.check_can_send()
   backend.sign_up_with_code(edit session, email, password, code, database, (draft, user) => {
     names.give(edit draft.state, user.id, name)

@@ -13,12 +13,25 @@ fn has_name(db: State, id: Str, name: Str) -> Bool {
   db.names.get(id) is some(saved) and key_of(saved) == key_of(name)
 }
 
+// Each of these hidden characters also turns whatever follows the name, such as the winner's score.
+pub fn changes_direction(name: Str) -> Bool {
+  name.chars.any(c => c is '\u{202a}'..='\u{202e}' | '\u{2066}'..='\u{2069}')
+}
+
+pub const direction_refusal =
+  "That name has a hidden character that changes the direction of text. Please type it again."
+
 // Gives an account this name, and frees its old one.
 pub fn give(edit db: State, id: Str, name: UserName) {
   spec is_free = every other: Text { not has_name(old db, other, name) }
-  claim succeeds == (is_free or has_name(old db, id, name))
+  spec is_readable = not changes_direction(name) or (old db).names.row(id) == name
+  claim succeeds == (is_readable and (is_free or has_name(old db, id, name)))
   claim if succeeds { db.names.row(id) == name } else { identical(db, old db) }
   claim db.names.differs_only_at((old db).names, id)
+
+  if changes_direction(name) and db.names.get(id) != name {
+    fail error.bad_request(direction_refusal)
+  }
 
   if not has_name(db, id, name) and holder_count(db, name) > 0 {
     fail error.bad_request("Someone already has that name. Add a surname or an initial.")
@@ -31,6 +44,8 @@ pub fn give(edit db: State, id: Str, name: UserName) {
 pub fn for_new_admin(db: State) -> UserName {
   var name: UserName = "Admin", number = 1
   while holder_count(db, name) > 0 {
+    invariant not changes_direction(name)
+
     number += 1
     name = "Admin {number}"
   }
@@ -44,11 +59,6 @@ pub fn takes_only_free_names(before: State, after: State) -> Bool {
     name = new_name else return true
     (old_name is some(was) and key_of(was) == key_of(name)) or holder_count(after, name) == 1
   })
-}
-
-// Each of these hidden characters also turns whatever follows the name, such as the winner's score.
-pub fn changes_direction(name: Str) -> Bool {
-  name.chars.any(c => c is '\u{202a}'..='\u{202e}' | '\u{2066}'..='\u{2069}')
 }
 
 // `State.rules` holds every change to this too. A name that's already saved may stay.

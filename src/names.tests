@@ -1,12 +1,12 @@
 import test_tabs { css }
-import server/scenarios { anonymous, checkpoint, wait }
+import server/scenarios { TestClient, anonymous, checkpoint, wait }
 import ../share/bracket { picks }
 import ../share/joining { anyone_may_join }
 import ../share/setup { Setup }
 import ./account { joined, mailed_code, name_now, renaming, signed_in }
-import ./brackets { saved_picks }
+import ./brackets { saved_picks, withdrawing }
 import ./main { play, play_on }
-import ./organizing { cup, cup_with, open_cup }
+import ./organizing { cup, cup_with, editing_to, open_cup }
 import ./people
 import ./pools
 
@@ -100,6 +100,11 @@ test "a pool's or a team's name with a change of direction is refused at its fie
 const old_state_0: [u8] = embed "../test/before_direction_check/state.0"
 const old_state_1: [u8] = embed "../test/before_direction_check/state.1"
 
+// The scene that wrote those files has used the keys that this one would choose.
+fn with_new_key(person: TestClient) -> TestClient {
+  person.with_header("idempotency-key", "after-the-upgrade")
+}
+
 test "names that were saved with a change of direction stay, and block nothing"
     with scenarios, test_tabs {
   files: [(Str, [u8])] = [("data/state.0", old_state_0), ("data/state.1", old_state_1)]
@@ -123,5 +128,12 @@ test "names that were saved with a change of direction stay, and block nothing"
     office.click("Save changes")
     edited = admin.send(Server.pools.one(pool.id)).setup
     expect edited.deadline is not none and Setup { ..edited, deadline: none } == pool.setup
+
+    // Such a team can move in the draw, but respelling it makes a new name.
+    with_new_key(ann).send(withdrawing(ann, pool.id))
+    var redrawn = Setup { ..edited, teams: edited.teams.reversed() }
+    _ = with_new_key(admin).send(editing_to(admin, pool.id, redrawn))
+    redrawn.teams[4] = "\u{202e}Ducks"
+    expect admin.send(editing_to(admin, pool.id, redrawn)) fails e and e.message == refusal
   })
 }

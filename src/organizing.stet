@@ -4,6 +4,7 @@ import unicode
 import server/backend { Staff, Tx }
 import ../share/setup { Setup }
 import ./access
+import ./names
 import ./pools { Roster }
 import ./state { Pool, State }
 
@@ -14,8 +15,14 @@ export mutation create(_: Staff, edit db: State, edit tx: Tx, setup: Setup) -> T
   }
 
   claim if succeeds { db.pools.differs_only_at((old db).pools, result) }
+  claim if succeeds {
+    not names.changes_direction(setup.title)
+      and every name in setup.teams { not names.changes_direction(name) }
+  }
+
   claim identical(db.entries, (old db).entries)
 
+  check_new_names(setup, none)
   check_setup(setup, tx.now)
   id = tx.new_id()
   db.pools.insert(id, Pool { setup })
@@ -45,6 +52,7 @@ export mutation update(
     fail calls.invalid("Brackets are already in, so the tiebreaker can't be turned on or off.")
   }
 
+  check_new_names(setup, pool.setup)
   check_setup(setup, tx.now)
   pool.setup = setup
   db.pools.put(id, pool)
@@ -88,6 +96,19 @@ export mutation delete(_: Staff, edit db: State, edit tx: Tx, id: Text, seen: Se
     }
 
     db.entries.remove(key)
+  }
+}
+
+// The refusal names its field, since nobody could find the character by looking.
+fn check_new_names(setup: Setup, saved: Setup?) {
+  if names.changes_direction(setup.title) and saved?.title != setup.title {
+    fail calls.invalid(names.direction_refusal, field: "title")
+  }
+
+  for team, name in setup.teams {
+    if names.changes_direction(name) and saved?.teams.has(name) != true {
+      fail calls.invalid(names.direction_refusal, field: "teams[{team}]")
+    }
   }
 }
 
