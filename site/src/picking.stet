@@ -52,6 +52,29 @@ pub fn Picking.has_changes(self, sheet: Sheet, is_sending: Bool = false) -> Bool
 
 // What the screen holds once it has this sheet.
 pub fn Picking.following(self, sheet: Sheet, is_sending: Bool) -> Picking {
+  spec had_changes = @has_changes(sheet, is_sending)
+  spec is_same_draw = @teams == sheet.teams
+  spec shows_saved_picks = result.choices.picks == (sheet.picks else bracket.undecided)
+
+  // News from the server never makes a change, and without one the screen has the saved picks.
+  claim if result.has_changes(sheet, is_sending) { had_changes } else { shows_saved_picks }
+
+  // Once the screen has matched what's saved, no later save or withdrawal leaves it unsaved.
+  claim if not is_sending and @choices.has_saved_picks(sheet) and @choices.has_saved_guess(sheet) {
+    every later: Sheet { not result.has_changes(later) }
+  }
+
+  // A change stays for as long as the draw does, and no pick outlasts the names that it was made
+  // by.
+  claim if is_same_draw and had_changes {
+    result.choices == @choices and result.has_changes(sheet, is_sending)
+  }
+
+  claim result.teams == sheet.teams and (is_same_draw or shows_saved_picks)
+  claim if @has_own_guess and not @choices.has_saved_guess(sheet) {
+    result.choices.guess == @choices.guess
+  }
+
   var next = copy self
   if not is_sending {
     if @choices.has_saved_picks(sheet) { next.has_own_picks = false }
