@@ -8,6 +8,9 @@ h1 { font-weight: 800; letter-spacing: -0.02em }
 hgroup > p { max-width: 60rem }
 h1, h2, p { overflow-wrap: anywhere }
 
+/* The page scrolls to these, and they have to clear the bars at the top and the bottom. */
+#picks-cleared, #total-form { scroll-margin-block: 5rem }
+
 /* Signing in */
 .masthead { display: grid; justify-items: center; gap: 0.25rem; margin-top: 6vh; text-align: center }
 .masthead svg { width: 3rem; height: 3rem; color: var(--primary-text) }

@@ -214,6 +214,22 @@ test "a save from a screen that's behind on the draw saves nothing, and its pick
   })
 }
 
+// This needs a layout, so it only runs with `stet test --browser`.
+test "the notice comes into view on a phone that's scrolled down to save"
+    with scenarios, test_tabs {
+  test_tabs.browser_only()
+  play(() => {
+    (admin, id) = open_cup()
+    tab = joined("ann").open_tab("/pools/{id}")
+    tab.resize(390, 600)
+    fill_in(tab, "ACEG AE A")
+    tab.scroll_by(css("main"), 0.0, 2000.0)
+    edit_pool(admin, id, cup_with(3, "Ducks"))
+    (bar, notice) = (tab.bounding_box(css(".shell > header")), tab.bounding_box(css(".alert")))
+    expect max(0.0, bar.y + bar.height) <= notice.y and notice.y + notice.height <= 540.0
+  })
+}
+
 test "picks are cleared while their save is on its way, and stay so if the draw is put back"
     with scenarios, test_tabs {
   play(() => {

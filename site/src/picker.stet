@@ -33,6 +33,13 @@ pub view Picker(pool: Pool, sheet: Sheet, edit held: Picking) {
     if not @has_changes { @was_refused = false }
   }
 
+  // On a phone, "Save bracket" is a long way below the notice.
+  task show_notice {
+    run while @current.was_cleared
+
+    Window.scroll_into_view("picks-cleared")
+  }
+
   task protect_unsaved_picks {
     run while @has_changes
 
@@ -89,7 +96,7 @@ pub view Picker(pool: Pool, sheet: Sheet, edit held: Picking) {
     </p>
   </hgroup>
   if @current.was_cleared {
-    <p class="alert warning" role="alert">
+    <p id="picks-cleared" class="alert warning" role="alert">
       "The draw has changed, so your picks were cleared. Please pick again."
     </p>
   }
