@@ -1,7 +1,7 @@
 # Notes
 
 ## Open questions
-- **Should an open pool's card name the office's favorite?** The ticket doesn't say to wait for the lock, but the line would give away sealed picks: "1 of 1" is that player's champion, and each new entry would show in the count. So it only appears once the pool is locked. Showing it sooner would mean giving up the rule that brackets are sealed.
+There are none.
 
 ## Rules that always hold
 
