@@ -18,7 +18,9 @@ A pool's teams, points and tiebreaker freeze at its first bracket, so check them
 
 Nobody can take a name that another account has, whatever its case or spacing. **Lookalike characters aren't caught,** such as a Cyrillic А for a Latin A, an invisible character, or an accent that's typed apart from its letter. Accounts that already shared a name keep it.
 
-`stet prove` proves the claims, and `stet test` runs the tests. Four check the layout, and only run with `--browser`. The tests and `--watch` need Node 22.15 or later. After changing a saved type, run `stet accept`.
+A new name for a person, a team or a pool is refused if it has a hidden character that changes the direction of text, which is any of U+202A to U+202E or U+2066 to U+2069. Right-to-left scripts are welcome. **A name that was saved before that check stays as it is,** and can still turn the words after it backward, as in the winner's banner. Only its owner can change a person's name, and a team's can't change while its pool has brackets.
+
+`stet prove` proves the claims, and `stet test` runs the tests. Seven check the layout, and only run with `--browser`. The tests and `--watch` need Node 22.15 or later. After changing a saved type, run `stet accept`.
 
 ## What's proved
 
@@ -31,6 +33,7 @@ Nobody can take a name that another account has, whatever its case or spacing. *
 - A pool only gets a total if it has the tiebreaker, and only keeps it while the final has a winner.
 - No result or total is posted before the lock. While a pool lasts, its history is only ever added to. Each posting, which is a change to a result or the total, records the account that made it and when.
 - No account takes a name that another has. Which spellings count as one name is only tested.
+- No person, team or pool is given a new name with a character that changes the direction of text. Which characters those are is only tested.
 
 **For what the server accepts, saves and sends** (the claims on the functions in src/):
 - A bracket is saved or withdrawn exactly when its pool is open and the player's screen is up to date. A save also needs a guess if the pool has the tiebreaker, and can't have one otherwise. It keeps the picks and the guess that were sent, and changes nothing else.
@@ -38,7 +41,7 @@ Nobody can take a name that another account has, whatever its case or spacing. *
 - Starting, editing or deleting a pool changes no other pool. A pool isn't deleted if it has an entrant whom the organizer's screen didn't list.
 - A result is posted, corrected or taken back exactly when the pool is locked, the organizer's screen is up to date, and any winner is one of the game's two known teams. The pool then has the corrected results. It keeps its total if the final still has a winner, and otherwise loses it in the same posting.
 - A total is posted, corrected or taken back exactly when the pool is locked and has the tiebreaker, its final has a winner, and the organizer's screen is up to date. That changes no result.
-- Naming an account is refused exactly when another account has that name and this one doesn't. It renames nobody else. That joining, inviting and renaming use the name that was typed is only tested.
+- Naming an account is refused exactly when another account has that name and this one doesn't, or when it's a new name that changes the direction of text. It renames nobody else. That joining, inviting and renaming use the name that was typed is only tested.
 - A pool's screens are sent its own teams, points and tiebreaker, and the results and total of its latest posting. The history lists every posting, with its time.
 - Once a pool is locked, the page is sent each entrant once, with the picks and the guess that they saved. Before that it's sent none.
 - The list of pools has every pool. A pool has a favorite exactly when it's locked and has brackets. No team is picked as champion by more of the pool's saved brackets than a favorite is, and every team that's level with one is a favorite too, in the order of the draw. Both numbers in "picked by 3 of 5" are exact. Putting those into the card's words is only tested.
@@ -46,6 +49,11 @@ Nobody can take a name that another account has, whatever its case or spacing. *
 **For sealed brackets** (src/access.stet and src/secrecy.stet):
 - Only one function can open a saved bracket, which the compiler checks. It gives the bracket that was asked for, to its player at any time, and to others exactly when the pool is locked.
 - Until the lock, what's in a bracket makes no difference to what anyone else is told when they view or change pools, brackets or results, even in a refusal. Nor does it affect anything else that they save.
+
+**For the function that brings a player's screen up to date** with the server (site/src/picking.stet). That the picker calls it at each change, and shows its answer, is only tested, as is which spellings of a guess match the saved one.
+- It never gives a screen an unsaved change that it didn't have, and leaves one that has none with the saved picks.
+- Once a screen's picks and guess match the saved ones, with no save or withdrawal on its way, no later news from the server makes them unsaved.
+- While the draw stays the same, it keeps an unsaved change. If the draw is different, it leaves no picks but the saved ones, and keeps a guess that was typed and isn't saved.
 
 **For the code that works out the standings** from a pool's brackets, results and total (share/). An outcome here includes the total, which is any from 0 to 999 until one is posted. Without the tiebreaker, everyone counts as having the same guess.
 - Each player has one row, in order of points. Their points are those of their correct picks, and each round is worth more than the last.
@@ -64,7 +72,7 @@ Nobody can take a name that another account has, whatever its case or spacing. *
 - They take the word of Stet's libraries for the store, for who is calling and for the time. A call that the app accepts can still fail there, as on a full disk.
 - They say nothing of a call that panics, or of how long one takes.
 - The proof about sealed brackets covers the calls that src/secrecy.stet lists, which leaves out those that manage accounts, and the deadline's job. test/secrecy.sh checks that it names every other export. Code outside that proof could tell whether two saved brackets are the same. Whoever can read the server's disk can read the brackets.
-- The rules are about this build's changes. An earlier build may have edited a pool after a bracket was saved, or let two accounts share a name.
+- The rules are about this build's changes. An earlier build may have edited a pool after a bracket was saved, let two accounts share a name, or saved a name that changes the direction of text.
 - What's proved of the standings holds for the results as they stand. A correction can undo a clinch or an elimination.
 - The server's claims end at its replies, and those in share/ begin at their arguments. The page joins the two, so that link in "a correction rescores everyone" is only tested.
 
@@ -79,12 +87,14 @@ Nobody can take a name that another account has, whatever its case or spacing. *
 - That no route at all hints at a sealed bracket, including those for accounts and any that are added. A test changes one player's picks, or their guess, and compares what an admin, a rival and a visitor are sent. Another does the same for email addresses.
 - That an impossible bracket is refused, as is a guess or a total that isn't a whole number from 0 to 999, and that the deadline's job runs on time.
 - When a pool may be started, edited or deleted, beyond the rules above, that an edit saves what was typed, and that the forms warn of the freeze and show it.
-- That the picker keeps a player's latest picks and guess, and only calls them saved when they are, and that the lock's dialog warns of those that aren't.
+- That the picker keeps a player's latest picks and guess, only calls them saved when they are, and says when a new draw has cleared them, and that the lock's dialog warns of those that aren't saved. Tests draw steps on two devices, and edits of the draw, and compare each pick with the name that was pressed.
+- That the edit form shows each team, and the deadline, that another organizer has changed.
 - That an invited or disabled account holds its name, that a withdrawn invitation frees it, and that an admin from the settings gets the first that's free.
 - That a card words its favorites rightly, names none if more than three are level, and keeps up without a reload.
-- That long favorites wrap on a phone, and that the total's form is in view while a pool waits for it. These need `--browser`.
+- That long favorites wrap on a phone, that the notice of cleared picks comes into view, and that the total's form covers no game or champion, and is in view at 1280 by 800. These need `--browser`.
 - What else the list of pools shows, the names beside the brackets and in the history, what each item in the history says that it changed, and that a dialog warns of taking back the total.
 - That a pool from before the tiebreaker opens as one without it. test/before_tiebreaker/ has a store that the earlier build wrote.
+- That a saved name which changes the direction of text blocks nothing. test/before_direction_check/ has a store with such names.
 - Which game feeds which in the draw, the counts of outcomes and ways to win, and that no need is already settled. These and the whole table of standings are compared with a separate, slow model, which tries each of the 1,000 totals where there are guesses.
 - People acting at once. A save is raced with the lock and with the deadline, a first entry with the lock and with an edit, postings of results and totals with each other, and a rename with another, an invitation and a join. `stet test --thorough` runs each about 200 times, with varied delays and orders.
 - Stale screens, lost replies, crashes, restarts and accounts.
