@@ -18,7 +18,7 @@ A pool's teams, points and tiebreaker freeze at its first bracket, so check them
 
 Nobody can take a name that another account has, whatever its case or spacing. **Lookalike characters aren't caught,** such as a Cyrillic А for a Latin A, an invisible character, or an accent that's typed apart from its letter. Accounts that already shared a name keep it.
 
-A new name for a person, a team or a pool is refused if it has a hidden character that changes the direction of text, which is any of U+202A to U+202E or U+2066 to U+2069. Right-to-left scripts are welcome. **A name that was saved before that check stays as it is,** and can still turn the words after it backward, as in the winner's banner. Only its owner can change a person's name, and a team's can't change while its pool has brackets.
+A new name for a person, a team or a pool is refused if it has a hidden character that changes the direction of text, which is any of U+202A to U+202E or U+2066 to U+2069. Right-to-left scripts are welcome. **A name that was saved before that check stays as it is,** and can still turn the words after it backward, as in the winner's banner. A person who has one has to rename themselves, and a team's can't change while its pool has brackets.
 
 `stet prove` proves the claims, and `stet test` runs the tests. Seven check the layout, and only run with `--browser`. The tests and `--watch` need Node 22.15 or later. After changing a saved type, run `stet accept`.
 
@@ -50,7 +50,7 @@ A new name for a person, a team or a pool is refused if it has a hidden characte
 - Only one function can open a saved bracket, which the compiler checks. It gives the bracket that was asked for, to its player at any time, and to others exactly when the pool is locked.
 - Until the lock, what's in a bracket makes no difference to what anyone else is told when they view or change pools, brackets or results, even in a refusal. Nor does it affect anything else that they save.
 
-**For the function that brings a player's screen up to date** with the server (site/src/picking.stet). That the picker calls it at each change, and shows its answer, is only tested, as is which spellings of a guess match the saved one.
+**For the function that brings a player's screen up to date** with the server (site/src/picking.stet). That the picker calls it at each change, and shows its answer, is only tested, as is what counts as an unsaved change.
 - It never gives a screen an unsaved change that it didn't have, and leaves one that has none with the saved picks.
 - Once a screen's picks and guess match the saved ones, with no save or withdrawal on its way, no later news from the server makes them unsaved.
 - While the draw stays the same, it keeps an unsaved change. If the draw is different, it leaves no picks but the saved ones, and keeps a guess that was typed and isn't saved.
