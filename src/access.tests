@@ -7,9 +7,10 @@ import ./account { joined, signed_in }
 import ./brackets { entered, saving, withdrawing }
 import ./locking { locking_now }
 import ./main { play }
-import ./organizing { cup, guessing_cup, open_cup }
+import ./organizing
 import ./people { id_of, invited }
 import ./results { post_all, posting, posting_total }
+import ./sample_pools { cup, guessing_cup, open_cup }
 
 // This fails if a user can see or change what's another's, or use what's only for staff. It finds
 // each export by itself. What the whole office is meant to share is listed here.

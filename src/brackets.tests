@@ -5,8 +5,9 @@ import ../share/bracket { picks }
 import ./account { joined }
 import ./locking { locking_now }
 import ./main { play }
-import ./organizing { cup, guessing_cup, open_cup }
+import ./organizing
 import ./pools
+import ./sample_pools { cup, guessing_cup, open_cup }
 
 // The call that a player's screen would make now, with picks written as for `bracket.picks`.
 pub fn saving(player: TestClient, id: Str, initials: Str, guess: Total? = none) -> ExportCall<()> {

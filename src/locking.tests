@@ -4,13 +4,13 @@ import server/saved_state
 import server/scenarios { TestClient, becomes_true, kill, start, wait }
 import ../share/bracket { picks }
 import ../share/setup { Setup }
-import ./account { joined, renaming }
+import ./account { joined, renaming, signed_in }
 import ./brackets {
   entered, guess_label, saved_guess, saved_picks, saved_winners, saving, shown_winners, withdrawing,
 }
 import ./main { Delay, play, race }
-import ./organizing { cup, deleting_now, guessing_cup, open_cup }
-import ./pools
+import ./organizing { deleting_now }
+import ./sample_pools { cup, guessing_cup, locked_cup, one_player, open_cup }
 
 pub fn locking_now(organizer: TestClient, id: Str) -> ExportCall<()> {
   Server.locking.lock(id, Seen.of(organizer.send(Server.pools.one(id)).roster))
@@ -21,9 +21,8 @@ const too_late = "This pool is locked, so brackets can't be entered, changed or 
 test "after the lock, no bracket is entered, changed or withdrawn, even after a restart"
     with scenarios {
   play(() => {
-    (admin, id) = open_cup()
-    (ann, bo) = (entered("ann", id, "ACEG AE A"), joined("bo"))
-    admin.send(locking_now(admin, id))
+    (admin, id) = locked_cup(cup, one_player)
+    (ann, bo) = (signed_in("ann"), joined("bo"))
     kill()
     start([])
     for player in [copy ann, bo, admin] {

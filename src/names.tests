@@ -6,9 +6,10 @@ import ../share/setup { Setup }
 import ./account { joined, mailed_code, name_now, renaming, signed_in }
 import ./brackets { saved_picks, withdrawing }
 import ./main { play, play_on }
-import ./organizing { cup, cup_with, editing_to, open_cup }
+import ./organizing { editing_to }
 import ./people
 import ./pools
+import ./sample_pools { cup, cup_with, open_cup }
 
 test "names are the same if they differ only in case or spacing" {
   same = each("ann lee", " Ann Lee ", "Ann  Lee", "ANN\tLEE", "Ann\u{a0}Lee\u{3000}")

@@ -9,22 +9,8 @@ import ./brackets { entered, saved_picks, saving, withdrawing }
 import ./locking { locking_now }
 import ./main { Delay, play, race }
 import ./people { invited }
-import ./pools
 import ./results { post_all }
-
-pub const cup = Setup {
-  title: "Spring Cup",
-  teams: ["Ants", "Bees", "Cats", "Dogs", "Eels", "Foxes", "Goats", "Hawks"],
-}
-
-pub const guessing_cup = Setup { ..cup, has_tiebreaker: true }
-
-// Starts a pool, and returns its organizer and its id.
-pub fn open_cup(setup: Setup = cup) -> (TestClient, Text) {
-  admin = signed_in("admin")
-  id = admin.send(Server.organizing.create(setup))
-  (admin, id)
-}
+import ./sample_pools { cup, cup_with, guessing_cup, open_cup }
 
 pub fn deleting_now(organizer: TestClient, id: Str) -> ExportCall<()> {
   Server.organizing.delete(id, Seen.of(organizer.send(Server.pools.one(id)).roster))
@@ -105,13 +91,6 @@ const frozen = "Brackets are already in, so the teams and points can't change."
 // The call that an organizer's form would make now.
 pub fn editing_to(organizer: TestClient, id: Str, edited: Setup) -> ExportCall<Setup> {
   Server.organizing.update(id, Edit.of(organizer.send(Server.pools.one(id)).setup, edited))
-}
-
-// The cup, with one team retyped.
-pub fn cup_with(team: Int, name: setup.TeamName) -> Setup {
-  var edited = cup
-  edited.teams[team] = name
-  edited
 }
 
 test "a bracket isn't saved under other teams or points than its player saw" with scenarios {

@@ -11,7 +11,8 @@ import ./brackets {
 }
 import ./locking { locking_now }
 import ./main { play }
-import ./organizing { cup, cup_with, editing_to, guessing_cup, open_cup }
+import ./organizing { editing_to }
+import ./sample_pools { cup, cup_with, guessing_cup, open_cup }
 
 const sealed = "Your bracket is saved and sealed."
 const not_saved = "All 7 picked, but not saved yet."

@@ -1,35 +1,14 @@
-// The figures here were worked out by hand. After the quarterfinals, the semifinals are Ants
-// against Cats and Eels against Goats, which leaves eight outcomes. A star marks first place.
-//
-//                     now   AE A   AE E   AG A   AG G   CE C   CE E   CG C   CG G
-//     ann  ACEG AE A    4    12*     8*    10*     6      6      6      4      4
-//     bo   ACEH CE C    3     5      5      3      3     11*     7*     9*     5
-//     cy   BDEG DG G    2     2      2      4      8*     2      2      4      8*
-//     di   ADEG AE A    3    11      7      9      5      5      5      3      3
-//     ed   BDEH BE E    1     3      7      1      1      3      7*     1      1
 import calls
 import test_tabs { BrowserTab, css, open_blank_tab }
 import server/scenarios { TestClient, becomes_true, kill, start, wait }
-import ../share/tiebreaker { Total }
 import ./account { joined, sign_in_by_form, signed_in }
 import ./brackets { entered, saving, shown_winners, withdrawing }
 import ./locking { locking_now }
 import ./main { play, play_on }
-import ./organizing { cup, guessing_cup, open_cup }
 import ./people { id_of, invited }
 import ./results { post_all, posting, posting_total }
-
-// Returns the organizer, Ann and the id of the pool above.
-fn after_quarterfinals() -> (TestClient, TestClient, Text) {
-  (admin, id) = open_cup()
-  _ = entered("ed", id, "BDEH BE E")
-  _ = entered("di", id, "ADEG AE A")
-  ann = entered("ann", id, "ACEG AE A")
-  _ = entered("cy", id, "BDEG DG G")
-  _ = entered("bo", id, "ACEH CE C")
-  admin.send(locking_now(admin, id))
-  post_all(admin, id, "ACEG .. .")
-  (admin, ann, id)
+import ./sample_pools {
+  cup, five_players, four_guessers, guessing_cup, locked_cup, open_cup, read_entry, split_entries,
 }
 
 fn column(tab: BrowserTab, selector: Str) -> Text {
@@ -64,7 +43,8 @@ test "a locked pool lists each entrant once, with their latest picks for that po
 
 test "the standings show each player's figures, after a restart too" with scenarios, test_tabs {
   play(() => {
-    (_, ann, id) = after_quarterfinals()
+    (_, id) = locked_cup(cup, five_players, "ACEG .. .")
+    ann = signed_in("ann")
     kill()
     start([])
     tab = ann.open_tab("/pools/{id}")
@@ -85,8 +65,8 @@ test "the standings show each player's figures, after a restart too" with scenar
 test "a correction rescores everyone, and can bring back an eliminated player"
     with scenarios, test_tabs {
   play(() => {
-    (admin, ann, id) = after_quarterfinals()
-    tab = ann.open_tab("/pools/{id}")
+    (admin, id) = locked_cup(cup, five_players, "ACEG .. .")
+    tab = signed_in("ann").open_tab("/pools/{id}")
     admin.send(posting(admin, id, 1, 3))
     expect becomes_true(5s, () => column(tab, ".name") == "di, cy, ann, ed, bo")
     expect column(tab, ".points") == "4, 3, 3, 2, 2"
@@ -97,9 +77,8 @@ test "a correction rescores everyone, and can bring back an eliminated player"
 
 test "players who finish level share the win" with scenarios, test_tabs {
   play(() => {
-    (admin, ann, id) = after_quarterfinals()
-    post_all(admin, id, "ACEG CE E")
-    tab = ann.open_tab("/pools/{id}")
+    (_, id) = locked_cup(cup, five_players, "ACEG CE E")
+    tab = signed_in("ann").open_tab("/pools/{id}")
     expect column(tab, ".points") == "7, 7, 6, 5, 2"
     expect column(tab, ".badge") == "Joint winner, Joint winner, Eliminated, Eliminated, Eliminated"
     expect tab.is_visible("bo and ed share the win with 7 points")
@@ -110,7 +89,7 @@ test "players who finish level share the win" with scenarios, test_tabs {
 test "each player is told where they stand, and what they can't do without"
     with scenarios, test_tabs {
   play(() => {
-    (admin, _, id) = after_quarterfinals()
+    (admin, id) = locked_cup(cup, five_players, "ACEG .. .")
     ann = signed_in("ann").open_tab("/pools/{id}")
     expect ann.is_visible("You can still win")
       and ann.texts(css(".outlook dd")) == ["1 of 5", "4", "3 of 8"]
@@ -136,10 +115,8 @@ test "each player is told where they stand, and what they can't do without"
 test "a player needs nothing until a result leaves them just one way back"
     with scenarios, test_tabs {
   play(() => {
-    (admin, id) = open_cup()
-    (ann, _) = (entered("ann", id, "ADEH AE A"), entered("bo", id, "ACEG AE A"))
-    admin.send(locking_now(admin, id))
-    tab = ann.open_tab("/pools/{id}")
+    (admin, id) = locked_cup(cup, ["ann: ADEH AE A", "bo: ACEG AE A"])
+    tab = signed_in("ann").open_tab("/pools/{id}")
     expect tab.is_visible("You can still win")
     expect tab.is_visible("Nothing yet. No single result can end this run.")
 
@@ -152,8 +129,7 @@ test "a player needs nothing until a result leaves them just one way back"
 
 test "a player who can't be passed is told so before the final" with scenarios, test_tabs {
   play(() => {
-    (admin, _, id) = after_quarterfinals()
-    post_all(admin, id, "ACEG AE .")
+    (admin, id) = locked_cup(cup, five_players, "ACEG AE .")
     ann = signed_in("ann").open_tab("/pools/{id}")
     expect ann.is_visible("You have won") and column(ann, "tr:has(.me) .badge") == "Clinched"
     post_all(admin, id, "ACEG CE .")
@@ -165,8 +141,8 @@ test "a player who can't be passed is told so before the final" with scenarios, 
 
 test "anyone can open a bracket, and see its marks and its ways to win" with scenarios, test_tabs {
   play(() => {
-    (_, ann, id) = after_quarterfinals()
-    tab = ann.open_tab("/pools/{id}")
+    (_, id) = locked_cup(cup, five_players, "ACEG .. .")
+    tab = signed_in("ann").open_tab("/pools/{id}")
     tab.click("bo's bracket")
     expect tab.is_visible("bo can still win")
       and shown_winners(tab) == "Ants Cats Eels Hawks Cats Eels Cats"
@@ -190,7 +166,8 @@ test "anyone can open a bracket, and see its marks and its ways to win" with sce
 test "a player tries out results, which saves nothing and gives way to a real one"
     with scenarios, test_tabs {
   play(() => {
-    (admin, ann, id) = after_quarterfinals()
+    (admin, id) = locked_cup(cup, five_players, "ACEG .. .")
+    ann = signed_in("ann")
     tab = ann.open_tab("/pools/{id}")
     tab.click("What if?")
     expect tab.is_disabled("Bees in Quarterfinal 1")
@@ -304,8 +281,8 @@ test "with other points and more players than fit a page, everyone is scored"
 
 test "neither team is favored in a game that makes no difference" with scenarios, test_tabs {
   play(() => {
-    (_, ann, id) = after_quarterfinals()
-    tab = ann.open_tab("/pools/{id}")
+    (_, id) = locked_cup(cup, five_players, "ACEG .. .")
+    tab = signed_in("ann").open_tab("/pools/{id}")
     tab.click("cy's bracket")
     expect tab.texts(css(".next-games .ways")) == ["1 of 4", "1 of 4", "0 of 4", "2 of 4"]
     expect tab.texts(css(".favored .team")) == ["Goats"]
@@ -346,25 +323,6 @@ test "the longest names don't widen any screen of a pool on a phone" with scenar
 
 // ## With the tiebreaker
 
-// Returns the organizer and the id of a locked pool, given each player's name, picks and guess.
-pub fn guessing_pool(entries: [(Str, Str, Total)], results: Str) -> (TestClient, Text) {
-  (admin, id) = open_cup(guessing_cup)
-  for (name, initials, guess) in entries { _ = entered(name, id, initials, guess) }
-  admin.send(locking_now(admin, id))
-  post_all(admin, id, results)
-  (admin, id)
-}
-
-pub fn four_guessers(results: Str) -> (TestClient, Text) {
-  guessing_pool(
-    [
-      ("Ann", "ACEG AE A", 40), ("Bo", "ACEG AE A", 50), ("Cy", "ACEG AE A", 61),
-      ("Di", "ACEG AE E", 44),
-    ],
-    results,
-  )
-}
-
 fn screen_of(name: Str, id: Str) -> BrowserTab { signed_in(name).open_tab("/pools/{id}") }
 fn needs_on(tab: BrowserTab) -> List<Text> { tab.texts(css(".needs li")) }
 fn banner_on(tab: BrowserTab) -> Text { tab.texts(css(".winner-banner")).join("") }
@@ -380,7 +338,7 @@ const enough = "That's enough for at least a share of first."
 test "players with the same bracket are each told the totals that they need"
     with scenarios, test_tabs {
   play(() => {
-    (_, id) = four_guessers("ACEG AE .")
+    (_, id) = locked_cup(guessing_cup, four_guessers, "ACEG AE .")
     for (name, range) in [("Ann", "at most 45"), ("Bo", "from 45 to 55"), ("Cy", "at least 56")] {
       tab = screen_of(name, id)
       expect needs_on(tab) == ["Ants must win the Final", "The final's total must be {range}"]
@@ -399,7 +357,7 @@ test "players with the same bracket are each told the totals that they need"
 test "a pool waits for its total, and each correction of that places everyone again"
     with scenarios, test_tabs {
   play(() => {
-    (admin, id) = four_guessers("ACEG AE A")
+    (admin, id) = locked_cup(guessing_cup, four_guessers, "ACEG AE A")
     (bo, di) = (screen_of("Bo", id), screen_of("Di", id))
     expect bo.is_visible("Waiting for the total") and not bo.is_visible("Finished")
     expect banner_on(bo) == "" and di.is_visible("You are eliminated")
@@ -426,7 +384,7 @@ test "a pool waits for its total, and each correction of that places everyone ag
 test "a total settles the lower places too, until a correction takes it back"
     with scenarios, test_tabs {
   play(() => {
-    (admin, id) = four_guessers("ACEG AE A")
+    (admin, id) = locked_cup(guessing_cup, four_guessers, "ACEG AE A")
     set_total(admin, id, 56)
     tab = screen_of("Ann", id)
     admin.send(posting(admin, id, 6, 4))
@@ -441,7 +399,7 @@ test "a total settles the lower places too, until a correction takes it back"
 
 test "other games aren't blamed where only the total is in doubt" with scenarios, test_tabs {
   play(() => {
-    (_, id) = four_guessers("ACFG A. .")
+    (_, id) = locked_cup(guessing_cup, four_guessers, "ACFG A. .")
     (ann, di) = (screen_of("Ann", id), screen_of("Di", id))
     expect ann.texts(css(".outlook dd")) == ["1 of 4", "5", "4 of 4"]
     expect ann.is_visible("You can still win")
@@ -458,7 +416,7 @@ test "other games aren't blamed where only the total is in doubt" with scenarios
 test "players with the same bracket and guess are announced without a total"
     with scenarios, test_tabs {
   play(() => {
-    (admin, id) = guessing_pool([("Ann", "ACEG AE A", 40), ("Bo", "ACEG AE A", 40)], ".... .. .")
+    (admin, id) = locked_cup(guessing_cup, ["Ann: ACEG AE A, 40", "Bo: ACEG AE A, 40"])
     tab = screen_of("Ann", id)
     expect column(tab, ".badge") == "Clinched a share, Clinched a share" and banner_on(tab) == ""
     post_all(admin, id, "ACEG AE A")
@@ -470,7 +428,7 @@ test "players with the same bracket and guess are announced without a total"
 
 test "a win isn't put down to the tiebreaker if that parted nobody" with scenarios, test_tabs {
   play(() => {
-    (admin, id) = guessing_pool([("Ann", "ACEG AE A", 40), ("Bo", "ACEG AE A", 50)], "ACEG AE A")
+    (admin, id) = locked_cup(guessing_cup, ["Ann: ACEG AE A, 40", "Bo: ACEG AE A, 50"], "ACEG AE A")
     set_total(admin, id, 45)
     expect banner_on(screen_of("Ann", id)) == "Ann and Bo share the win with 12 points"
   })
@@ -478,10 +436,8 @@ test "a win isn't put down to the tiebreaker if that parted nobody" with scenari
 
 test "a player between two adjacent guesses needs the exact total" with scenarios, test_tabs {
   play(() => {
-    (_, id) = guessing_pool(
-      [("Ann", "ACEG AE A", 40), ("Bo", "ACEG AE A", 41), ("Cy", "ACEG AE A", 42)],
-      ".... .. .",
-    )
+    (_, id) =
+      locked_cup(guessing_cup, ["Ann: ACEG AE A, 40", "Bo: ACEG AE A, 41", "Cy: ACEG AE A, 42"])
     for (name, range) in [("Ann", "at most 40"), ("Bo", "exactly 41"), ("Cy", "at least 42")] {
       tab = screen_of(name, id)
       expect tab.texts(css(".outlook dd")) == ["1 of 3", "0", "128 of 128"]
@@ -494,7 +450,7 @@ test "a player between two adjacent guesses needs the exact total" with scenario
 test "a total outlasts an earlier game's result, and counts until it's taken back"
     with scenarios, test_tabs {
   play(() => {
-    (admin, id) = guessing_pool([("Ann", "ACEG AE A", 40), ("Bo", "ADEH AE A", 50)], "ACEH AE A")
+    (admin, id) = locked_cup(guessing_cup, ["Ann: ACEG AE A, 40", "Bo: ADEH AE A, 50"], "ACEH AE A")
     (ann, bo) = (screen_of("Ann", id), screen_of("Bo", id))
     set_total(admin, id, 50)
     expect banner_on(ann) == "Bo wins the pool with 11 points, on the tiebreaker"
@@ -520,10 +476,7 @@ test "a total outlasts an earlier game's result, and counts until it's taken bac
 test "a pool without the tiebreaker finishes with no word of guesses or totals"
     with scenarios, test_tabs {
   play(() => {
-    (admin, id) = open_cup()
-    for name in ["Ann", "Bo"] { _ = entered(name, id, "ACEG AE A") }
-    admin.send(locking_now(admin, id))
-    post_all(admin, id, "ACEG AE A")
+    (_, id) = locked_cup(cup, ["Ann: ACEG AE A", "Bo: ACEG AE A"], "ACEG AE A")
     tab = screen_of("Ann", id)
     expect tab.is_visible("Finished")
       and banner_on(tab) == "Ann and Bo share the win with 12 points"
@@ -576,7 +529,7 @@ test "a pool that was saved before there was a tiebreaker opens without one"
 test "each way to finish first has its own totals, and any tie at their ends"
     with scenarios, test_tabs {
   play(() => {
-    (_, id) = four_guessers("ACFG A. .")
+    (_, id) = locked_cup(guessing_cup, four_guessers, "ACFG A. .")
     tab = screen_of("Ann", id)
     tab.click("Ann's bracket")
     expect tab.is_visible("Guess at the final's total: 40")
@@ -597,8 +550,9 @@ test "each way to finish first has its own totals, and any tie at their ends"
 
 test "a way that's won on points needs no total" with scenarios, test_tabs {
   play(() => {
-    (admin, id) = guessing_pool(
-      [("Ann", "ACEG AE A", 40), ("Bo", "ADEH AE A", 50), ("Cy", "ADEH AE A", 50)],
+    (admin, id) = locked_cup(
+      guessing_cup,
+      ["Ann: ACEG AE A, 40", "Bo: ADEH AE A, 50", "Cy: ADEH AE A, 50"],
       "ACEH AE A",
     )
     admin.send(posting(admin, id, 1, none))
@@ -616,7 +570,7 @@ const trial_label = "Try a total for the final"
 test "a player tries a total once their final has a winner, which saves nothing"
     with scenarios, test_tabs {
   play(() => {
-    (admin, id) = four_guessers("ACEG AE .")
+    (admin, id) = locked_cup(guessing_cup, four_guessers, "ACEG AE .")
     (tab, before) = (screen_of("Ann", id), admin.send(Server.pools.one(id)))
     tab.click("What if?")
     expect not tab.is_visible(trial_label)
@@ -644,7 +598,7 @@ test "a player tries a total once their final has a winner, which saves nothing"
 
 test "a total that's being tried gives way to the real one" with scenarios, test_tabs {
   play(() => {
-    (admin, id) = four_guessers("ACEG AE A")
+    (admin, id) = locked_cup(guessing_cup, four_guessers, "ACEG AE A")
     admin.send(posting(admin, id, 1, none))
     tab = screen_of("Ann", id)
     tab.click("What if?")
@@ -666,8 +620,11 @@ test "a total that's being tried gives way to the real one" with scenarios, test
 test "the standings have room for each guess on a phone" with scenarios, test_tabs {
   test_tabs.browser_only()
   play(() => {
-    (_, id) =
-      guessing_pool([("W".repeat(40), "ACEG AE A", 999), ("Bo", "ACEG AE A", 999)], "ACEG AE .")
+    (_, id) = locked_cup(
+      guessing_cup,
+      ["{"W".repeat(40)}: ACEG AE A, 999", "Bo: ACEG AE A, 999"],
+      "ACEG AE .",
+    )
     tab = screen_of("Bo", id)
     tab.resize(each(360, 390), 800)
     expect tab.texts(css(".guess")) == ["999", "999"]
@@ -684,23 +641,14 @@ fn favorites_on(tab: BrowserTab) -> List<Text> { tab.texts(css(".pool-cards .fav
 
 const ants_line = "Office favorite: Ants, picked by 3 of 5"
 
-// Returns the organizer and the id of an open pool, in which Ants have three of the five brackets.
-fn backing_ants() -> (TestClient, Text) {
-  (admin, id) = open_cup()
-  for (name, initials) in [
-    ("Ann", "ACEG AE A"), ("Bo", "ACEG AE A"), ("Cy", "ADFH AH A"), ("Di", "ACEG AE E"),
-    ("Ed", "BDFH DH H"),
-  ] {
-    _ = entered(name, id, initials)
-  }
-
-  (admin, id)
-}
+const backing_ants: [Str] = [
+  "Ann: ACEG AE A", "Bo: ACEG AE A", "Cy: ADFH AH A", "Di: ACEG AE E", "Ed: BDFH DH H",
+]
 
 test "a card names its favorite to nobody before the lock, and to everyone after"
     with scenarios, test_tabs {
   play(() => {
-    (admin, id) = backing_ants()
+    (admin, id) = open_cup(cup, backing_ants)
     people = [signed_in("Ann"), copy admin, joined("Flo")]
     tabs = people.map(person => person.open_tab("/"))
     for person in people { expect person.send(Server.pools.list())[0].favorites is none }
@@ -720,8 +668,7 @@ test "a card names its favorite to nobody before the lock, and to everyone after
 test "the favorite outlasts results, corrections, a disabled account and a restart"
     with scenarios, test_tabs {
   play(() => {
-    (admin, id) = backing_ants()
-    admin.send(locking_now(admin, id))
+    (admin, id) = locked_cup(cup, backing_ants)
     tab = signed_in("Ann").open_tab("/")
     for winner in [1, 0] {
       admin.send(posting(admin, id, 0, winner))
@@ -744,18 +691,12 @@ test "the favorite outlasts results, corrections, a disabled account and a resta
   })
 }
 
-// Ants and Eels have two of these brackets each.
-pub const split_entries: [(Str, Str, Total)] = [
-  ("Ann", "ACEG AE E", 40), ("Bo", "ACEG AE E", 50), ("Cy", "ACEG AE A", 41),
-  ("Di", "ACEG AE A", 41), ("Ed", "ACEG CE C", 60),
-]
-
 test "two teams are level whatever the guesses, and each pool counts its own brackets"
     with scenarios, test_tabs {
   play(() => {
-    ((admin, first_id), (_, id)) = (backing_ants(), open_cup(guessing_cup))
-    admin.send(locking_now(admin, first_id))
-    for (name, initials, guess) in split_entries {
+    (_, (admin, id)) = (locked_cup(cup, backing_ants), open_cup(guessing_cup))
+    for entry in split_entries {
+      (name, initials, guess) = read_entry(entry)
       player = signed_in(name)
       player.send(saving(player, id, initials, guess))
     }
@@ -814,12 +755,8 @@ test "the longest favorites wrap inside their card on a phone" with scenarios, t
   test_tabs.browser_only()
   play(() => {
     teams = cup.teams.map(name => setup.TeamName(name.pad_end(30, fill: 'W')))
-    (admin, id) = open_cup(Setup { ..cup, teams })
-    for (name, initials) in [("Ann", "BDFH DH H"), ("Bo", "ACEG CE C"), ("Cy", "ACEG AE A")] {
-      _ = entered(name, id, initials)
-    }
-
-    admin.send(locking_now(admin, id))
+    (admin, _) =
+      locked_cup(Setup { ..cup, teams }, ["Ann: BDFH DH H", "Bo: ACEG CE C", "Cy: ACEG AE A"])
     tab = admin.open_tab("/")
     tab.resize(each(360, 390), 800)
     expect tab.has_text(css(".favorites"), teams[7])

@@ -3,12 +3,14 @@ import test_tabs { BrowserTab, css }
 import server/scenarios { TestClient, becomes_true, wait }
 import ../share/bracket { winners }
 import ../share/setup { Setup }
-import ./brackets { entered, shown_winners }
-import ./locking { locking_now }
+import ./account { signed_in }
+import ./brackets { shown_winners }
 import ./main { Delay, play, race }
-import ./organizing { guessing_cup, open_cup }
 import ./people { invited }
 import ./pools
+import ./sample_pools {
+  cup, guessing_cup, locked_cup, one_guesser, one_player, open_cup, split_entries,
+}
 
 pub fn posting(organizer: TestClient, id: Str, game: Game, winner: Team?) -> ExportCall<()> {
   Server.results.post(id, scoreboard(organizer, id), game, winner)
@@ -29,19 +31,12 @@ pub fn post_all(organizer: TestClient, id: Str, initials: Str) {
   }
 }
 
-// Returns the organizer, the one player and the id of a pool that has just been locked.
-fn locked_cup() -> (TestClient, TestClient, Text) {
-  (admin, id) = open_cup()
-  ann = entered("ann", id, "ACEG AE A")
-  admin.send(locking_now(admin, id))
-  (admin, ann, id)
-}
-
 test "an organizer posts, corrects and takes back results, and players see each step"
     with scenarios, test_tabs {
   play(() => {
-    (admin, ann, id) = locked_cup()
-    (office, tab) = (admin.open_tab("/pools/{id}/results"), ann.open_tab("/pools/{id}/results"))
+    (admin, id) = locked_cup(cup, one_player)
+    (office, tab) =
+      (admin.open_tab("/pools/{id}/results"), signed_in("ann").open_tab("/pools/{id}/results"))
     for target in ["Ants in Quarterfinal 1", "Dogs in Quarterfinal 2", "Ants in Semifinal 1"] {
       office.click(target)
       office.click("Confirm")
@@ -71,8 +66,8 @@ test "an organizer posts, corrects and takes back results, and players see each 
 
 test "a correction is saved for its own pool, and posting it again records nothing" with scenarios {
   play(() => {
-    ((admin, ann, id), (_, other_id)) = (locked_cup(), open_cup())
-    post_all(admin, id, "ACEG AE A")
+    ((admin, id), (_, other_id)) = (locked_cup(cup, one_player, "ACEG AE A"), open_cup())
+    ann = signed_in("ann")
     for _ in 0..2 { admin.send(posting(admin, id, 0, 1)) }
     expect ann.send(Server.pools.one(id)).results == winners("BCEG .E .")
     expect ann.send(Server.results.history(id)).size == 7 + 1
@@ -82,13 +77,13 @@ test "a correction is saved for its own pool, and posting it again records nothi
 
 test "the history says who posted each result, and when" with scenarios {
   play(() => {
-    ((admin, ann, id), (olga, _)) = (locked_cup(), invited("olga", :organizer))
+    ((admin, id), (olga, _)) = (locked_cup(cup, one_player), invited("olga", :organizer))
     start = Clock.now()
     wait(1m)
     admin.send(posting(admin, id, 0, 0))
     wait(2m)
     olga.send(posting(olga, id, 0, 1))
-    items = ann.send(Server.results.history(id))
+    items = signed_in("ann").send(Server.results.history(id))
     expect items.map(item => item.organizer) == ["olga", "Admin"]
     expect items.map(item => (item.at - start).ms() / 60_000) == [3, 1]
   })
@@ -96,7 +91,8 @@ test "the history says who posted each result, and when" with scenarios {
 
 test "no result is posted before the lock, or by a player" with scenarios {
   play(() => {
-    ((admin, ann, id), (_, open_id)) = (locked_cup(), open_cup())
+    ((admin, id), (_, open_id)) = (locked_cup(cup, one_player), open_cup())
+    ann = signed_in("ann")
     expect admin.send(posting(admin, open_id, 0, 0)) fails e
       and e.message.starts_with("Lock the entries")
     expect ann.send(posting(ann, id, 0, 0)) fails e and e.kind is :forbidden
@@ -105,8 +101,7 @@ test "no result is posted before the lock, or by a player" with scenarios {
 
 test "a game isn't won by a team that's out, or before both of its teams are known" with scenarios {
   play(() => {
-    (admin, _, id) = locked_cup()
-    post_all(admin, id, "ACE. .. .")
+    (admin, id) = locked_cup(cup, one_player, "ACE. .. .")
     for call in [posting(admin, id, 3, 0), posting(admin, id, 4, 1), posting(admin, id, 5, 4)] {
       expect admin.send(call) fails e and e.message.starts_with("A game needs both of its teams")
     }
@@ -117,7 +112,7 @@ test "when two organizers post different winners at once, one is told to look ag
   delays: [Delay; 2],
 ) with scenarios {
   play(() => {
-    ((admin, _, id), (olga, _)) = (locked_cup(), invited("olga", :organizer))
+    ((admin, id), (olga, _)) = (locked_cup(cup, one_player), invited("olga", :organizer))
     requests = [admin.new_call(posting(admin, id, 0, 0)), olga.new_call(posting(olga, id, 0, 1))]
     replies = race(requests, delays)
     expect replies.count(reply => reply.contains("The results have just changed.")) == 1
@@ -130,7 +125,8 @@ test "when two organizers post different winners at once, one is told to look ag
 
 test "a result is recorded once, even if the server crashes or its disk fails" with scenarios {
   play(() => {
-    (admin, ann, id) = locked_cup()
+    (admin, id) = locked_cup(cup, one_player)
+    ann = signed_in("ann")
     (same_caller, call) = (admin.with_header("idempotency-key", "first"), posting(admin, id, 0, 1))
     _ = simulate(() => same_caller.post_call(call))
     same_caller.send(call)
@@ -141,18 +137,10 @@ test "a result is recorded once, even if the server crashes or its disk fails" w
 
 // ## The final's total
 
-// As `locked_cup`, but with the tiebreaker and these results.
-fn guessing_cup_at(initials: Str) -> (TestClient, TestClient, Text) {
-  (admin, id) = open_cup(guessing_cup)
-  ann = entered("ann", id, "ACEG AE A", 40)
-  admin.send(locking_now(admin, id))
-  post_all(admin, id, initials)
-  (admin, ann, id)
-}
-
 test "only an organizer posts a total, from 0 to 999, once the final has a winner" with scenarios {
   play(() => {
-    (admin, ann, id) = guessing_cup_at("ACEG AE .")
+    (admin, id) = locked_cup(guessing_cup, one_guesser, "ACEG AE .")
+    ann = signed_in("ann")
     expect admin.send(posting_total(admin, id, 44)) fails e
       and e.message == "Post the final's winner before its total."
     post_all(admin, id, "ACEG AE A")
@@ -171,8 +159,7 @@ test "only an organizer posts a total, from 0 to 999, once the final has a winne
 
 test "a pool without the tiebreaker refuses a total" with scenarios {
   play(() => {
-    (admin, _, id) = locked_cup()
-    post_all(admin, id, "ACEG AE A")
+    (admin, id) = locked_cup(cup, one_player, "ACEG AE A")
     expect admin.send(posting_total(admin, id, 44)) fails e
       and e.message == "This pool has no tiebreaker, so it takes no total."
   })
@@ -180,14 +167,17 @@ test "a pool without the tiebreaker refuses a total" with scenarios {
 
 test "the history has each total, with who posted it and when" with scenarios {
   play(() => {
-    ((admin, ann, id), (olga, _)) = (guessing_cup_at("ACEG AE A"), invited("olga", :organizer))
+    ((admin, id), (olga, _)) =
+      (locked_cup(guessing_cup, one_guesser, "ACEG AE A"), invited("olga", :organizer))
     start = Clock.now()
     for (organizer, total) in [(copy admin, 44), (olga, 45), (admin, 56)] {
       wait(1m)
       organizer.send(posting_total(organizer, id, total))
     }
 
-    items = ann.send(Server.results.history(id)).filter(item => item.total_change is not none)
+    items = signed_in("ann")
+      .send(Server.results.history(id))
+      .filter(item => item.total_change is not none)
     expect items.filter_map(item => item.total_change?.to) == [56, 45, 44]
     expect items.map(item => item.organizer) == ["Admin", "olga", "Admin"]
     expect items.map(item => (item.at - start).ms() / 60_000) == [3, 2, 1]
@@ -196,7 +186,7 @@ test "the history has each total, with who posted it and when" with scenarios {
 
 test "nothing is posted from a screen that's behind on the total or the results" with scenarios {
   play(() => {
-    (admin, _, id) = guessing_cup_at("ACEG AE A")
+    (admin, id) = locked_cup(guessing_cup, one_guesser, "ACEG AE A")
     admin.send(posting_total(admin, id, 44))
     stale_calls = [
       posting_total(admin, id, 56),
@@ -221,7 +211,8 @@ test "a total stays just while the final has a winner, and goes in the same hist
     (0, none, false),
   )
   play(() => {
-    (admin, ann, id) = guessing_cup_at("ACEG AE A")
+    (admin, id) = locked_cup(guessing_cup, one_guesser, "ACEG AE A")
+    ann = signed_in("ann")
     admin.send(posting_total(admin, id, 0))
     admin.send(posting(admin, id, game, winner))
     items = ann.send(Server.results.history(id))
@@ -235,7 +226,7 @@ test "if a total races another, and the final's taking back, just one is accepte
 ) with scenarios {
   set_time_limit(5m)
   play(() => {
-    (admin, _, id) = guessing_cup_at("ACEG AE A")
+    (admin, id) = locked_cup(guessing_cup, one_guesser, "ACEG AE A")
     postings = [
       posting_total(admin, id, 44),
       posting_total(admin, id, 45),
@@ -252,7 +243,8 @@ test "if a total races another, and the final's taking back, just one is accepte
 test "an organizer posts, corrects and takes back the total, and players see each step"
     with scenarios, test_tabs {
   play(() => {
-    (admin, ann, id) = guessing_cup_at("ACEG AE A")
+    (admin, id) = locked_cup(guessing_cup, one_guesser, "ACEG AE A")
+    ann = signed_in("ann")
     (office, tab) = (admin.open_tab("/pools/{id}/results"), ann.open_tab("/pools/{id}/results"))
     expect tab.texts(css(".pool-status span")) == ["Waiting for the total", "1 bracket"]
     expect not tab.is_visible("Post the total")
@@ -295,15 +287,19 @@ test "no total is asked for without the tiebreaker, or before the final has a wi
     with scenarios, test_tabs {
   play(() => {
     has_tiebreaker = each(false, true)
-    (admin, _, id) = if has_tiebreaker { guessing_cup_at("ACEG AE .") } else { locked_cup() }
-    if not has_tiebreaker { post_all(admin, id, "ACEG AE A") }
+    (admin, id) = if has_tiebreaker {
+      locked_cup(guessing_cup, one_guesser, "ACEG AE .")
+    } else {
+      locked_cup(cup, one_player, "ACEG AE A")
+    }
+
     expect not admin.open_tab("/pools/{id}/results").screen().contains("total")
   })
 }
 
 test "a result's dialog says when it takes back the total" with scenarios, test_tabs {
   play(() => {
-    (admin, _, id) = guessing_cup_at("ACEG AE A")
+    (admin, id) = locked_cup(guessing_cup, one_guesser, "ACEG AE A")
     admin.send(posting_total(admin, id, 56))
     office = admin.open_tab("/pools/{id}/results")
     office.click("Eels in Final")
@@ -328,7 +324,7 @@ test "a result's dialog says when it takes back the total" with scenarios, test_
 
 test "a total that changes while a dialog is open isn't overwritten" with scenarios, test_tabs {
   play(() => {
-    (admin, ann, id) = guessing_cup_at("ACEG AE A")
+    (admin, id) = locked_cup(guessing_cup, one_guesser, "ACEG AE A")
     admin.send(posting_total(admin, id, 44))
     office = admin.open_tab("/pools/{id}/results")
     office.type("Corrected total", "56")
@@ -339,7 +335,8 @@ test "a total that changes while a dialog is open isn't overwritten" with scenar
     office.click("Confirm")
     office.set_network(:ok)
     wait(20s)
-    expect ann.send(Server.pools.one(id)).total == 45 and office.screen().contains("changed")
+    expect signed_in("ann").send(Server.pools.one(id)).total == 45
+      and office.screen().contains("changed")
   })
 }
 
@@ -359,7 +356,7 @@ test "the total's form is in view once the final is posted, and covers no game"
     with scenarios, test_tabs {
   test_tabs.browser_only()
   play(() => {
-    (admin, id) = pools.guessing_pool(pools.split_entries, "ACEG AE .")
+    (admin, id) = locked_cup(guessing_cup, split_entries, "ACEG AE .")
     office = admin.open_tab("/pools/{id}/results")
     office.resize(1280, 800)
     office.scroll_by(css(".board"), 0.0, each(0.0, 400.0))
@@ -387,7 +384,7 @@ test "the total's form covers no game and not the champion, in a small window ei
     with scenarios, test_tabs {
   test_tabs.browser_only()
   play(() => {
-    (admin, _, id) = guessing_cup_at("ACEG AE A")
+    (admin, id) = locked_cup(guessing_cup, one_guesser, "ACEG AE A")
     tab = admin.open_tab("/pools/{id}/results")
     (width, height) = each((1366, 650), (1280, 720), (1024, 600), (1280, 800), (390, 800))
     tab.resize(width, height)
@@ -409,10 +406,7 @@ test "whatever the window and the names, the total's form covers nothing, and sh
   play(() => {
     var long_cup = Setup { ..guessing_cup, title: "W".repeat(2 * lengths[0]) }
     for team, edit name in long_cup.teams { name = name.pad_end(lengths[team], fill: 'W') }
-    (admin, id) = open_cup(long_cup)
-    _ = entered("ann", id, "ACEG AE A", 40)
-    admin.send(locking_now(admin, id))
-    post_all(admin, id, "ACEG AE A")
+    (admin, id) = locked_cup(long_cup, one_guesser, "ACEG AE A")
     tab = admin.open_tab("/pools/{id}/results")
     tab.resize(1280, 800)
     expect_form_in_view(tab)

@@ -1,7 +1,7 @@
 // These tests break each rule in `State.rules` on purpose. The mutations never do, so nothing else
 // would notice if a rule were weakened or removed.
 import ../share/bracket { picks, winners }
-import ./organizing { cup, cup_with, guessing_cup }
+import ./sample_pools { cup, cup_with, guessing_cup }
 
 const due_cup = Pool { setup: Setup { ..cup, deadline: Moment.epoch() } }
 
