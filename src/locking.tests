@@ -8,7 +8,7 @@ import ./account { joined, renaming, signed_in }
 import ./brackets {
   entered, guess_label, saved_guess, saved_picks, saved_winners, saving, shown_winners, withdrawing,
 }
-import ./main { Delay, play, race }
+import ./main { Delay, play, race, send_and_wait }
 import ./organizing { deleting_now }
 import ./sample_pools { cup, guessing_cup, locked_cup, one_player, open_cup }
 
@@ -186,8 +186,7 @@ test "a guess that's unsaved at the lock doesn't count, and its player is told"
     ann = entered("ann", id, "ACEG AE A", 40)
     tab = ann.open_tab("/pools/{id}")
     tab.type(guess_label, "41")
-    admin.send(locking_now(admin, id))
-    wait(5s)
+    send_and_wait(admin, locking_now(admin, id))
     expect tab.is_visible(
       "The pool locked before your latest picks were saved, so they don't count."
     )

@@ -1,6 +1,7 @@
 // Scenes run the real main on a simulated network, disk and clock.
+import calls { ExportCall }
 import tasks
-import server/scenarios { Call, Reply, wait }
+import server/scenarios { Call, Reply, TestClient, wait }
 import ./account { joined }  // so that stet eval has it
 
 // Starts the server and runs a scene.
@@ -17,6 +18,12 @@ pub fn play_on(files: [(Str, [u8])], scene: fn()) {
   ]
 
   scenarios.run(main, settings: settings, files: files, scene)
+}
+
+// Sends a call, and gives the screens that are open time to follow.
+pub fn send_and_wait<T: Owned>(person: TestClient, call: ExportCall<T>) {
+  _ = person.send(call)
+  wait(5s)
 }
 
 // How many milliseconds a caller waits before sending. That's up to a few times as long as a call

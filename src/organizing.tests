@@ -7,7 +7,7 @@ import ../share/scoring { Scoring }
 import ./account { joined, sign_in_by_form, signed_in }
 import ./brackets { entered, saved_picks, saving, withdrawing }
 import ./locking { locking_now }
-import ./main { Delay, play, race }
+import ./main { Delay, play, race, send_and_wait }
 import ./people { invited }
 import ./results { post_all }
 import ./sample_pools { cup, cup_with, guessing_cup, open_cup }
@@ -236,8 +236,7 @@ test "an edit from a form that's behind is refused, and accepted once the bracke
     wait(20s)
     expect office.is_visible(frozen) and ann.send(Server.pools.one(id)).setup == cup
 
-    ann.send(withdrawing(ann, id))
-    wait(5s)
+    send_and_wait(ann, withdrawing(ann, id))
     office.type("Team 4", "Ducks")
     office.click("Save changes")
     expect ann.send(Server.pools.one(id)).setup == cup_with(3, "Ducks")

@@ -1,5 +1,4 @@
 // What a player's screen holds while their bracket or the pool is changed somewhere else.
-import calls { ExportCall }
 import random
 import test_tabs { BrowserTab, css }
 import server/scenarios { TestClient, wait }
@@ -10,7 +9,7 @@ import ./brackets {
   entered, guess_label, saved_guess, saved_winners, saving, shown_winners, withdrawing,
 }
 import ./locking { locking_now }
-import ./main { play }
+import ./main { play, send_and_wait }
 import ./organizing { editing_to }
 import ./sample_pools { cup, cup_with, guessing_cup, open_cup }
 
@@ -19,12 +18,6 @@ const not_saved = "All 7 picked, but not saved yet."
 const locked_out = "The pool locked before your latest picks were saved, so they don't count."
 
 fn status(tab: BrowserTab) -> Text { tab.texts(css(".board-bar .status")).join("") }
-
-// Makes a call from another device, and gives the open screens time to follow.
-fn elsewhere(person: TestClient, call: ExportCall<()>) {
-  person.send(call)
-  wait(5s)
-}
 
 // Presses each of these winners, which are written as for `bracket.picks`.
 fn fill_in(tab: BrowserTab, initials: Str) {
@@ -51,7 +44,7 @@ test "picks that match the saved ones follow a save elsewhere, and a real change
     laptop = ann.open_tab("/pools/{id}")
     champions = each("Ants", "Eels Ants", "Eels")
     for name in champions.words() { laptop.click("{name} in Final") }
-    elsewhere(ann, saving(ann, id, "BDFH DH H"))
+    send_and_wait(ann, saving(ann, id, "BDFH DH H"))
 
     is_changed = champions == "Eels"
     expect (shown_winners(laptop), status(laptop))
@@ -61,7 +54,7 @@ test "picks that match the saved ones follow a save elsewhere, and a real change
         ("Bees Dogs Foxes Hawks Dogs Hawks Hawks", sealed)
       }
 
-    elsewhere(admin, locking_now(admin, id))
+    send_and_wait(admin, locking_now(admin, id))
     expect laptop.is_visible(locked_out) == is_changed
   })
 }
@@ -74,12 +67,12 @@ test "a guess that's typed back follows a save elsewhere, and then a withdrawal"
     laptop = ann.open_tab("/pools/{id}")
     laptop.type(guess_label, "41")
     laptop.type(guess_label, each("40", " 040 "))
-    elsewhere(ann, saving(ann, id, "ACEG AE A", 55))
+    send_and_wait(ann, saving(ann, id, "ACEG AE A", 55))
     expect laptop.value(guess_label) == "55" and status(laptop) == sealed
 
     laptop.click("Eels in Final")
     laptop.click("Ants in Final")
-    elsewhere(ann, withdrawing(ann, id))
+    send_and_wait(ann, withdrawing(ann, id))
     expect status(laptop) == "0 of 7 picked." and laptop.value(guess_label) == ""
     laptop.click("Pools")
     expect laptop.browser_messages().is_empty() and laptop.address() == "/"
@@ -95,7 +88,7 @@ test "a guess that was refused and then put back is no longer complained of"
     laptop.type(guess_label, "")
     laptop.click("Save bracket")
     laptop.type(guess_label, "40")
-    elsewhere(ann, withdrawing(ann, id))
+    send_and_wait(ann, withdrawing(ann, id))
     expect laptop.value(guess_label) == "" and laptop.count(css(".field-error")) == 0
   })
 }
@@ -107,7 +100,7 @@ test "a change that's then saved elsewhere is no longer unsaved, whatever else w
     ann = entered("ann", id, "ACEG AE A", 40)
     laptop = ann.open_tab("/pools/{id}")
     if each(false, true) { laptop.click("Eels in Final") } else { laptop.type(guess_label, "55") }
-    elsewhere(ann, saving(ann, id, "ACEG AE E", 55))
+    send_and_wait(ann, saving(ann, id, "ACEG AE E", 55))
     expect on_screen(laptop) == on_server(ann, id) and status(laptop) == sealed
   })
 }
@@ -154,9 +147,9 @@ test "a guess that was typed back isn't brought back over a newer one" with scen
     laptop = ann.open_tab("/pools/{id}")
     for typed in ["41", "40"] { laptop.type(guess_label, typed) }
     is_saved_first = each(false, true)
-    if is_saved_first { elsewhere(ann, saving(ann, id, "ACEG AE A", 55)) }
+    if is_saved_first { send_and_wait(ann, saving(ann, id, "ACEG AE A", 55)) }
     laptop.click("Account")
-    if not is_saved_first { elsewhere(ann, saving(ann, id, "ACEG AE A", 55)) }
+    if not is_saved_first { send_and_wait(ann, saving(ann, id, "ACEG AE A", 55)) }
     laptop.back()
     wait(5s)
     expect laptop.value(guess_label) == "55" and status(laptop) == sealed
@@ -167,11 +160,6 @@ test "a guess that was typed back isn't brought back over a newer one" with scen
 
 const cleared = "The draw has changed, so your picks were cleared. Please pick again."
 
-fn edit_pool(organizer: TestClient, id: Str, edited: Setup) {
-  _ = organizer.send(editing_to(organizer, id, edited))
-  wait(5s)
-}
-
 test "an edit to the draw clears unsaved picks and says so, and other edits clear nothing"
     with scenarios, test_tabs {
   play(() => {
@@ -180,12 +168,12 @@ test "an edit to the draw clears unsaved picks and says so, and other edits clea
     fill_in(tab, "ACEG AE A")
     tab.type(guess_label, "40")
     var edited = Setup { ..guessing_cup, title: "Fall Cup", scoring: :steep }
-    edit_pool(admin, id, edited)
+    send_and_wait(admin, editing_to(admin, id, edited))
     expect shown_winners(tab) == "Ants Cats Eels Goats Ants Eels Ants"
       and not tab.is_visible(cleared)
 
     edited.teams.swap(0, 1)
-    edit_pool(admin, id, edited)
+    send_and_wait(admin, editing_to(admin, id, edited))
     expect status(tab) == "0 of 7 picked." and tab.is_visible(cleared)
     expect tab.value(guess_label) == "40" and not bo.is_visible(cleared)
     tab.click("Ants in Quarterfinal 1")
@@ -193,7 +181,7 @@ test "an edit to the draw clears unsaved picks and says so, and other edits clea
 
     fill_in(tab, "ACEG AE A")
     save_on(tab)
-    elsewhere(admin, locking_now(admin, id))
+    send_and_wait(admin, locking_now(admin, id))
     expect tab.texts(css(".standings .team")) == ["Ants"] and tab.texts(css(".guess")) == ["40"]
   })
 }
@@ -205,7 +193,7 @@ test "a save from a screen that's behind on the draw saves nothing, and its pick
     tab = ann.open_tab("/pools/{id}")
     fill_in(tab, "ACEG AE A")
     tab.set_network(:offline)
-    edit_pool(admin, id, cup_with(3, "Ducks"))
+    send_and_wait(admin, editing_to(admin, id, cup_with(3, "Ducks")))
     expect tab.is_visible("Dogs in Quarterfinal 2")
     tab.click("Save bracket")
     tab.set_network(:ok)
@@ -225,7 +213,7 @@ test "the notice comes into view on a phone that's scrolled down to save"
     tab.resize(390, 600)
     fill_in(tab, "ACEG AE A")
     tab.scroll_by(css("main"), 0.0, 2000.0)
-    edit_pool(admin, id, cup_with(3, "Ducks"))
+    send_and_wait(admin, editing_to(admin, id, cup_with(3, "Ducks")))
     (bar, notice) = (tab.bounding_box(css(".shell > header")), tab.bounding_box(css(".alert")))
     expect max(0.0, bar.y + bar.height) <= notice.y and notice.y + notice.height <= 540.0
   })
@@ -239,8 +227,8 @@ test "picks are cleared while their save is on its way, and stay so if the draw 
     fill_in(tab, "ACEG AE A")
     tab.set_network(:late_request(1s))
     tab.click("Save bracket")
-    edit_pool(admin, id, cup_with(7, "hawks"))
-    edit_pool(admin, id, cup)
+    send_and_wait(admin, editing_to(admin, id, cup_with(7, "hawks")))
+    send_and_wait(admin, editing_to(admin, id, cup))
     expect saved_winners(ann, id) == "" and shown_winners(tab) == "" and tab.is_visible(cleared)
     tab.click("Pools")
     expect tab.browser_messages().is_empty()
@@ -254,8 +242,8 @@ test "a screen that has missed a new draw, and a save under that, shows what was
     laptop = ann.open_tab("/pools/{id}")
     fill_in(laptop, "ACEG AE A")
     laptop.set_network(:offline)
-    edit_pool(admin, id, cup_with(1, "Wasps"))
-    elsewhere(ann, saving(ann, id, "BDFH BH B"))
+    send_and_wait(admin, editing_to(admin, id, cup_with(1, "Wasps")))
+    send_and_wait(ann, saving(ann, id, "BDFH BH B"))
     laptop.set_network(:ok)
     wait(20s)
     expect shown_winners(laptop) == "Wasps Dogs Foxes Hawks Wasps Hawks Wasps"
@@ -271,7 +259,7 @@ test "turning the tiebreaker off and on clears neither the picks nor the guess"
     if each(false, true) { fill_in(tab, "ACEG AE A") }
     tab.type(guess_label, "40")
     before = on_screen(tab)
-    for edited in [cup, guessing_cup] { edit_pool(admin, id, edited) }
+    for edited in [cup, guessing_cup] { send_and_wait(admin, editing_to(admin, id, edited)) }
     expect on_screen(tab) == before and not tab.is_visible(cleared)
   })
 }
@@ -314,8 +302,8 @@ test "a screen shows what's saved, except while it holds a change that its playe
         :type_guess => laptop.type(guess_label, ["40", "41", " 040", "", "x"][rng.below(5)])
         :discard => if laptop.is_visible("Discard changes") { laptop.click("Discard changes") }
         :save => save_on(laptop)
-        :save_on_phone => elsewhere(ann, saving(ann, id, initials, 40 + rng.below(2)))
-        :withdraw_on_phone => elsewhere(ann, withdrawing(ann, id))
+        :save_on_phone => send_and_wait(ann, saving(ann, id, initials, 40 + rng.below(2)))
+        :withdraw_on_phone => send_and_wait(ann, withdrawing(ann, id))
         :edit_pool => {
           edited.title = "Cup {turn}"
           if saved_winners(ann, id) == "" and rng.below(4) > 0 {
@@ -324,7 +312,7 @@ test "a screen shows what's saved, except while it holds a change that its playe
             wanted.picks = ""
           }
 
-          edit_pool(admin, id, edited)
+          send_and_wait(admin, editing_to(admin, id, edited))
         }
       }
 
@@ -345,7 +333,7 @@ test "a screen shows what's saved, except while it holds a change that its playe
     }
 
     _ = entered("bo", id, "ACEG AE A", 40)
-    elsewhere(admin, locking_now(admin, id))
+    send_and_wait(admin, locking_now(admin, id))
     expect laptop.is_visible(locked_out) == (has_own_picks or has_own_guess)
   })
 }
@@ -390,7 +378,7 @@ test "however the draw is edited, a bracket only has teams that its player press
           is_offline = false
           wait(20s)
         }
-        :withdraw_on_phone => elsewhere(ann, withdrawing(ann, id))
+        :withdraw_on_phone => send_and_wait(ann, withdrawing(ann, id))
         :swap => if saved == "" { edited.teams.swap(rng.below(8), rng.below(8)) }
         :respell => if saved == "" { edited.teams[rng.below(8)] += "s" }
         :switch_network => {
@@ -399,7 +387,7 @@ test "however the draw is edited, a bracket only has teams that its player press
         }
       }
 
-      edit_pool(admin, id, edited)
+      send_and_wait(admin, editing_to(admin, id, edited))
       for game, name in picked_names(tab) { expect name is none or name == pressed[game] }
       now_saved = saved_winners(ann, id)
       expect now_saved == ""

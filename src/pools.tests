@@ -1,10 +1,10 @@
 import calls
 import test_tabs { BrowserTab, css, open_blank_tab }
-import server/scenarios { TestClient, becomes_true, kill, start, wait }
+import server/scenarios { becomes_true, kill, start, wait }
 import ./account { joined, sign_in_by_form, signed_in }
 import ./brackets { entered, saving, shown_winners, withdrawing }
 import ./locking { locking_now }
-import ./main { play, play_on }
+import ./main { play, play_on, send_and_wait }
 import ./people { id_of, invited }
 import ./results { post_all, posting, posting_total }
 import ./sample_pools {
@@ -327,12 +327,6 @@ fn screen_of(name: Str, id: Str) -> BrowserTab { signed_in(name).open_tab("/pool
 fn needs_on(tab: BrowserTab) -> List<Text> { tab.texts(css(".needs li")) }
 fn banner_on(tab: BrowserTab) -> Text { tab.texts(css(".winner-banner")).join("") }
 
-// Posts a total, and gives the open screens time to follow.
-fn set_total(organizer: TestClient, id: Str, total: Total?) {
-  organizer.send(posting_total(organizer, id, total))
-  wait(5s)
-}
-
 const enough = "That's enough for at least a share of first."
 
 test "players with the same bracket are each told the totals that they need"
@@ -366,17 +360,17 @@ test "a pool waits for its total, and each correction of that places everyone ag
     expect needs_on(screen_of("Ann", id)) == ["The final's total must be at most 45"]
     expect needs_on(screen_of("Cy", id)) == ["The final's total must be at least 56"]
 
-    set_total(admin, id, 44)
+    send_and_wait(admin, posting_total(admin, id, 44))
     expect banner_on(bo) == "Ann wins the pool with 12 points, on the tiebreaker"
     expect column(bo, ".name") == "Ann, Bo, Cy, Di" and column(bo, ".place") == "1, 2, 3, 4"
     expect bo.is_visible("You lost on the tiebreaker")
       and di.is_visible("You finished 4 points behind")
 
-    set_total(admin, id, 45)
+    send_and_wait(admin, posting_total(admin, id, 45))
     expect banner_on(bo) == "Ann and Bo share the win with 12 points, on the tiebreaker"
     expect column(bo, ".name") == "Ann, Bo, Cy, Di" and column(bo, ".place") == "1, 1, 3, 4"
 
-    set_total(admin, id, 56)
+    send_and_wait(admin, posting_total(admin, id, 56))
     expect column(bo, ".name") == "Cy, Bo, Ann, Di" and column(bo, ".place") == "1, 2, 3, 4"
   })
 }
@@ -385,7 +379,7 @@ test "a total settles the lower places too, until a correction takes it back"
     with scenarios, test_tabs {
   play(() => {
     (admin, id) = locked_cup(guessing_cup, four_guessers, "ACEG AE A")
-    set_total(admin, id, 56)
+    send_and_wait(admin, posting_total(admin, id, 56))
     tab = screen_of("Ann", id)
     admin.send(posting(admin, id, 6, 4))
     expect becomes_true(5s, () => banner_on(tab) == "Di wins the pool with 12 points")
@@ -429,7 +423,7 @@ test "players with the same bracket and guess are announced without a total"
 test "a win isn't put down to the tiebreaker if that parted nobody" with scenarios, test_tabs {
   play(() => {
     (admin, id) = locked_cup(guessing_cup, ["Ann: ACEG AE A, 40", "Bo: ACEG AE A, 50"], "ACEG AE A")
-    set_total(admin, id, 45)
+    send_and_wait(admin, posting_total(admin, id, 45))
     expect banner_on(screen_of("Ann", id)) == "Ann and Bo share the win with 12 points"
   })
 }
@@ -452,16 +446,15 @@ test "a total outlasts an earlier game's result, and counts until it's taken bac
   play(() => {
     (admin, id) = locked_cup(guessing_cup, ["Ann: ACEG AE A, 40", "Bo: ADEH AE A, 50"], "ACEH AE A")
     (ann, bo) = (screen_of("Ann", id), screen_of("Bo", id))
-    set_total(admin, id, 50)
+    send_and_wait(admin, posting_total(admin, id, 50))
     expect banner_on(ann) == "Bo wins the pool with 11 points, on the tiebreaker"
 
-    admin.send(posting(admin, id, 1, none))
-    wait(5s)
+    send_and_wait(admin, posting(admin, id, 1, none))
     expect ann.is_visible("You are eliminated") and ann.has_text(css(".advice"), "a nearer guess")
     expect bo.is_visible("You have won") and banner_on(bo) == ""
     expect bo.has_text(css(".advice"), "nobody else can finish first")
 
-    set_total(admin, id, none)
+    send_and_wait(admin, posting_total(admin, id, none))
     expect ann.is_visible("You can still win")
     expect needs_on(ann) == ["Cats must win Quarterfinal 2", "The final's total must be at most 45"]
     expect bo.is_visible("You can still win")
@@ -606,12 +599,12 @@ test "a total that's being tried gives way to the real one" with scenarios, test
     expect not tab.is_disabled("Start over")
     for (total, answer) in [(44, "Ann would win."), (56, "Cy would win.")] {
       tab.click("Dogs in Quarterfinal 2")
-      set_total(admin, id, total)
+      send_and_wait(admin, posting_total(admin, id, total))
       expect tab.is_visible(answer) and tab.is_disabled("Start over")
       expect not tab.is_visible(trial_label)
     }
 
-    set_total(admin, id, none)
+    send_and_wait(admin, posting_total(admin, id, none))
     expect tab.value(trial_label) == ""
   })
 }
@@ -671,8 +664,7 @@ test "the favorite outlasts results, corrections, a disabled account and a resta
     (admin, id) = locked_cup(cup, backing_ants)
     tab = signed_in("Ann").open_tab("/")
     for winner in [1, 0] {
-      admin.send(posting(admin, id, 0, winner))
-      wait(5s)
+      send_and_wait(admin, posting(admin, id, 0, winner))
       expect tab.is_visible("1 of 7 games played") and favorites_on(tab) == [ants_line]
     }
 
@@ -680,8 +672,7 @@ test "the favorite outlasts results, corrections, a disabled account and a resta
     wait(5s)
     expect tab.is_visible("Finished") and favorites_on(tab) == [ants_line]
 
-    admin.send(Server.people.set_disabled(id_of(admin, "Cy"), true))
-    wait(5s)
+    send_and_wait(admin, Server.people.set_disabled(id_of(admin, "Cy"), true))
     expect favorites_on(tab) == [ants_line]
 
     kill()
@@ -703,8 +694,7 @@ test "two teams are level whatever the guesses, and each pool counts its own bra
 
     tab = admin.open_tab("/")
     expect favorites_on(tab) == [ants_line]
-    admin.send(locking_now(admin, id))
-    wait(5s)
+    send_and_wait(admin, locking_now(admin, id))
     expect favorites_on(tab)
       == ["Office favorites: Ants and Eels, each picked by 2 of 5", ants_line]
   })

@@ -5,7 +5,7 @@ import ../share/bracket { winners }
 import ../share/setup { Setup }
 import ./account { signed_in }
 import ./brackets { shown_winners }
-import ./main { Delay, play, race }
+import ./main { Delay, play, race, send_and_wait }
 import ./people { invited }
 import ./pools
 import ./sample_pools {
@@ -330,8 +330,7 @@ test "a total that changes while a dialog is open isn't overwritten" with scenar
     office.type("Corrected total", "56")
     office.click(each("Post the total", "Take back the total", "Take back Final"))
     office.set_network(each(:ok, :offline))
-    admin.send(posting_total(admin, id, 45))
-    wait(5s)
+    send_and_wait(admin, posting_total(admin, id, 45))
     office.click("Confirm")
     office.set_network(:ok)
     wait(20s)
