@@ -4,12 +4,13 @@ import server/scenarios { becomes_true, kill, start, wait }
 import ./account { joined, sign_in_by_form, signed_in }
 import ./brackets { entered, saving, shown_winners, withdrawing }
 import ./locking { locking_now }
-import ./main { play, play_on, send_and_wait }
+import ./main { play, send_and_wait }
 import ./people { id_of, invited }
 import ./results { post_all, posting, posting_total }
 import ./sample_pools {
   cup, five_players, four_guessers, guessing_cup, locked_cup, open_cup, read_entry, split_entries,
 }
+import ./screens/reading { banner_on, screen_of }
 
 fn column(tab: BrowserTab, selector: Str) -> Text {
   tab.texts(css(".standings {selector}")).join(", ")
@@ -323,9 +324,7 @@ test "the longest names don't widen any screen of a pool on a phone" with scenar
 
 // ## With the tiebreaker
 
-fn screen_of(name: Str, id: Str) -> BrowserTab { signed_in(name).open_tab("/pools/{id}") }
 fn needs_on(tab: BrowserTab) -> List<Text> { tab.texts(css(".needs li")) }
-fn banner_on(tab: BrowserTab) -> Text { tab.texts(css(".winner-banner")).join("") }
 
 const enough = "That's enough for at least a share of first."
 
@@ -478,44 +477,6 @@ test "a pool without the tiebreaker finishes with no word of guesses or totals"
       words = tab.screen().lower_ascii()
       expect not words.contains("guess") and not words.contains("total")
     }
-  })
-}
-
-// The store's files, as the last build without the tiebreaker wrote them in a scene. Ann and Bo
-// saved "ACEG AE A", and those are the results, after Bees were first posted as beating Ants.
-const old_state_0: [u8] = embed "../test/before_tiebreaker/state.0"
-const old_state_1: [u8] = embed "../test/before_tiebreaker/state.1"
-
-test "a pool that was saved before there was a tiebreaker opens without one"
-    with scenarios, test_tabs {
-  files: [(Str, [u8])] = [("data/state.0", old_state_0), ("data/state.1", old_state_1)]
-  play_on(files, () => {
-    admin = signed_in("admin")
-    pool = copy admin.send(Server.pools.list())[0].pool
-    expect pool.setup == cup and pool.total is none
-    expect admin.send(Server.pools.players(pool.id))
-        .map(it => it.picks == bracket.picks("ACEG AE A") and it.guess is none)
-      == [true, true]
-
-    // The scene that wrote those files has used the keys that this one would choose.
-    new_call = admin.with_header("idempotency-key", "after-the-upgrade")
-    expect new_call.send(posting_total(admin, pool.id, 44)) fails e
-      and e.message.contains("no tiebreaker")
-
-    tab = screen_of("Ann", pool.id)
-    expect tab.is_visible("Finished")
-      and banner_on(tab) == "Ann and Bo share the win with 12 points"
-    tab.click("Results")
-    expect tab.texts(css(".history p")) == [
-      "Final: won by Ants",
-      "Semifinal 2: won by Eels",
-      "Semifinal 1: won by Ants",
-      "Quarterfinal 4: won by Goats",
-      "Quarterfinal 3: won by Eels",
-      "Quarterfinal 2: won by Cats",
-      "Quarterfinal 1: won by Ants, not Bees",
-      "Quarterfinal 1: won by Bees",
-    ]
   })
 }
 
