@@ -5,18 +5,16 @@ import server/scenarios { TestClient, becomes_true, kill, start, wait }
 import ../share/bracket { picks }
 import ../share/setup { Setup }
 import ./account { joined, renaming, signed_in }
-import ./brackets {
-  entered, guess_label, saved_guess, saved_picks, saved_winners, saving, shown_winners, withdrawing,
-}
-import ./main { Delay, play, race, send_and_wait }
+import ./brackets { entered, saved_picks, saving, withdrawing }
+import ./main { Delay, play, race }
 import ./organizing { deleting_now }
-import ./sample_pools { cup, guessing_cup, locked_cup, one_player, open_cup }
+import ./sample_pools { cup, locked_cup, one_player, open_cup }
 
 pub fn locking_now(organizer: TestClient, id: Str) -> ExportCall<()> {
   Server.locking.lock(id, Seen.of(organizer.send(Server.pools.one(id)).roster))
 }
 
-const too_late = "This pool is locked, so brackets can't be entered, changed or withdrawn."
+pub const too_late = "This pool is locked, so brackets can't be entered, changed or withdrawn."
 
 test "after the lock, no bracket is entered, changed or withdrawn, even after a restart"
     with scenarios {
@@ -157,45 +155,6 @@ test "a save that races the deadline counts just if the player is told that it w
   })
 }
 
-test "a screen that was left open can't save after the lock, and says so"
-    with scenarios, test_tabs {
-  play(() => {
-    (admin, id) = open_cup()
-    ann = entered("ann", id, "ACEG AE A")
-    (tab, office) = (ann.open_tab("/pools/{id}"), admin.open_tab("/pools/{id}"))
-    expect not tab.is_visible("Lock entries")
-    office.click("Lock entries")
-    expect office.has_text(css("dialog"), "You haven't saved a bracket yourself.")
-    tab.click("Eels in Final")
-    tab.set_network(:late_request(2s))
-    tab.click("Save bracket")
-    office.click("Lock and reveal")
-
-    expect becomes_true(10s, () => tab.is_visible(too_late))
-    expect tab.is_visible(
-      "The pool locked before your latest picks were saved, so they don't count."
-    )
-    expect not tab.is_visible("Save bracket") and saved_picks(ann, id) == picks("ACEG AE A")
-  })
-}
-
-test "a guess that's unsaved at the lock doesn't count, and its player is told"
-    with scenarios, test_tabs {
-  play(() => {
-    (admin, id) = open_cup(guessing_cup)
-    ann = entered("ann", id, "ACEG AE A", 40)
-    tab = ann.open_tab("/pools/{id}")
-    tab.type(guess_label, "41")
-    send_and_wait(admin, locking_now(admin, id))
-    expect tab.is_visible(
-      "The pool locked before your latest picks were saved, so they don't count."
-    )
-    expect ann.send(saving(ann, id, "ACEG AE A", 41)) fails e and e.message == too_late
-    expect saved_guess(ann, id) == 40 and tab.texts(css(".guess")) == ["40"]
-    expect admin.open_tab("/pools/{id}").texts(css(".guess")) == ["40"]
-  })
-}
-
 test "a pool locks at its deadline, even if the server is down then" with scenarios {
   play(() => {
     (_, id) = open_cup(Setup { ..cup, deadline: Clock.now() + 1h })
@@ -246,99 +205,4 @@ test "a bracket is saved up to the deadline and not at it, though nothing has lo
   }
 
   expect (brackets.sheet(ann, db, "cup").picks is not none) == (lateness < 0ms)
-}
-
-// ## The organizer's own picks
-
-const unsaved_warning = "Your latest picks aren't saved, and won't count."
-
-test "an organizer is warned before locking out their own unsaved picks" with scenarios, test_tabs {
-  play(() => {
-    (admin, id) = open_cup()
-    admin.send(saving(admin, id, "ACEG AE A"))
-    office = admin.open_tab("/pools/{id}")
-    office.click("Eels in Final")
-    office.click("Lock entries")
-    expect office.has_text(css("dialog"), unsaved_warning)
-    office.click("Cancel")
-    expect office.texts(css(".champion strong")) == ["Eels"]
-
-    office.click("Save bracket")
-    office.click("Lock entries")
-    expect not office.has_text(css("dialog"), unsaved_warning)
-    office.click("Lock and reveal")
-    expect office.texts(css(".standings .team")) == ["Eels"]
-  })
-}
-
-test "an organizer is warned of their own unsaved guess too" with scenarios, test_tabs {
-  play(() => {
-    (admin, id) = open_cup(guessing_cup)
-    admin.send(saving(admin, id, "ACEG AE A", 40))
-    office = admin.open_tab("/pools/{id}")
-    for typed in ["41", "40"] {
-      office.type(guess_label, typed)
-      office.click("Lock entries")
-      expect office.has_text(css("dialog"), unsaved_warning) == (typed == "41")
-      office.click("Cancel")
-    }
-  })
-}
-
-table PickerStep | target: Str {
-  ants           | "Ants in Final"
-  eels           | "Eels in Final"
-  cats           | "Cats in Quarterfinal 2"
-  dogs           | "Dogs in Quarterfinal 2"
-  discard        | "Discard changes"
-  save           | "Save bracket"
-  withdraw       | "Withdraw"
-  leave          | "Pools"
-}
-
-test "the lock's dialog warns just when the screen's picks aren't the saved ones" (
-  is_entered: Bool,
-  steps: [PickerStep; 6],
-) with scenarios, test_tabs {
-  set_time_limit(5m)
-  play(() => {
-    (admin, id) = open_cup()
-    _ = entered("ann", id, "BDFH DH H")
-    if is_entered { admin.send(saving(admin, id, "ACEG AE A")) }
-    office = admin.open_tab("/pools/{id}")
-    office.set_allowed(:dialogs, true)
-    for step in steps {
-      if not office.is_visible(step.target) or office.is_disabled(step.target) { continue }
-      office.click(step.target)
-      if step is :withdraw { office.click("Withdraw it") }
-      if step is :leave { office.click("Spring Cup") }
-
-      shown = shown_winners(office)
-      office.click("Lock entries")
-      expect office.has_text(css("dialog"), unsaved_warning) == (shown != saved_winners(admin, id))
-      office.click("Cancel")
-      expect shown_winners(office) == shown
-    }
-  })
-}
-
-test "the lock's dialog warns of picks whose save is still on its way" with scenarios, test_tabs {
-  play(() => {
-    (admin, id) = open_cup()
-    admin.send(saving(admin, id, "ACEG AE A"))
-    office = admin.open_tab("/pools/{id}")
-    office.click("Eels in Final")
-    office.set_network(:late_request(3s))
-    office.click("Save bracket")
-    has_gone_back = each(false, true)
-    if has_gone_back { office.click("Ants in Final") }
-    office.click("Lock entries")
-    expect office.has_text(css("dialog"), unsaved_warning)
-    office.click("Cancel")
-
-    wait(10s)
-    expect saved_picks(admin, id) == picks("ACEG AE E")
-    office.click("Lock entries")
-    expect office.has_text(css("dialog"), unsaved_warning) == has_gone_back
-  })
 }

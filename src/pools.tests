@@ -2,7 +2,7 @@ import calls
 import test_tabs { BrowserTab, css, open_blank_tab }
 import server/scenarios { becomes_true, kill, start, wait }
 import ./account { joined, sign_in_by_form, signed_in }
-import ./brackets { entered, saving, shown_winners, withdrawing }
+import ./brackets { entered, saving, withdrawing }
 import ./locking { locking_now }
 import ./main { play, send_and_wait }
 import ./people { id_of, invited }
@@ -10,7 +10,7 @@ import ./results { post_all, posting, posting_total }
 import ./sample_pools {
   cup, five_players, four_guessers, guessing_cup, locked_cup, open_cup, read_entry, split_entries,
 }
-import ./screens/reading { banner_on, screen_of }
+import ./screens/reading { banner_on, screen_of, shown_winners }
 
 fn column(tab: BrowserTab, selector: Str) -> Text {
   tab.texts(css(".standings {selector}")).join(", ")

@@ -4,13 +4,13 @@ import server/scenarios { TestClient, becomes_true, wait }
 import ../share/bracket { winners }
 import ../share/setup { Setup }
 import ./account { signed_in }
-import ./brackets { shown_winners }
 import ./main { Delay, play, race, send_and_wait }
 import ./people { invited }
 import ./pools
 import ./sample_pools {
   cup, guessing_cup, locked_cup, one_guesser, one_player, open_cup, split_entries,
 }
+import ./screens/reading { shown_winners }
 
 pub fn posting(organizer: TestClient, id: Str, game: Game, winner: Team?) -> ExportCall<()> {
   Server.results.post(id, scoreboard(organizer, id), game, winner)

@@ -5,3 +5,8 @@ import ../account { signed_in }
 pub fn screen_of(name: Str, id: Str) -> BrowserTab { signed_in(name).open_tab("/pools/{id}") }
 
 pub fn banner_on(tab: BrowserTab) -> Text { tab.texts(css(".winner-banner")).join("") }
+
+// The names of the teams that the board shows as winners, in the order of the games.
+pub fn shown_winners(tab: BrowserTab) -> Text {
+  tab.texts(css(".board [aria-pressed=true]")).join(" ")
+}
