@@ -83,7 +83,7 @@ test "a pool's or a team's name with a change of direction is refused at its fie
     (admin, id) = open_cup()
     is_new = each(false, true)
     office = admin.open_tab(if is_new { "/new-pool" } else { "/edit-pool/{id}" })
-    organizing.fill_in(office, cup)
+    organizing.fill_pool_form(office, cup)
     (label, name) = each(("Pool name", "Fall\u{202b} Cup"), ("Team 4", "Du\u{202e}cks"))
     office.type(label, name)
     office.click(if is_new { "Open the pool" } else { "Save changes" })

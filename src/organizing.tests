@@ -16,7 +16,7 @@ pub fn deleting_now(organizer: TestClient, id: Str) -> ExportCall<()> {
   Server.organizing.delete(id, Seen.of(organizer.send(Server.pools.one(id)).roster))
 }
 
-pub fn fill_in(tab: BrowserTab, setup: Setup) {
+pub fn fill_pool_form(tab: BrowserTab, setup: Setup) {
   tab.type("Pool name", setup.title)
   for team, name in setup.teams { tab.type("Team {team + 1}", name) }
 }
@@ -26,7 +26,7 @@ test "an organizer starts a pool, and it appears on a player's screen" with scen
     (office, ann) = (signed_in("admin").open_tab("/"), joined("ann").open_tab("/"))
     expect ann.has_text(css(".empty"), "There are no pools yet") and not ann.is_visible("New pool")
     office.click("New pool")
-    fill_in(office, cup)
+    fill_pool_form(office, cup)
     office.click("Open the pool")
     expect becomes_true(5s, () => ann.texts(css(".pool-cards h2")) == ["Spring Cup"])
     expect ann.texts(css(".matchups li"))
@@ -37,7 +37,7 @@ test "an organizer starts a pool, and it appears on a player's screen" with scen
 test "a blank or repeated team is explained, and what was typed stays" with scenarios, test_tabs {
   play(() => {
     tab = signed_in("admin").open_tab("/new-pool")
-    fill_in(tab, cup)
+    fill_pool_form(tab, cup)
     tab.type("Team 8", " ")
     tab.click("Open the pool")
     expect tab.is_visible("Name the team in up to 30 characters.")
@@ -74,7 +74,7 @@ test "a deadline has to be ahead, and is read and shown in the person's time zon
     office.set_time_zone("Asia/Tokyo")
     office.visit("/new-pool")
     sign_in_by_form(office, "admin", "a-password")
-    fill_in(office, cup)
+    fill_pool_form(office, cup)
     office.type("Deadline", "2027-02-28T18:00")
     office.click("Open the pool")
     expect office.has_text(css("form"), "That deadline has already passed.")
@@ -275,7 +275,7 @@ test "the tiebreaker is off at first, and either form switches it" with scenario
   play(() => {
     (admin, is_ticked) = (signed_in("admin"), each(false, true))
     office = admin.open_tab("/new-pool")
-    fill_in(office, cup)
+    fill_pool_form(office, cup)
     if is_ticked { office.click(tiebreaker_label) }
     office.click("Open the pool")
     expect admin.send(Server.pools.list())[0].pool.setup.has_tiebreaker == is_ticked

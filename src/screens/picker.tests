@@ -41,17 +41,15 @@ fn on_server(player: TestClient, id: Str) -> Reading {
   }
 }
 
-// Presses each of these winners, which are written as for `bracket.picks`.
-fn fill_in(tab: BrowserTab, initials: Str) {
-  for game, team in bracket.picks(initials) {
-    tab.click("{cup.teams[team else continue]} in {bracket.game_name(game)}")
-  }
-}
+// Presses each of these winners, which are written as for `bracket.picks`. On a board that starts
+// blank, it also checks the count of picks before each press.
+fn pick_winners(tab: BrowserTab, initials: Str, is_blank: Bool = true) {
+  for game, team in picks(initials) {
+    if is_blank {
+      expect tab.is_disabled("Save bracket") and tab.is_visible("{game} of 7 picked.")
+    }
 
-fn pick_all(tab: BrowserTab) {
-  for game, name in ["Bees", "Cats", "Eels", "Hawks", "Bees", "Hawks", "Bees"] {
-    expect tab.is_disabled("Save bracket") and tab.is_visible("{game} of 7 picked.")
-    tab.click("{name} in {bracket.game_name(game)}")
+    tab.click("{cup.teams[team else continue]} in {bracket.game_name(game)}")
   }
 }
 
@@ -63,6 +61,18 @@ fn save_on(tab: BrowserTab) {
   }
 }
 
+// The buttons that tests draw from.
+table Press | target: Str {
+  ants      | "Ants in Final"
+  eels      | "Eels in Final"
+  cats      | "Cats in Quarterfinal 2"
+  dogs      | "Dogs in Quarterfinal 2"
+  discard   | "Discard changes"
+  save      | "Save bracket"
+  withdraw  | "Withdraw"
+  leave     | "Pools"
+}
+
 // ## Picking and saving
 
 test "a player fills in a bracket, changes it, and withdraws it" with scenarios, test_tabs {
@@ -72,10 +82,10 @@ test "a player fills in a bracket, changes it, and withdraws it" with scenarios,
     expect tab.is_visible("Fill in your bracket")
     tab.click("Spring Cup")
     expect tab.texts(css(".board h3 small")) == ["1 point", "2 points", "4 points"]
-    pick_all(tab)
+    pick_winners(tab, "BCEH BH B")
     expect tab.texts(css(".champion strong")) == ["Bees"] and saved_picks(ann, id) is none
     tab.click("Save bracket")
-    expect tab.is_visible("Your bracket is saved and sealed.")
+    expect tab.is_visible(sealed)
     expect saved_picks(ann, id) == picks("BCEH BH B")
       and tab.texts(css(".entrants .name")) == ["ann"]
     expect ann.open_tab("/").is_visible("You're in. Review your picks")
@@ -95,7 +105,7 @@ test "a bracket is only saved with a guess from 0 to 999" with scenarios, test_t
   play(() => {
     ((_, id), ann) = (open_cup(guessing_cup), joined("ann"))
     tab = ann.open_tab("/pools/{id}")
-    pick_all(tab)
+    pick_winners(tab, "BCEH BH B")
     expect not tab.is_visible("Enter a total from 0 to 999.")
     for typed in ["", "-1", "1000", "40.5"] {
       tab.type(guess_label, typed)
@@ -105,9 +115,9 @@ test "a bracket is only saved with a guess from 0 to 999" with scenarios, test_t
 
     for guess in [0, 999, 40] {
       tab.type(guess_label, "{guess}")
-      expect not tab.is_visible("Your bracket is saved and sealed.")
+      expect not tab.is_visible(sealed)
       tab.click("Save bracket")
-      expect tab.is_visible("Your bracket is saved and sealed.") and saved_guess(ann, id) == guess
+      expect tab.is_visible(sealed) and saved_guess(ann, id) == guess
       expect not tab.is_visible("Enter a total from 0 to 999.")
     }
 
@@ -127,7 +137,7 @@ test "without the tiebreaker, the picker asks for no guess, and sends none that 
     expect becomes_true(5s, () => not tab.screen().contains("guess"))
     expect not tab.is_visible("Discard changes")
 
-    pick_all(tab)
+    pick_winners(tab, "BCEH BH B")
     tab.click("Save bracket")
     expect saved_picks(ann, id) is none  // She's told of the change first.
     tab.click("Save bracket")
@@ -139,10 +149,10 @@ test "a player is asked before leaving picks that aren't saved" with scenarios, 
   play(() => {
     (_, id) = open_cup()
     tab = joined("ann").open_tab("/pools/{id}")
-    pick_all(tab)
+    pick_winners(tab, "BCEH BH B")
     tab.click("Pools")
     expect tab.browser_messages() == ["Leave without saving your picks?"]
-    expect tab.is_visible("All 7 picked, but not saved yet.")
+    expect tab.is_visible(not_saved)
   })
 }
 
@@ -154,7 +164,7 @@ test "an unsaved guess counts as unsaved picks" with scenarios, test_tabs {
     tab.click("Pools")
     expect tab.browser_messages() == ["Leave without saving your picks?"]
     tab.click("Discard changes")
-    expect tab.value(guess_label) == "40" and tab.is_visible("Your bracket is saved and sealed.")
+    expect tab.value(guess_label) == "40" and tab.is_visible(sealed)
   })
 }
 
@@ -164,11 +174,11 @@ test "a bracket is saved whatever the network does" with scenarios, test_tabs {
   play(() => {
     ((_, id), ann) = (open_cup(), joined("ann"))
     tab = ann.open_tab("/pools/{id}")
-    pick_all(tab)
+    pick_winners(tab, "BCEH BH B")
     tab.set_network(each(:lost_request(1), :lost_reply(1), :repeat(5s)))
     tab.click("Save bracket")
     wait(45s)
-    expect tab.is_visible("Your bracket is saved and sealed.")
+    expect tab.is_visible(sealed)
     expect saved_picks(ann, id) == picks("BCEH BH B")
   })
 }
@@ -183,7 +193,7 @@ test "a player who changes their mind during a save keeps their latest pick"
     tab.set_network(:late_request(3s))
     tab.click("Save bracket")
     tab.click("Ants in Final")
-    expect not tab.is_visible("Your bracket is saved and sealed.")
+    expect not tab.is_visible(sealed)
 
     wait(10s)
     expect tab.texts(css(".champion strong")) == ["Ants"]
@@ -203,7 +213,7 @@ test "a guess that's typed during a save stays on the screen, unsaved" with scen
     tab.type(guess_label, "40")
     wait(10s)
     expect saved_guess(ann, id) == 41 and tab.value(guess_label) == "40"
-    expect tab.is_visible("All 7 picked, but not saved yet.")
+    expect tab.is_visible(not_saved)
   })
 }
 
@@ -242,21 +252,15 @@ test "a press that's made during a save stays if the tab is hidden meanwhile"
   })
 }
 
-// Each of these leaves "ACEG AE A" complete.
-table Press | target: Str {
-  ants      | "Ants in Final"
-  eels      | "Eels in Final"
-  cats      | "Cats in Quarterfinal 2"
-  dogs      | "Dogs in Quarterfinal 2"
-  discard   | "Discard changes"
-}
+// These send nothing and stay on the screen. Each leaves "ACEG AE A" complete.
+type UnsentPress = Press where it is not :save | :withdraw | :leave
 
 type SavedChange = save | withdrawal | save_elsewhere
 
 test "while the saved bracket changes, no press is lost, and only what's saved is called saved" (
   change: SavedChange,
   is_reply_late: Bool,
-  presses: [Press; 2],
+  presses: [UnsentPress; 2],
 ) with scenarios, test_tabs {
   set_time_limit(5m)
   play(() => {
@@ -291,7 +295,7 @@ test "while the saved bracket changes, no press is lost, and only what's saved i
     wait(10s)
     expect shown_winners(tab) == wanted
     is_sealed = wanted != "" and wanted == saved_winners(ann, id)
-    expect tab.is_visible("Your bracket is saved and sealed.") == is_sealed
+    expect tab.is_visible(sealed) == is_sealed
     tab.click("Pools")
     expect tab.browser_messages().is_empty() == (wanted == saved_winners(ann, id))
   })
@@ -393,7 +397,7 @@ test "an edit to the draw clears unsaved picks and says so, and other edits clea
   play(() => {
     ((admin, id), ann) = (open_cup(guessing_cup), joined("ann"))
     (tab, bo) = (ann.open_tab("/pools/{id}"), joined("bo").open_tab("/pools/{id}"))
-    fill_in(tab, "ACEG AE A")
+    pick_winners(tab, "ACEG AE A")
     tab.type(guess_label, "40")
     var edited = Setup { ..guessing_cup, title: "Fall Cup", scoring: :steep }
     send_and_wait(admin, editing_to(admin, id, edited))
@@ -407,7 +411,7 @@ test "an edit to the draw clears unsaved picks and says so, and other edits clea
     tab.click("Ants in Quarterfinal 1")
     expect not tab.is_visible(cleared)
 
-    fill_in(tab, "ACEG AE A")
+    pick_winners(tab, "ACEG AE A", is_blank: false)
     save_on(tab)
     send_and_wait(admin, locking_now(admin, id))
     expect tab.texts(css(".standings .team")) == ["Ants"] and tab.texts(css(".guess")) == ["40"]
@@ -419,7 +423,7 @@ test "a save from a screen that's behind on the draw saves nothing, and its pick
   play(() => {
     ((admin, id), ann) = (open_cup(), joined("ann"))
     tab = ann.open_tab("/pools/{id}")
-    fill_in(tab, "ACEG AE A")
+    pick_winners(tab, "ACEG AE A")
     tab.set_network(:offline)
     send_and_wait(admin, editing_to(admin, id, cup_with(3, "Ducks")))
     expect tab.is_visible("Dogs in Quarterfinal 2")
@@ -439,7 +443,7 @@ test "the notice comes into view on a phone that's scrolled down to save"
     (admin, id) = open_cup()
     tab = joined("ann").open_tab("/pools/{id}")
     tab.resize(390, 600)
-    fill_in(tab, "ACEG AE A")
+    pick_winners(tab, "ACEG AE A")
     tab.scroll_by(css("main"), 0.0, 2000.0)
     send_and_wait(admin, editing_to(admin, id, cup_with(3, "Ducks")))
     (bar, notice) = (tab.bounding_box(css(".shell > header")), tab.bounding_box(css(".alert")))
@@ -452,7 +456,7 @@ test "picks are cleared while their save is on its way, and stay so if the draw 
   play(() => {
     ((admin, id), ann) = (open_cup(), joined("ann"))
     tab = ann.open_tab("/pools/{id}")
-    fill_in(tab, "ACEG AE A")
+    pick_winners(tab, "ACEG AE A")
     tab.set_network(:late_request(1s))
     tab.click("Save bracket")
     send_and_wait(admin, editing_to(admin, id, cup_with(7, "hawks")))
@@ -468,7 +472,7 @@ test "a screen that has missed a new draw, and a save under that, shows what was
   play(() => {
     ((admin, id), ann) = (open_cup(), joined("ann"))
     laptop = ann.open_tab("/pools/{id}")
-    fill_in(laptop, "ACEG AE A")
+    pick_winners(laptop, "ACEG AE A")
     laptop.set_network(:offline)
     send_and_wait(admin, editing_to(admin, id, cup_with(1, "Wasps")))
     send_and_wait(ann, saving(ann, id, "BDFH BH B"))
@@ -484,7 +488,7 @@ test "turning the tiebreaker off and on clears neither the picks nor the guess"
   play(() => {
     (admin, id) = open_cup(guessing_cup)
     tab = joined("ann").open_tab("/pools/{id}")
-    if each(false, true) { fill_in(tab, "ACEG AE A") }
+    if each(false, true) { pick_winners(tab, "ACEG AE A") }
     tab.type(guess_label, "40")
     before = on_screen(tab)
     for edited in [cup, guessing_cup] { send_and_wait(admin, editing_to(admin, id, edited)) }
@@ -509,9 +513,7 @@ test "a screen that was left open can't save after the lock, and says so"
     office.click("Lock and reveal")
 
     expect becomes_true(10s, () => tab.is_visible(too_late))
-    expect tab.is_visible(
-      "The pool locked before your latest picks were saved, so they don't count."
-    )
+    expect tab.is_visible(locked_out)
     expect not tab.is_visible("Save bracket") and saved_picks(ann, id) == picks("ACEG AE A")
   })
 }
@@ -524,9 +526,7 @@ test "a guess that's unsaved at the lock doesn't count, and its player is told"
     tab = ann.open_tab("/pools/{id}")
     tab.type(guess_label, "41")
     send_and_wait(admin, locking_now(admin, id))
-    expect tab.is_visible(
-      "The pool locked before your latest picks were saved, so they don't count."
-    )
+    expect tab.is_visible(locked_out)
     expect ann.send(saving(ann, id, "ACEG AE A", 41)) fails e and e.message == too_late
     expect saved_guess(ann, id) == 40 and tab.texts(css(".guess")) == ["40"]
     expect admin.open_tab("/pools/{id}").texts(css(".guess")) == ["40"]
@@ -589,20 +589,9 @@ test "the lock's dialog warns of picks whose save is still on its way" with scen
   })
 }
 
-table PickerStep | target: Str {
-  ants           | "Ants in Final"
-  eels           | "Eels in Final"
-  cats           | "Cats in Quarterfinal 2"
-  dogs           | "Dogs in Quarterfinal 2"
-  discard        | "Discard changes"
-  save           | "Save bracket"
-  withdraw       | "Withdraw"
-  leave          | "Pools"
-}
-
 test "the lock's dialog warns just when the screen's picks aren't the saved ones" (
   is_entered: Bool,
-  steps: [PickerStep; 6],
+  presses: [Press; 6],
 ) with scenarios, test_tabs {
   set_time_limit(5m)
   play(() => {
@@ -611,11 +600,11 @@ test "the lock's dialog warns just when the screen's picks aren't the saved ones
     if is_entered { admin.send(saving(admin, id, "ACEG AE A")) }
     office = admin.open_tab("/pools/{id}")
     office.set_allowed(:dialogs, true)
-    for step in steps {
-      if not office.is_visible(step.target) or office.is_disabled(step.target) { continue }
-      office.click(step.target)
-      if step is :withdraw { office.click("Withdraw it") }
-      if step is :leave { office.click("Spring Cup") }
+    for press in presses {
+      if not office.is_visible(press.target) or office.is_disabled(press.target) { continue }
+      office.click(press.target)
+      if press is :withdraw { office.click("Withdraw it") }
+      if press is :leave { office.click("Spring Cup") }
 
       shown = shown_winners(office)
       office.click("Lock entries")
@@ -645,7 +634,7 @@ test "a screen shows what's saved, except while it holds a change that its playe
       initials = ["ACEG AE A", "ACEG AE E"][rng.below(2)]
       var wanted = on_screen(laptop)
       match step {
-        :pick => fill_in(laptop, initials)
+        :pick => pick_winners(laptop, initials, is_blank: false)
         :type_guess => laptop.type(guess_label, ["40", "41", " 040", "", "x"][rng.below(5)])
         :discard => if laptop.is_visible("Discard changes") { laptop.click("Discard changes") }
         :save => save_on(laptop)
