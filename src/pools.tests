@@ -5,14 +5,9 @@ import ./account { signed_in }
 import ./brackets { entered, saving }
 import ./locking { locking_now }
 import ./main { play, send_and_wait }
-import ./people { invited }
 import ./results { post_all, posting, posting_total }
 import ./sample_pools { cup, five_players, four_guessers, guessing_cup, locked_cup, open_cup }
-import ./screens/reading { banner_on, screen_of, shown_winners }
-
-fn column(tab: BrowserTab, selector: Str) -> Text {
-  tab.texts(css(".standings {selector}")).join(", ")
-}
+import ./screens/reading { banner_on, column, screen_of }
 
 test "nobody's bracket is revealed before the lock, and everyone's is after" with scenarios {
   play(() => {
@@ -138,70 +133,6 @@ test "a player who can't be passed is told so before the final" with scenarios, 
   })
 }
 
-test "anyone can open a bracket, and see its marks and its ways to win" with scenarios, test_tabs {
-  play(() => {
-    (_, id) = locked_cup(cup, five_players, "ACEG .. .")
-    tab = signed_in("ann").open_tab("/pools/{id}")
-    tab.click("bo's bracket")
-    expect tab.is_visible("bo can still win")
-      and shown_winners(tab) == "Ants Cats Eels Hawks Cats Eels Cats"
-    expect tab.texts(css(".next-games .team")) == ["Ants", "Cats", "Eels", "Goats"]
-    expect tab.texts(css(".next-games .ways")) == ["0 of 4", "3 of 4", "2 of 4", "1 of 4"]
-    expect tab.texts(css(".favored .team")) == ["Cats", "Eels"]
-    expect tab.texts(css(".ways-table th")) == ["Semifinal 1", "Semifinal 2", "Final", "Finish"]
-    expect tab.texts(css(".ways-table td")).chunks(4).map(cells => cells.join(" ")) == [
-      "Cats Eels Cats Outright win",
-      "Cats Goats Cats Outright win",
-      "Cats Eels Eels Tie with ed",
-    ]
-
-    tab.click("Standings")
-    tab.click("ed's bracket")
-    expect tab.texts(css(".mark"))
-      == ["Ants won", "Cats won", "+1", "Goats won", "Already out", "To play", "To play"]
-  })
-}
-
-test "a player tries out results, which saves nothing and gives way to a real one"
-    with scenarios, test_tabs {
-  play(() => {
-    (admin, id) = locked_cup(cup, five_players, "ACEG .. .")
-    ann = signed_in("ann")
-    tab = ann.open_tab("/pools/{id}")
-    tab.click("What if?")
-    expect tab.is_disabled("Bees in Quarterfinal 1")
-      and tab.is_visible("4 players could still finish first.")
-    tab.click("Goats in Semifinal 2")
-    tab.click("Goats in Final")
-    expect tab.is_visible("cy would win.")
-    expect column(tab, ".name") == "cy, ann, bo, di, ed"
-      and column(tab, ".points") == "8, 4, 3, 3, 1"
-    expect ann.send(Server.pools.one(id)).results == bracket.winners("ACEG .. .")
-
-    tab.click("Start over")
-    for target in ["Cats in Semifinal 1", "Eels in Semifinal 2", "Eels in Final"] {
-      tab.click(target)
-    }
-
-    expect tab.is_visible("bo and ed would share the win.")
-    admin.send(posting(admin, id, 4, 0))
-    expect becomes_true(5s, () => shown_winners(tab) == "Ants Cats Eels Goats Ants")
-    expect tab.is_visible("ann and cy could still finish first.")
-  })
-}
-
-test "going straight to a player's address shows nothing before the lock"
-    with scenarios, test_tabs {
-  play(() => {
-    ((admin, id), (ann, ann_id)) = (open_cup(), invited("ann"))
-    ann.send(saving(ann, id, "ACEG AE A"))
-    for screen in ["players/{ann_id}", Text("what-if")] {
-      tab = admin.open_tab("/pools/{id}/{screen}")
-      expect tab.is_visible("Brackets are sealed until the lock.") and shown_winners(tab) == ""
-    }
-  })
-}
-
 test "a pool that nobody entered still has standings, to its end" with scenarios, test_tabs {
   play(() => {
     (admin, id) = open_cup(Setup { ..cup, deadline: Clock.now() + 1m })
@@ -275,16 +206,6 @@ test "with other points and more players than fit a page, everyone is scored"
     expect tab.texts(css(".points")) == List.filled(25, Text("6"))
     tab.click("fan0's bracket")
     expect tab.texts(css(".ways-table td")) == ["Ants", "Tie with 24 others"]
-  })
-}
-
-test "neither team is favored in a game that makes no difference" with scenarios, test_tabs {
-  play(() => {
-    (_, id) = locked_cup(cup, five_players, "ACEG .. .")
-    tab = signed_in("ann").open_tab("/pools/{id}")
-    tab.click("cy's bracket")
-    expect tab.texts(css(".next-games .ways")) == ["1 of 4", "1 of 4", "0 of 4", "2 of 4"]
-    expect tab.texts(css(".favored .team")) == ["Goats"]
   })
 }
 
@@ -463,96 +384,6 @@ test "a pool without the tiebreaker finishes with no word of guesses or totals"
       words = tab.screen().lower_ascii()
       expect not words.contains("guess") and not words.contains("total")
     }
-  })
-}
-
-test "each way to finish first has its own totals, and any tie at their ends"
-    with scenarios, test_tabs {
-  play(() => {
-    (_, id) = locked_cup(guessing_cup, four_guessers, "ACFG A. .")
-    tab = screen_of("Ann", id)
-    tab.click("Ann's bracket")
-    expect tab.is_visible("Guess at the final's total: 40")
-    expect tab.texts(css(".ways-table th")) == ["Semifinal 2", "Final", "Final's total", "Finish"]
-    expect tab.texts(css(".ways-table td")).chunks(4).map(cells => cells.join(" | ")) == [
-      "Foxes | Ants | at most 45 | Outright win; at 45, tie with Bo",
-      "Goats | Ants | at most 45 | Outright win; at 45, tie with Bo",
-      "Foxes | Foxes | at most 42 | Outright win; at 42, tie with Di",
-      "Goats | Goats | at most 42 | Outright win; at 42, tie with Di",
-    ]
-
-    tab.click("Standings")
-    tab.click("Bo's bracket")
-    expect tab.texts(css(".ways-table td"))[..4]
-      == ["Foxes", "Ants", "from 45 to 55", "Outright win; at 45, tie with Ann"]
-  })
-}
-
-test "a way that's won on points needs no total" with scenarios, test_tabs {
-  play(() => {
-    (admin, id) = locked_cup(
-      guessing_cup,
-      ["Ann: ACEG AE A, 40", "Bo: ADEH AE A, 50", "Cy: ADEH AE A, 50"],
-      "ACEH AE A",
-    )
-    admin.send(posting(admin, id, 1, none))
-    tab = screen_of("Ann", id)
-    tab.click("Bo's bracket")
-    expect tab.texts(css(".ways-table td")).chunks(3).map(cells => cells.join(" | ")) == [
-      "Cats | at least 45 | Tie with Cy; at 45, tie with Cy and Ann",
-      "Dogs | any | Tie with Cy",
-    ]
-  })
-}
-
-const trial_label = "Try a total for the final"
-
-test "a player tries a total once their final has a winner, which saves nothing"
-    with scenarios, test_tabs {
-  play(() => {
-    (admin, id) = locked_cup(guessing_cup, four_guessers, "ACEG AE .")
-    (tab, before) = (screen_of("Ann", id), admin.send(Server.pools.one(id)))
-    tab.click("What if?")
-    expect not tab.is_visible(trial_label)
-    tab.click("Ants in Final")
-    for (typed, answer) in [
-      ("", "Ann, Bo, and Cy could still finish first."),
-      ("1000", "Ann, Bo, and Cy could still finish first."),
-      ("45", "Ann and Bo would share the win."),
-      ("55", "Bo would win."),
-    ] {
-      tab.type(trial_label, typed)
-      expect tab.is_visible(answer)
-      expect tab.is_visible("Enter a total from 0 to 999.") == (typed == "1000")
-    }
-
-    expect column(tab, ".name") == "Bo, Cy, Ann, Di" and admin.send(Server.pools.one(id)) == before
-    tab.click("Eels in Final")
-    expect column(tab, ".name") == "Di, Bo, Cy, Ann"
-    tab.click(each("Eels in Final", "Start over"))
-    expect column(tab, ".place") == "1, 1, 1, 1"
-    tab.click("Ants in Final")
-    expect tab.value(trial_label) == ""
-  })
-}
-
-test "a total that's being tried gives way to the real one" with scenarios, test_tabs {
-  play(() => {
-    (admin, id) = locked_cup(guessing_cup, four_guessers, "ACEG AE A")
-    admin.send(posting(admin, id, 1, none))
-    tab = screen_of("Ann", id)
-    tab.click("What if?")
-    tab.type(trial_label, "55")
-    expect not tab.is_disabled("Start over")
-    for (total, answer) in [(44, "Ann would win."), (56, "Cy would win.")] {
-      tab.click("Dogs in Quarterfinal 2")
-      send_and_wait(admin, posting_total(admin, id, total))
-      expect tab.is_visible(answer) and tab.is_disabled("Start over")
-      expect not tab.is_visible(trial_label)
-    }
-
-    send_and_wait(admin, posting_total(admin, id, none))
-    expect tab.value(trial_label) == ""
   })
 }
 

@@ -10,3 +10,8 @@ pub fn banner_on(tab: BrowserTab) -> Text { tab.texts(css(".winner-banner")).joi
 pub fn shown_winners(tab: BrowserTab) -> Text {
   tab.texts(css(".board [aria-pressed=true]")).join(" ")
 }
+
+// What the standings have in each row under this selector.
+pub fn column(tab: BrowserTab, selector: Str) -> Text {
+  tab.texts(css(".standings {selector}")).join(", ")
+}
