@@ -1,7 +1,6 @@
 // One player's screen, with their marks, whom to root for and every way to finish first.
 import test_tabs { css }
 import server/scenarios
-import ../account { signed_in }
 import ../brackets { saving }
 import ../main { play }
 import ../people { invited }
@@ -24,7 +23,7 @@ test "going straight to a player's address shows nothing before the lock"
 test "anyone can open a bracket, and see its marks and its ways to win" with scenarios, test_tabs {
   play(() => {
     (_, id) = locked_cup(cup, five_players, "ACEG .. .")
-    tab = signed_in("ann").open_tab("/pools/{id}")
+    tab = screen_of("ann", id)
     tab.click("bo's bracket")
     expect tab.is_visible("bo can still win")
       and shown_winners(tab) == "Ants Cats Eels Hawks Cats Eels Cats"
@@ -48,7 +47,7 @@ test "anyone can open a bracket, and see its marks and its ways to win" with sce
 test "neither team is favored in a game that makes no difference" with scenarios, test_tabs {
   play(() => {
     (_, id) = locked_cup(cup, five_players, "ACEG .. .")
-    tab = signed_in("ann").open_tab("/pools/{id}")
+    tab = screen_of("ann", id)
     tab.click("cy's bracket")
     expect tab.texts(css(".next-games .ways")) == ["1 of 4", "1 of 4", "0 of 4", "2 of 4"]
     expect tab.texts(css(".favored .team")) == ["Goats"]

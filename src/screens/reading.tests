@@ -15,3 +15,7 @@ pub fn shown_winners(tab: BrowserTab) -> Text {
 pub fn column(tab: BrowserTab, selector: Str) -> Text {
   tab.texts(css(".standings {selector}")).join(", ")
 }
+
+pub fn needs_on(tab: BrowserTab) -> List<Text> { tab.texts(css(".needs li")) }
+
+pub const enough = "That's enough for at least a share of first."
