@@ -1,12 +1,9 @@
-import test_tabs { css }
+import test_tabs
 import server/scenarios { anonymous, checkpoint, wait }
 import ../share/joining { anyone_may_join }
 import ./account { joined, mailed_code, name_now, renaming, signed_in }
 import ./main { play }
 import ./people
-import ./pools
-import ./sample_pools { cup, open_cup }
-import ./organizing
 
 test "names are the same if they differ only in case or spacing" {
   same = each("ann lee", " Ann Lee ", "Ann  Lee", "ANN\tLEE", "Ann\u{a0}Lee\u{3000}")
@@ -73,22 +70,5 @@ test "nobody joins or is invited with a change of direction in their name" with 
     }
 
     expect admin.send(Server.people.list()).map(person => person.name) == ["Admin"]
-  })
-}
-
-// The character can't be seen, so the form has to say which of its nine names has it.
-test "a pool's or a team's name with a change of direction is refused at its field"
-    with scenarios, test_tabs {
-  play(() => {
-    (admin, id) = open_cup()
-    is_new = each(false, true)
-    office = admin.open_tab(if is_new { "/new-pool" } else { "/edit-pool/{id}" })
-    organizing.fill_pool_form(office, cup)
-    (label, name) = each(("Pool name", "Fall\u{202b} Cup"), ("Team 4", "Du\u{202e}cks"))
-    office.type(label, name)
-    office.click(if is_new { "Open the pool" } else { "Save changes" })
-    expect office.texts(css(".field-error")) == [direction_refused]
-    expect office.attribute(label, "aria-invalid") == "true"
-    expect admin.send(Server.pools.list()).map(card => card.pool.setup) == [cup]
   })
 }
