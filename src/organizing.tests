@@ -9,7 +9,7 @@ import ./brackets { entered, saved_picks, saving, withdrawing }
 import ./locking { locking_now }
 import ./main { Delay, play, race }
 import ./results { post_all }
-import ./sample_pools { cup, cup_with, guessing_cup, open_cup }
+import ./sample_pools { cup, cup_with, guessing_cup, one_player, open_cup }
 
 pub fn deleting_now(organizer: TestClient, id: Str) -> ExportCall<()> {
   Server.organizing.delete(id, Seen.of(organizer.send(Server.pools.one(id)).roster))
@@ -35,6 +35,9 @@ test "a pool is started once, even if that's sent again after a restart" with sc
 }
 
 pub const frozen = "Brackets are already in, so the teams and points can't change."
+
+pub const tiebreaker_frozen =
+  "Brackets are already in, so the tiebreaker can't be turned on or off."
 
 // The call that an organizer's form would make now.
 pub fn editing_to(organizer: TestClient, id: Str, edited: Setup) -> ExportCall<Setup> {
@@ -151,6 +154,18 @@ test "the tiebreaker isn't turned off under a guess" with scenarios {
     expect admin.send(editing_to(admin, id, cup)) fails e and e.message.contains("the tiebreaker")
     retitled = Setup { ..guessing_cup, title: "Fall Cup" }
     expect admin.send(editing_to(admin, id, retitled)) == retitled
+  })
+}
+
+test "an edit with several faults is refused for the points first, and then for the tiebreaker"
+    with scenarios {
+  play(() => {
+    (admin, id) = open_cup(cup, one_player)
+    edited = Setup { ..guessing_cup, deadline: Clock.now() - 1h }
+    expect admin.send(editing_to(admin, id, Setup { ..edited, scoring: :steep })) fails e
+      and e.message == frozen
+    expect admin.send(editing_to(admin, id, edited)) fails e and e.message == tiebreaker_frozen
+    expect admin.send(Server.pools.one(id)).setup == cup
   })
 }
 

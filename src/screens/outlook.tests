@@ -58,6 +58,16 @@ test "a player needs nothing until a result leaves them just one way back"
   })
 }
 
+test "two teams that must not win a game make one need" with scenarios, test_tabs {
+  play(() => {
+    (_, id) = locked_cup(cup, ["Ann: ACEG AE A", "Bo: ACEG AE E", "Cy: ACEG CE C"], "ACEG .. .")
+    tab = screen_of("Bo", id)
+    expect tab.texts(css(".outlook dd")) == ["1 of 3", "4", "3 of 8"]
+    expect needs_on(tab) == ["Ants and Cats must not win the Final"]
+    expect tab.is_visible("That isn't enough by itself, since other games matter too.")
+  })
+}
+
 test "players with the same bracket are each told the totals that they need"
     with scenarios, test_tabs {
   play(() => {

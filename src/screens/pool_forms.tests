@@ -2,16 +2,17 @@
 import random
 import test_tabs { BrowserTab, css, open_blank_tab }
 import time
-import server/scenarios { becomes_true, wait }
+import server/scenarios { becomes_true, kill, start, wait }
 import ../../share/setup { Setup }
 import ../account { joined, sign_in_by_form, signed_in }
 import ../brackets { entered, saving, withdrawing }
+import ../locking { locking_now }
 import ../main { play, send_and_wait }
 import ../names { direction_refused }
-import ../organizing { editing_to, frozen }
+import ../organizing { editing_to, frozen, tiebreaker_frozen }
 import ../people { invited }
 import ../pools
-import ../sample_pools { cup, cup_with, guessing_cup, open_cup }
+import ../sample_pools { cup, cup_with, guessing_cup, one_player, open_cup }
 
 const tiebreaker_label = "Break ties by the final's total score"
 
@@ -101,6 +102,38 @@ test "the tiebreaker is off at first, and either form switches it" with scenario
   })
 }
 
+// ## Who gets a form
+
+const may_not_edit = "Only an organizer can edit a pool, and only until it locks."
+
+test "a player gets neither form, even once ADMIN_EMAIL is their address"
+    with scenarios, test_tabs {
+  play(() => {
+    (_, id) = open_cup()
+    ann = entered("ann", id, "ACEG AE A")
+    kill()
+    start(["ADMIN_EMAIL=ann@example.com"])
+    expect not ann.send(Server.account.is_organizer())
+    for (address, refusal) in [
+      (Text("/new-pool"), "Only an organizer can start a pool."),
+      ("/edit-pool/{id}", may_not_edit),
+    ] {
+      tab = ann.open_tab(address)
+      expect tab.is_visible(refusal) and tab.count(css("form")) == 0
+    }
+  })
+}
+
+test "an edit form that's open gives way when the pool locks" with scenarios, test_tabs {
+  play(() => {
+    (admin, id) = open_cup(cup, one_player)
+    office = admin.open_tab("/edit-pool/{id}")
+    expect office.is_visible("Save changes") and not office.is_visible(may_not_edit)
+    send_and_wait(admin, locking_now(admin, id))
+    expect office.is_visible(may_not_edit) and office.count(css("form")) == 0
+  })
+}
+
 // ## The freeze
 
 const will_freeze = "They freeze as soon as the first bracket is saved."
@@ -138,7 +171,7 @@ test "the tiebreaker freezes at the first bracket, and the edit form follows it"
     office.click(tiebreaker_label)
     ann = entered("ann", id, "ACEG AE A")
     expect admin.send(editing_to(admin, id, guessing_cup)) fails e
-      and e.message == "Brackets are already in, so the tiebreaker can't be turned on or off."
+      and e.message == tiebreaker_frozen
     expect becomes_true(5s, () => office.is_disabled(tiebreaker_label))
     expect not office.is_checked(tiebreaker_label)
 

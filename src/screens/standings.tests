@@ -1,5 +1,5 @@
 // A locked pool's table and its winner's banner. The panel between them is in outlook.tests.
-import test_tabs { css }
+import test_tabs { BrowserTab, css }
 import server/scenarios { becomes_true, kill, start }
 import ../../share/setup { Setup }
 import ../account { signed_in }
@@ -56,6 +56,53 @@ test "with other points and more players than fit a page, everyone is scored"
     expect tab.texts(css(".points")) == List.filled(25, Text("6"))
     tab.click("fan0's bracket")
     expect tab.texts(css(".ways-table td")) == ["Ants", "Tie with 24 others"]
+  })
+}
+
+const two_guessers: [Str] = ["Ann: ACEG AE A, 40", "Bo: ACEG AE A, 50"]
+
+// The headings that can be seen. Each row has to have a cell under each, and no others.
+fn headings(tab: BrowserTab) -> List<Text> {
+  shown = tab.texts(css(".standings th"))
+  expect tab.texts(css(".standings tr:has(.me) td")).size == shown.size
+  shown
+}
+
+// This needs a layout, so it only runs with `stet test --browser`.
+test "the columns about games to come are hidden after the final, though the total isn't in"
+    with scenarios, test_tabs {
+  test_tabs.browser_only()
+  play(() => {
+    (admin, id) = locked_cup(guessing_cup, two_guessers, "ACEG AE .")
+    tab = screen_of("Ann", id)
+    tab.resize(1280, 800)
+    expect headings(tab) == [
+      "Place",
+      "Player",
+      "Points",
+      "Best possible",
+      "Picked to win",
+      "Ways to finish first",
+      "Guess",
+      "Outlook",
+    ]
+
+    send_and_wait(admin, posting(admin, id, 6, 0))
+    expect headings(tab) == ["Place", "Player", "Points", "Picked to win", "Guess", "Outlook"]
+  })
+}
+
+// This needs a layout too.
+test "a narrower window has fewer columns" with scenarios, test_tabs {
+  test_tabs.browser_only()
+  play(() => {
+    (_, id) = locked_cup(guessing_cup, two_guessers, "ACEG AE .")
+    tab = screen_of("Ann", id)
+    tab.resize(900, 800)
+    expect headings(tab)
+      == ["Place", "Player", "Points", "Best possible", "Ways to finish first", "Guess", "Outlook"]
+    tab.resize(390, 800)
+    expect headings(tab) == ["Place", "Player", "Points", "Guess", "Outlook"]
   })
 }
 
@@ -150,6 +197,16 @@ test "players who finish level share the win" with scenarios, test_tabs {
   })
 }
 
+test "nobody is announced while the total could still part the leaders" with scenarios, test_tabs {
+  play(() => {
+    (admin, id) = locked_cup(guessing_cup, two_guessers, "ACEG AE .")
+    tab = screen_of("Ann", id)
+    send_and_wait(admin, posting(admin, id, 6, 0))
+    expect column(tab, ".points") == "12, 12"
+    expect column(tab, ".badge") == "In the running, In the running" and banner_on(tab) == ""
+  })
+}
+
 test "players with the same bracket and guess are announced without a total"
     with scenarios, test_tabs {
   play(() => {
@@ -165,7 +222,7 @@ test "players with the same bracket and guess are announced without a total"
 
 test "a win isn't put down to the tiebreaker if that parted nobody" with scenarios, test_tabs {
   play(() => {
-    (admin, id) = locked_cup(guessing_cup, ["Ann: ACEG AE A, 40", "Bo: ACEG AE A, 50"], "ACEG AE A")
+    (admin, id) = locked_cup(guessing_cup, two_guessers, "ACEG AE A")
     send_and_wait(admin, posting_total(admin, id, 45))
     expect banner_on(screen_of("Ann", id)) == "Ann and Bo share the win with 12 points"
   })

@@ -1,5 +1,5 @@
 // "What if?", where anyone tries out the remaining games and the total.
-import test_tabs
+import test_tabs { css }
 import server/scenarios { becomes_true }
 import ../../share/bracket
 import ../account { signed_in }
@@ -34,6 +34,22 @@ test "a player tries out results, which saves nothing and gives way to a real on
     admin.send(posting(admin, id, 4, 0))
     expect becomes_true(5s, () => shown_winners(tab) == "Ants Cats Eels Goats Ants")
     expect tab.is_visible("ann and cy could still finish first.")
+  })
+}
+
+test "pressing a tried winner again undoes it, with its later wins" with scenarios, test_tabs {
+  play(() => {
+    (admin, id) = locked_cup(cup, ["Ann: ACEG AE A", "Bo: ACEG AE E"], "ACEG .. .")
+    tab = admin.open_tab("/pools/{id}/what-if")
+    tab.click("Ants in Semifinal 1")
+    tab.click("Ants in Final")
+    expect tab.texts(css(".mark"))
+      == ["Played", "Played", "Played", "Played", "Your guess", "Your guess"]
+    expect tab.is_visible("Ann would win.")
+
+    tab.click("Ants in Semifinal 1")
+    expect shown_winners(tab) == "Ants Cats Eels Goats" and not tab.is_visible("Your guess")
+    expect tab.is_visible("Ann and Bo could still finish first.") and tab.is_disabled("Start over")
   })
 }
 
