@@ -127,6 +127,44 @@ test "a bracket is only saved with a guess from 0 to 999" with scenarios, test_t
   })
 }
 
+test "a guess keeps its spelling while it's typed, and loses that once it's saved"
+    with scenarios, test_tabs {
+  play(() => {
+    (_, id) = open_cup(guessing_cup)
+    tab = entered("ann", id, "ACEG AE A", 40).open_tab("/pools/{id}")
+    for typed in [" 040", " 041"] {
+      tab.type(guess_label, typed)
+      expect tab.value(guess_label) == typed
+    }
+
+    tab.click("Save bracket")
+    expect tab.value(guess_label) == "41" and status(tab) == sealed
+  })
+}
+
+test "a refused guess is complained of until it's discarded or a good one is sent"
+    with scenarios, test_tabs {
+  play(() => {
+    (_, id) = open_cup(guessing_cup)
+    ann = entered("ann", id, "ACEG AE A", 40)
+    tab = ann.open_tab("/pools/{id}")
+    tab.type(guess_label, "x")
+    tab.click("Save bracket")
+    for typed in ["41", "y", "41"] {
+      tab.type(guess_label, typed)
+      expect tab.is_visible("Enter a total from 0 to 999.") == (typed == "y")
+    }
+
+    tab.set_network(:late_request(3s), optional: true)
+    button = each("Discard changes", "Save bracket")
+    tab.click(button)
+    tab.type(guess_label, "z")
+    expect not tab.is_visible("Enter a total from 0 to 999.")
+    wait(10s)
+    expect saved_guess(ann, id) == if button == "Save bracket" { 41 } else { 40 }
+  })
+}
+
 test "without the tiebreaker, the picker asks for no guess, and sends none that was typed"
     with scenarios, test_tabs {
   play(() => {
@@ -493,6 +531,21 @@ test "turning the tiebreaker off and on clears neither the picks nor the guess"
     before = on_screen(tab)
     for edited in [cup, guessing_cup] { send_and_wait(admin, editing_to(admin, id, edited)) }
     expect on_screen(tab) == before and not tab.is_visible(cleared)
+  })
+}
+
+test "a refused guess that outlasts the draw is still complained of when the tiebreaker is back on"
+    with scenarios, test_tabs {
+  play(() => {
+    (admin, id) = open_cup(guessing_cup)
+    tab = joined("ann").open_tab("/pools/{id}")
+    pick_winners(tab, "ACEG AE A")
+    tab.type(guess_label, "x")
+    tab.click("Save bracket")
+    for has_tiebreaker in [true, false, true] {
+      send_and_wait(admin, editing_to(admin, id, Setup { ..cup_with(3, "Ducks"), has_tiebreaker }))
+      expect tab.is_visible("Enter a total from 0 to 999.") == has_tiebreaker
+    }
   })
 }
 
