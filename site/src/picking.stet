@@ -76,27 +76,40 @@ pub fn Picking.following(self, sheet: Sheet, is_sending: Bool) -> Picking {
   }
 
   var next = copy self
-  if not is_sending {
-    if @choices.has_saved_picks(sheet) { next.has_own_picks = false }
-    if @choices.has_saved_guess(sheet) { next.has_own_guess = false }
-  }
 
-  saved = saved_choices(sheet)
-  if @teams != sheet.teams {
-    has_unsaved_picks = @choices.picks != bracket.undecided and next.has_changes(sheet, is_sending)
-    if has_unsaved_picks { next.was_cleared = true }
-    (next.teams, next.choices.picks, next.has_own_picks) = (sheet.teams, saved.picks, false)
-  }
+  // This is what lets the screen follow later sheets, which its choices may no longer match.
+  if not is_sending { next.let_go_of_saved(sheet) }
 
-  if not next.has_changes(sheet, is_sending) {
-    next.choices.picks = saved.picks
+  // A new draw may clear the screen's only change, so it comes before asking whether there's one.
+  if @teams != sheet.teams { next.clear_picks_for_new_draw(sheet, is_sending) }
+  if not next.has_changes(sheet, is_sending) { next.take_up_saved(sheet) }
 
-    // If it's the saved guess in another spelling, they may be halfway through typing.
-    if not next.has_own_guess and not @choices.has_saved_guess(sheet) {
-      next.choices.guess = saved.guess
-    }
-  }
-
-  if next.choices.picks != bracket.undecided { next.was_cleared = false }
+  // This is last, since either of those two steps may have put a saved bracket on the screen.
+  next.end_notice_if_picked()
   next
+}
+
+// A part that matches what's saved is no longer the player's own.
+fn Picking.let_go_of_saved(edit self, sheet: Sheet) {
+  if @choices.has_saved_picks(sheet) { @has_own_picks = false }
+  if @choices.has_saved_guess(sheet) { @has_own_guess = false }
+}
+
+// The picks would mean other teams now. A guess means what it did, so it stays.
+fn Picking.clear_picks_for_new_draw(edit self, sheet: Sheet, is_sending: Bool) {
+  has_unsaved_picks = @choices.picks != bracket.undecided and @has_changes(sheet, is_sending)
+  if has_unsaved_picks { @was_cleared = true }
+  (@teams, @choices.picks, @has_own_picks) = (sheet.teams, saved_choices(sheet).picks, false)
+}
+
+fn Picking.take_up_saved(edit self, sheet: Sheet) {
+  saved = saved_choices(sheet)
+  @choices.picks = saved.picks
+
+  // If it's the saved guess in another spelling, they may be halfway through typing.
+  if not @has_own_guess and not @choices.has_saved_guess(sheet) { @choices.guess = saved.guess }
+}
+
+fn Picking.end_notice_if_picked(edit self) {
+  if @choices.picks != bracket.undecided { @was_cleared = false }
 }
