@@ -14,23 +14,23 @@ import ./total_field { TotalField }
 // For the lock's dialog, which belongs to the layout around the picker's screen.
 pub var has_unsaved_picks = false
 
-pub view Picker(pool: Pool, sheet: Sheet, edit held: Picking) {
+// `remembered` is the picker's one store of state, and may be a sheet behind. `current` is that
+// brought up to date, so it's what to draw and what to change.
+pub view Picker(pool: Pool, sheet: Sheet, edit remembered: Picking) {
   live is_sending = save.running or withdraw.running
-  live current = @held.following(sheet, @is_sending)
+  live current = @remembered.following(sheet, @is_sending)
   live has_changes = @current.has_changes(sheet, @is_sending)
-  live shown = @current.choices
-  live picks = @shown.picks
-  live guess = if sheet.has_tiebreaker { tiebreaker.parse_total(@shown.guess) } else { none }
+  live picks = @current.choices.picks
+  live typed_guess = @current.choices.guess
+  live guess = if sheet.has_tiebreaker { tiebreaker.parse_total(@typed_guess) } else { none }
   live lacks_guess = sheet.has_tiebreaker and @guess is none
   live decision = calls.deciding_on(sheet)
-  var was_refused = false
 
   // What has been given up or cleared doesn't come back, whatever the next sheet says.
   task keep_up {
-    restart on @held, @current
+    restart on @remembered, @current
 
-    @held = @current
-    if not @has_changes { @was_refused = false }
+    @remembered = @current
   }
 
   // On a phone, "Save bracket" is a long way below the notice.
@@ -48,28 +48,25 @@ pub view Picker(pool: Pool, sheet: Sheet, edit held: Picking) {
     await router.ask_before_leaving("Leave without saving your picks?")
   }
 
-  fn change_to(choices: Choices) { @held = @current.changed_to(choices) }
+  fn change_to(picks: Winners, guess: Str) {
+    @remembered = @current.changed_to(Choices { picks, guess })
+  }
 
   fn pick(game: Game, team: Team) {
-    change_to(Choices { ..@shown, picks: bracket.with_winner(@picks, game, team) })
+    change_to(bracket.with_winner(@picks, game, team), @typed_guess)
   }
 
-  fn discard() {
-    @was_refused = false
-    change_to(picking.saved_choices(sheet))
-  }
+  fn discard() { @remembered = @current.after_discarding(sheet) }
 
   action save() {
     skip if running
 
     complete = Bracket.of(@picks) else return
-    @was_refused = @lacks_guess
-    if @was_refused { return }
-    sent = @shown
+    @remembered = @current.after_pressing_save(@lacks_guess)
+    if @lacks_guess { return }
+    sent = @current.choices
     await Server.brackets.save(pool.id, @decision.seen, complete, @guess)
-
-    // They may have gone on picking while that was on its way.
-    if @held.choices == sent { @held = Picking.of(sheet) }
+    @remembered = @remembered.after_saving(sent, sheet)
   }
 
   action withdraw() {
@@ -112,9 +109,9 @@ pub view Picker(pool: Pool, sheet: Sheet, edit held: Picking) {
     if sheet.has_tiebreaker {
       <TotalField
         label="Your guess at the final's total"
-        is_refused={@was_refused and @lacks_guess}
-        value={@shown.guess}
-        on.input={change_to(Choices { ..@shown, guess: value })}
+        is_refused={@current.was_refused and @lacks_guess}
+        value={@typed_guess}
+        on.input={change_to(@picks, value)}
       />
     }
     <Progress picks={@picks} is_saved={sheet.picks is not none and not @has_changes}/>

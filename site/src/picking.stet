@@ -29,15 +29,11 @@ pub type Picking {
   has_own_picks: Bool = false,
   has_own_guess: Bool = false,
   pub readonly was_cleared: Bool = false,  // by an edit to the draw, with no pick since
+  pub readonly was_refused: Bool = false,  // at the last press of "Save bracket", for its guess
 }
 
 pub fn Picking.of(sheet: Sheet) -> Picking {
   Picking { choices: saved_choices(sheet), teams: sheet.teams }
-}
-
-// By changing either part, the player takes all that's on the screen for their own.
-pub fn Picking.changed_to(self, choices: Choices) -> Picking {
-  Picking { ..self, choices, has_own_picks: true, has_own_guess: true }
 }
 
 // While a save or a withdrawal is on its way, the sheet may be about to change, so choices that
@@ -49,6 +45,30 @@ pub fn Picking.has_changes(self, sheet: Sheet, is_sending: Bool = false) -> Bool
   // A guess may have been typed before the tiebreaker was turned off, and is then no change.
   has_new_picks or (sheet.has_tiebreaker and has_new_guess)
 }
+
+// ## What the player does
+
+// By changing either part, the player takes all that's on the screen for their own.
+pub fn Picking.changed_to(self, choices: Choices) -> Picking {
+  Picking { ..self, choices, has_own_picks: true, has_own_guess: true }
+}
+
+pub fn Picking.after_discarding(self, sheet: Sheet) -> Picking {
+  Picking { ..@changed_to(saved_choices(sheet)), was_refused: false }
+}
+
+pub fn Picking.after_pressing_save(self, lacks_guess: Bool) -> Picking {
+  Picking { ..self, was_refused: lacks_guess }
+}
+
+// The server has accepted `sent`. The screen starts afresh, unless its player has gone on picking.
+// `following` can't do this, since a sheet doesn't say which screen saved it. That would leave a
+// guess as it was spelled, and keep these picks if another device has saved since.
+pub fn Picking.after_saving(self, sent: Choices, sheet: Sheet) -> Picking {
+  if @choices == sent { Picking.of(sheet) } else { self }
+}
+
+// ## What the server says
 
 // What the screen holds once it has this sheet.
 pub fn Picking.following(self, sheet: Sheet, is_sending: Bool) -> Picking {
@@ -84,8 +104,14 @@ pub fn Picking.following(self, sheet: Sheet, is_sending: Bool) -> Picking {
   if @teams != sheet.teams { next.clear_picks_for_new_draw(sheet, is_sending) }
   if not next.has_changes(sheet, is_sending) { next.take_up_saved(sheet) }
 
-  // This is last, since either of those two steps may have put a saved bracket on the screen.
+  // Either of those two steps may have put a saved bracket on the screen, which ends the notice.
   next.end_notice_if_picked()
+
+  // A refusal goes with its change. A sheet that alters nothing here may only be hiding the guess.
+  if @was_refused and next != self and not next.has_changes(sheet, is_sending) {
+    next.was_refused = false
+  }
+
   next
 }
 

@@ -15,14 +15,17 @@ view PoolScreen(id: Text) at "/pools/{id}" in PoolLayout {
   live pool = await Server.pools.one(id)
   live players = await Server.pools.players(id)
   live sheet = await Server.brackets.sheet(id)
-  var held = Picking.of(@sheet)
+
+  // This is the picker's state. It lives here since the lock removes the picker, and the screen
+  // then has to know whether any picks were left unsaved.
+  var remembered = Picking.of(@sheet)
 
   if not @pool.is_locked {
-    <Picker key={id} pool={@pool} sheet={@sheet} held={edit @held}/>
+    <Picker key={id} pool={@pool} sheet={@sheet} remembered={edit @remembered}/>
     <Entrants pool={@pool}/>
     return
   }
-  if @held.has_changes(@sheet) {
+  if @remembered.has_changes(@sheet) {
     <p class="alert warning" role="alert">
       "The pool locked before your latest picks were saved, so they don't count."
     </p>
