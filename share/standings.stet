@@ -211,8 +211,11 @@ fn standing_of(future: Forecast, player: Player) -> Standing {
 }
 
 pub fn Standings.outcome_count(self) -> Int { @forecast.endings.size }
-pub fn Standings.is_final(self) -> Bool { bracket.is_complete(@forecast.contest.results) }
 pub fn Standings.is_shared(self, place: Int) -> Bool { @rows.count(row => row.place == place) > 1 }
+
+// All seven games have a result. The winners may still depend on the total, so ask
+// `Forecast.is_decided` before naming them.
+pub fn Standings.is_played_out(self) -> Bool { bracket.is_complete(@forecast.contest.results) }
 
 // They have as many points as the leaders, so only their guess keeps them out of first place.
 pub fn Standings.is_behind_by_guess(self, row: Standing) -> Bool {

@@ -91,8 +91,8 @@ fieldset[name=code] { display: contents }
 .bar > span { display: block; height: 100%; background: var(--primary) }
 .player .muted { font-size: 0.85rem; font-weight: 400 }
 
-/* When it's over, the best possible score and the ways to finish first say nothing new. */
-.standings.finished tr > :is(:nth-child(4), :nth-child(6)) { display: none }
+/* Once every game is played, the best possible score and the ways to finish first say nothing new. */
+.standings.played-out tr > :is(:nth-child(4), :nth-child(6)) { display: none }
 
 /* A phone has room for the place, the name, the points, any guess and the outlook. The rest is a tap away. */
 @media (width < 60rem) { .standings tr > :nth-child(5) { display: none } }

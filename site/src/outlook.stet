@@ -22,7 +22,7 @@ pub view Outlook(teams: TeamNames, current: Standings, standing: Standing, child
           <dd>{standing.place} <small>" of {current.rows.size}"</small></dd>
         </div>
         <div><dt>"Points"</dt><dd>{standing.points}</dd></div>
-        if not current.is_final() {
+        if not current.is_played_out() {
           <div>
             <dt>"Ways to finish first"</dt>
             <dd>{standing.ways} <small>" of {current.outcome_count()}"</small></dd>
@@ -33,7 +33,7 @@ pub view Outlook(teams: TeamNames, current: Standings, standing: Standing, child
     <div class="advice">
       match standing.verdict {
         _ if current.forecast.is_decided() => <p>"Every game has been played."</p>
-        :eliminated if current.is_final() => <p>
+        :eliminated if current.is_played_out() => <p>
           "Whatever the total, someone else finishes with more points."
         </p>
         :eliminated if @has_total => <p>

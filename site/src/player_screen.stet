@@ -29,7 +29,7 @@ view PlayerScreen(id: Text, player_id: Text) at "/pools/{id}/players/{player_id}
 
   standing = found else return
   (player, teams) = (standing.player, @pool.setup.teams)
-  is_in_play = standing.ways > 0 and not @current.is_final()
+  is_in_play = standing.ways > 0 and not @current.is_played_out()
 
   <Outlook teams={teams} current={@current} standing={standing}/>
   if is_in_play and standing.ways < @current.outcome_count() {
@@ -84,10 +84,10 @@ view NextGames(teams: TeamNames, future: Forecast, entry: Entry) {
           <small class="muted">{bracket.game_name(game)}</small>
           for team in [top, bottom] {
             left = @ways.count(way => way.outcome[game] == team)
-            total = future.endings.count(ending => ending.outcome[game] == team)
+            outcome_count = future.endings.count(ending => ending.outcome[game] == team)
             <p class.favored={2 * left > @ways.size}>
               <TeamLabel teams={teams} team={team}/>
-              <WaysBar ways={left} total={total}/>
+              <WaysBar ways={left} outcome_count={outcome_count}/>
             </p>
           }
         </div>

@@ -41,15 +41,14 @@ view PoolLinks(id: Str) {
 
 pub view PoolStatus(pool: Pool) {
   <p class="row pool-status">
-    if not pool.is_locked {
-      <span class="badge success">"Open for picks"</span>
-    } else if is_waiting_for_total(pool) {
-      <span class="badge warning">"Waiting for the total"</span>
-    } else if bracket.is_complete(pool.results) {
-      <span class="badge">"Finished"</span>
-    } else {
-      <span class="badge primary">"Locked"</span>
-      <span>"{bracket.decided_count(pool.results)} of 7 games played"</span>
+    match stage_of(pool) {
+      :open => <span class="badge success">"Open for picks"</span>
+      :playing => {
+        <span class="badge primary">"Locked"</span>
+        <span>"{bracket.decided_count(pool.results)} of 7 games played"</span>
+      }
+      :waiting_for_total => <span class="badge warning">"Waiting for the total"</span>
+      :finished => <span class="badge">"Finished"</span>
     }
     if pool.total is some(total) { <span>"Final's total: {total}"</span> }
     <span>{pool.entrants.size.with_noun("bracket", "brackets")}</span>
@@ -59,6 +58,10 @@ pub view PoolStatus(pool: Pool) {
   </p>
 }
 
-pub fn is_waiting_for_total(pool: Pool) -> Bool {
-  pool.setup.has_tiebreaker and bracket.is_complete(pool.results) and pool.total is none
+pub type Stage = open | playing | waiting_for_total | finished
+
+pub fn stage_of(pool: Pool) -> Stage {
+  if not pool.is_locked { return :open }
+  if not bracket.is_complete(pool.results) { return :playing }
+  if pool.setup.has_tiebreaker and pool.total is none { :waiting_for_total } else { :finished }
 }

@@ -1,13 +1,12 @@
 // The first screen, which lists the pools.
 import icons { Icon }
-import ../../share/bracket
 import ../../share/favorites { Favorites }
 import ../../share/setup { TeamNames }
 import ../../src/account
 import ../../src/pools { Pool }
 import ./board { TeamLabel }
 import ./layout { Shell }
-import ./pool_layout { PoolStatus, is_waiting_for_total }
+import ./pool_layout { PoolStatus, stage_of }
 
 view PoolsScreen() at "/" in Shell {
   live all_pools = await Server.pools.list()
@@ -65,8 +64,10 @@ fn describe(teams: TeamNames, top: Favorites) -> Text {
 }
 
 fn next_step(pool: Pool) -> Literal {
-  is_finished = bracket.is_complete(pool.results) and not is_waiting_for_total(pool)
-  if is_finished and not pool.entrants.is_empty() { return "See who won" }
-  if pool.is_locked { return "See the standings" }
-  if pool.is_entered { "You're in. Review your picks" } else { "Fill in your bracket" }
+  match stage_of(pool) {
+    :open if pool.is_entered => "You're in. Review your picks"
+    :open => "Fill in your bracket"
+    :finished if not pool.entrants.is_empty() => "See who won"
+    :playing | :waiting_for_total | :finished => "See the standings"
+  }
 }

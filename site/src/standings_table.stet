@@ -63,7 +63,7 @@ pub view StandingsTable(pool: Pool, standings: Standings) {
     label="Standings"
     empty="Nobody entered this pool."
     class="standings"
-    class.finished={standings.is_final()}
+    class.played-out={standings.is_played_out()}
     cards={false}
   >
     view cell(row, field) {
@@ -74,9 +74,9 @@ pub view StandingsTable(pool: Pool, standings: Standings) {
         "name" => <PlayerLink pool_id={pool.id} row={row}/>
         "points" => <strong class="points">{row.points}</strong>
         "champion_name" => <TeamLabel teams={pool.setup.teams} team={row.champion}/>
-        "ways" => <WaysBar ways={row.ways} total={standings.outcome_count()}/>
+        "ways" => <WaysBar ways={row.ways} outcome_count={standings.outcome_count()}/>
         "guess" => <span class="guess">{tiebreaker.field_text(row.guess)}</span>
-        "verdict" => <VerdictBadge verdict={row.verdict} is_final={standings.is_final()}/>
+        "verdict" => <VerdictBadge verdict={row.verdict} is_played_out={standings.is_played_out()}/>
         else => "{@table.cell_text(row, field)}"
       }
     }
@@ -97,20 +97,20 @@ view PlayerLink(pool_id: Str, row: Row) {
   </a>
 }
 
-pub view WaysBar(ways: Int, total: Int) {
+pub view WaysBar(ways: Int, outcome_count: Int) {
   <span class="ways">
-    <span class="bar"><span style.width="{(100 * ways).ceil_div(total)}%"></span></span>
-    "{ways} of {total}"
+    <span class="bar"><span style.width="{(100 * ways).ceil_div(outcome_count)}%"></span></span>
+    "{ways} of {outcome_count}"
   </span>
 }
 
-view VerdictBadge(verdict: Verdict, is_final: Bool) {
-  (label, tone) = badge(verdict, is_final)
+view VerdictBadge(verdict: Verdict, is_played_out: Bool) {
+  (label, tone) = badge(verdict, is_played_out)
 
   <span class="badge {tone}">{label}</span>
 }
 
-table badge(verdict: Verdict, is_final: Bool) -> (Literal, Literal) {
+table badge(verdict: Verdict, is_played_out: Bool) -> (Literal, Literal) {
   :sure_to_win   | true  => ("Winner", "success")
   :sure_to_win   | false => ("Clinched", "success")
   :sure_of_first | true  => ("Joint winner", "success")

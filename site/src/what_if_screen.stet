@@ -14,7 +14,8 @@ view WhatIfScreen(id: Text) at "/pools/{id}/what-if" in PoolLayout {
   live players = await Server.pools.players(id)
 
   if @pool.is_locked {
-    // A real result or total may contradict a guess, so the key starts it over at each one.
+    // A real result or total may contradict one that was tried, so the key starts it over at each
+    // one.
     <WhatIf key={(@pool.results, @pool.total)} pool={@pool} players={@players}/>
   } else {
     <p class="empty">"Brackets are sealed until the lock."</p>
@@ -27,7 +28,8 @@ view WhatIf(pool: Pool, players: List<Player>) {
   live total = if pool.total is none { tiebreaker.parse_total(@typed_total) } else { pool.total }
   live outcome = Standings(pool.setup.scoring, players, @imagined, @total)
 
-  fn guess(game: Game, team: Team) {
+  // Pressing the same team again undoes it.
+  fn try_winner(game: Game, team: Team) {
     winner = if @imagined[game] == team { none } else { some(team) }
     @imagined = bracket.with_winner(@imagined, game, winner)
     if @imagined[bracket.final] is none { @typed_total = "" }
@@ -41,7 +43,7 @@ view WhatIf(pool: Pool, players: List<Player>) {
       setup={pool.setup}
       winners={@imagined}
       open_games={bracket.games.filter(game => pool.results[game] is none)}
-      on.choose={guess(value.0, value.1)}
+      on.choose={try_winner(value.0, value.1)}
     >
       view note(game) {
         if pool.results[game] is not none {
