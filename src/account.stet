@@ -6,6 +6,7 @@ import ./account_mail
 import ./names
 import ./roles { Role }
 import ./state { database, State }
+import ./text_direction { changes_direction, direction_refusal }
 
 pub type UserName = state.UserName
 
@@ -41,7 +42,7 @@ export mutation join(
   if not anyone_may_join { fail calls.forbidden("You need an invitation to join.") }
 
   // Unlike a name that's taken, this tells a stranger nothing, so it needn't wait for the code.
-  if names.changes_direction(name) { fail calls.invalid(names.direction_refusal, field: "name") }
+  if changes_direction(name) { fail calls.invalid(direction_refusal, field: "name") }
   account_mail.check_can_send()
   backend.sign_up_with_code(edit session, email, password, code, database, (draft, user) => {
     names.give(edit draft.state, user.id, name)

@@ -2,6 +2,7 @@
 import error
 import unicode
 import ./state { State, UserName }
+import ./text_direction { changes_direction, direction_refusal }
 
 // Two names are the same if they have the same key. Only case and spacing are ignored.
 pub fn key_of(name: Str) -> Text { unicode.fold_full(unicode.words(name).join(" ")) }
@@ -12,14 +13,6 @@ fn holder_count(db: State, name: Str) -> Int { db.names.count_by(it => it.name, 
 fn has_name(db: State, id: Str, name: Str) -> Bool {
   db.names.get(id) is some(saved) and key_of(saved) == key_of(name)
 }
-
-// Each of these hidden characters also turns whatever follows the name, such as the winner's score.
-pub fn changes_direction(name: Str) -> Bool {
-  name.chars.any(c => c is '\u{202a}'..='\u{202e}' | '\u{2066}'..='\u{2069}')
-}
-
-pub const direction_refusal =
-  "That name has a hidden character that changes the direction of text. Please type it again."
 
 // Gives an account this name, and frees its old one.
 pub fn give(edit db: State, id: Str, name: UserName) {

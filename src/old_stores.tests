@@ -7,12 +7,12 @@ import ../share/setup { Setup }
 import ./account { name_now, signed_in }
 import ./brackets { saved_picks, withdrawing }
 import ./main { play_on }
-import ./names { direction_refused }
 import ./organizing { editing_to }
 import ./pools
 import ./results { posting_total }
 import ./sample_pools { cup, cup_with }
 import ./screens/reading { banner_on, screen_of }
+import ./text_direction { direction_refused }
 
 // Starts the server on a folder of test/, and runs a scene.
 fn play_on_store(store: [(Str, [u8])], scene: fn()) {

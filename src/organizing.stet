@@ -4,9 +4,9 @@ import unicode
 import server/backend { Staff, Tx }
 import ../share/setup { Setup }
 import ./access
-import ./names
 import ./pools { Roster }
 import ./state { Pool, State }
+import ./text_direction { changes_direction, direction_refusal }
 
 // Returns the new pool's id.
 export mutation create(_: Staff, edit db: State, edit tx: Tx, setup: Setup) -> Text {
@@ -16,8 +16,7 @@ export mutation create(_: Staff, edit db: State, edit tx: Tx, setup: Setup) -> T
 
   claim if succeeds { db.pools.differs_only_at((old db).pools, result) }
   claim if succeeds {
-    not names.changes_direction(setup.title)
-      and every name in setup.teams { not names.changes_direction(name) }
+    not changes_direction(setup.title) and every name in setup.teams { not changes_direction(name) }
   }
 
   claim identical(db.entries, (old db).entries)
@@ -101,13 +100,13 @@ export mutation delete(_: Staff, edit db: State, edit tx: Tx, id: Text, seen: Se
 
 // The refusal names its field, since nobody could find the character by looking.
 fn check_new_names(setup: Setup, saved: Setup?) {
-  if names.changes_direction(setup.title) and saved?.title != setup.title {
-    fail calls.invalid(names.direction_refusal, field: "title")
+  if changes_direction(setup.title) and saved?.title != setup.title {
+    fail calls.invalid(direction_refusal, field: "title")
   }
 
   for team, name in setup.teams {
-    if names.changes_direction(name) and saved?.teams.has(name) != true {
-      fail calls.invalid(names.direction_refusal, field: "teams[{team}]")
+    if changes_direction(name) and saved?.teams.has(name) != true {
+      fail calls.invalid(direction_refusal, field: "teams[{team}]")
     }
   }
 }

@@ -1,7 +1,7 @@
 // The rules about pools and brackets. `State.rules` holds every change to each of them.
 import ../share/bracket
-import ./names
 import ./state { Pool, State }
+import ./text_direction { changes_direction }
 
 pub fn only_locks_overdue_pools(before: State, after: State, now: Moment) -> Bool {
   after.pools.all_changes(before.pools, (_, old_pool, new_pool) => {
@@ -47,9 +47,9 @@ pub fn keeps_what_brackets_mean(before: State, after: State) -> Bool {
 pub fn no_new_name_changes_direction(before: State, after: State) -> Bool {
   after.pools.all_changes(before.pools, (_, old_pool, new_pool) => {
     setup = new_pool?.setup else return true
-    (old_pool?.setup.title == setup.title or not names.changes_direction(setup.title))
+    (old_pool?.setup.title == setup.title or not changes_direction(setup.title))
       and setup.teams.all(name => {
-        (old_pool is some(was) and was.setup.teams.has(name)) or not names.changes_direction(name)
+        (old_pool is some(was) and was.setup.teams.has(name)) or not changes_direction(name)
       })
   })
 }

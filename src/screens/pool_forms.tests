@@ -8,11 +8,11 @@ import ../account { joined, sign_in_by_form, signed_in }
 import ../brackets { entered, saving, withdrawing }
 import ../locking { locking_now }
 import ../main { play, send_and_wait }
-import ../names { direction_refused }
 import ../organizing { editing_to, frozen, tiebreaker_frozen }
 import ../people { invited }
 import ../pools
 import ../sample_pools { cup, cup_with, guessing_cup, one_player, open_cup }
+import ../text_direction { direction_refused }
 
 const tiebreaker_label = "Break ties by the final's total score"
 
