@@ -19,10 +19,7 @@ export mutation lock(_: Staff, edit db: State, edit tx: Tx, id: Text, seen: Seen
     fail calls.invalid("Nobody has entered yet, so there's nothing to lock.")
   }
 
-  seen.check_unchanged(
-    Roster { player_ids },
-    "Someone has just entered or withdrawn. Check who's in, and try again.",
-  )
+  pools.check_roster(seen, player_ids)
   pool.locked_at = tx.now
   db.pools.put(id, pool)
 }

@@ -42,13 +42,8 @@ export mutation update(
 
   var pool = access.open_pool(db, id, tx.now, "This pool is locked, so it can't be edited.")
   setup = change.over(pool.setup)
-  changes_meaning = setup.teams != pool.setup.teams or setup.scoring != pool.setup.scoring
-  if changes_meaning and db.entries.count_under(id) > 0 {
-    fail calls.invalid("Brackets are already in, so the teams and points can't change.")
-  }
-
-  if setup.has_tiebreaker != pool.setup.has_tiebreaker and db.entries.count_under(id) > 0 {
-    fail calls.invalid("Brackets are already in, so the tiebreaker can't be turned on or off.")
+  if freeze_refusal(setup, pool.setup) is some(refusal) and db.entries.count_under(id) > 0 {
+    fail calls.invalid(refusal)
   }
 
   check_new_names(setup, pool.setup)
@@ -82,10 +77,7 @@ export mutation delete(_: Staff, edit db: State, edit tx: Tx, id: Text, seen: Se
 
   if db.entries.count_under(id) > 0 {
     _ = access.open_pool(db, id, tx.now, "This pool is locked, so its brackets can't be deleted.")
-    seen.check_unchanged(
-      Roster { player_ids: access.entrants(db, id) },
-      "Someone has just entered or withdrawn. Check who's in, and try again.",
-    )
+    pools.check_roster(seen, access.entrants(db, id))
   }
 
   db.pools.remove(id)
@@ -95,6 +87,18 @@ export mutation delete(_: Staff, edit db: State, edit tx: Tx, id: Text, seen: Se
     }
 
     db.entries.remove(key)
+  }
+}
+
+// Why this edit can't be made while the pool holds a bracket, or none if it can. The teams, the
+// points and the tiebreaker all say what a bracket means.
+fn freeze_refusal(setup: Setup, saved: Setup) -> Text? {
+  if setup.teams != saved.teams or setup.scoring != saved.scoring {
+    "Brackets are already in, so the teams and points can't change."
+  } else if setup.has_tiebreaker != saved.has_tiebreaker {
+    "Brackets are already in, so the tiebreaker can't be turned on or off."
+  } else {
+    none
   }
 }
 

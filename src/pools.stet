@@ -1,4 +1,5 @@
 // The pools, as every player sees them.
+import calls { Seen }
 import unicode
 import server/backend { User }
 import server/private_rows { Private }
@@ -11,9 +12,16 @@ import ./access
 import ./account
 import ./state { State }
 
-// Who has entered. An organizer sends it back to lock or delete the pool, which is refused if it
-// has changed.
+// Who has entered. An organizer sends it back to lock or delete the pool.
 pub data Roster { player_ids: List<Text> }
+
+// Refuses the call unless the organizer saw just these entrants.
+pub fn check_roster(seen: Seen<Roster>, take player_ids: List<Text>) {
+  seen.check_unchanged(
+    Roster { player_ids },
+    "Someone has just entered or withdrawn. Check who's in, and try again.",
+  )
+}
 
 // `entrants` has the names of those who have entered, in alphabetical order.
 pub data Pool {
