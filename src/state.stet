@@ -179,7 +179,7 @@ pub State is saved_state.Stored {
     proved require kept_meaning
 
     kept_locks = tx.keeps_rule(
-      "a locked pool keeps its lock, its teams and its points",
+      "a locked pool keeps its lock and its whole setup",
       pool_rules.keeps_locks(before, after),
     )
     proved require kept_locks

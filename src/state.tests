@@ -101,11 +101,13 @@ test "the tiebreaker isn't switched while a pool holds a bracket" {
   expect is_allowed("bo", role, db => db.pools.put("due", switched))
 }
 
-test "a locked pool keeps its lock, its teams and its points" {
+test "a locked pool keeps its lock and its whole setup" {
   changed = each(
     Pool { ..locked_cup, locked_at: none },
     Pool { ..locked_cup, setup: Setup { ..cup, teams: cup.teams.reversed() } },
     Pool { ..locked_cup, setup: Setup { ..cup, scoring: :steep } },
+    Pool { ..locked_cup, setup: guessing_cup },
+    Pool { ..locked_cup, setup: Setup { ..cup, title: "Fall Cup" } },
   )
   expect not is_allowed("bo", Role.admin.rank(), db => db.pools.put("locked", changed))
   expect not is_allowed("bo", Role.admin.rank(), db => db.pools.remove("locked"))
