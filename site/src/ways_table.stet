@@ -2,7 +2,7 @@
 import fields
 import extra/data_table
 import ../../share/bracket { Team }
-import ../../share/forecast { Way }
+import ../../share/forecast { Ending, Way }
 import ../../share/setup { TeamNames }
 import ../../share/standings { Player, Standings }
 import ../../share/tiebreaker { Total, miss }
@@ -60,30 +60,42 @@ pub view WaysTable(teams: TeamNames, current: Standings, player: Player) {
 }
 
 fn finish_in(way: Way, current: Standings, player: Player) -> Text {
+  ending = current.forecast.endings.first_where(it => it.outcome == way.outcome)
+    else panic("a way is one of the endings")
   best_total = current.forecast.contest.total else player.entry().guess
-  always = sharers(way, best_total, current, player)
-  var text: Text = if way.outright.has(best_total) { "Outright win" } else { "Tie with {always}" }
+  var text: Text = if way.outright.has(best_total) {
+    "Outright win"
+  } else {
+    "Tie with {describe_sharers(ending, best_total, current, player)}"
+  }
 
-  // At either end of the range, a neighboring guess may be just as near.
+  // At either end of the range, a neighboring guess may be just as near, and so add to the sharers.
+  // That can't happen at the lowest total or the highest.
+  fewest = sharer_count(ending, best_total, player)
   for end in [way.totals.low, way.totals.high] {
     if end == best_total or end is 0 | tiebreaker.max_total { continue }
-    there = sharers(way, end, current, player)
-    if there != always { text += "; at {end}, tie with {there}" }
+    if sharer_count(ending, end, player) > fewest {
+      text += "; at {end}, tie with {describe_sharers(ending, end, current, player)}"
+    }
   }
 
   text
 }
 
-// Who shares first with this player, at one of the way's totals.
-fn sharers(way: Way, total: Total, current: Standings, player: Player) -> Text {
+// How many others share first with this player, at a total that puts them first in this ending.
+fn sharer_count(ending: Ending, total: Total, player: Player) -> Int {
+  distance = miss(player.entry().guess, total)
+  ending.guesses.count(guess => miss(guess, total) == distance) - 1
+}
+
+// Names those others, unless there are more than two.
+fn describe_sharers(ending: Ending, total: Total, current: Standings, player: Player) -> Text {
+  count = sharer_count(ending, total, player)
+  if count > 2 { return "{count} others" }
   (scoring, distance) = (current.forecast.contest.scoring, miss(player.entry().guess, total))
-  ending = current.forecast.endings.first_where(it => it.outcome == way.outcome)
-    else panic("a way is one of the endings")
-  count = ending.guesses.count(guess => miss(guess, total) == distance) - 1
-  if count == 0 or count > 2 { return "{count} others" }
   level = current.rows.filter(row => {
     row.player.id != player.id
-      and scoring.score(row.player.picks, way.outcome) == ending.top_score
+      and scoring.score(row.player.picks, ending.outcome) == ending.top_score
       and miss(row.player.entry().guess, total) == distance
   })
 
