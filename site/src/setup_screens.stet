@@ -152,19 +152,20 @@ view SetupFields(edit draft: Draft<Setup>, saved: Setup? = none, is_frozen: Bool
 // by itself for the title and the points. `text` appears once it changes, and stays until that part
 // of the form is as it's saved.
 view ChangeNote(text: Str, is_as_saved: Bool) {
-  var unchanged_text: Text? = text
+  var last_agreed = text   // as it was when the form last matched what's saved
+  var has_changed = false  // since then, even if it has been changed back
 
   task notice_change {
     restart on text, is_as_saved
 
     if is_as_saved {
-      @unchanged_text = text
-    } else if @unchanged_text != text {
-      @unchanged_text = none
+      (@last_agreed, @has_changed) = (text, false)
+    } else if text != @last_agreed {
+      @has_changed = true
     }
   }
 
-  if not is_as_saved and @unchanged_text != text {
+  if @has_changed and not is_as_saved {
     <small class="change-note warning" role="status">{text}</small>
   }
 }
