@@ -92,12 +92,13 @@ fieldset[name=code] { display: contents }
 .player .muted { font-size: 0.85rem; font-weight: 400 }
 
 /* Once every game is played, the best possible score and the ways to finish first say nothing new. */
-.standings.played-out tr > :is(:nth-child(4), :nth-child(6)) { display: none }
+.standings.played-out :is(.best-column, .ways-column, th:has(.best-column, .ways-column)) { display: none }
 
 /* A phone has room for the place, the name, the points, any guess and the outlook. The rest is a tap away. */
-@media (width < 60rem) { .standings tr > :nth-child(5) { display: none } }
+@media (width < 60rem) { .standings :is(.champion-column, th:has(.champion-column)) { display: none } }
 @media (width < 46rem) {
-  .standings tr > :is(:nth-child(4), :nth-child(6)), .standings .avatar, .standings th svg, .player .muted { display: none }
+  .standings :is(.best-column, .ways-column, th:has(.best-column, .ways-column)) { display: none }
+  .standings .avatar, .standings th svg, .player .muted { display: none }
   .standings :is(th, td) { padding-inline: 0.4rem }
   .standings .badge { margin-inline: 0; font-size: 0.75rem }
   .player { max-width: 28vw }

@@ -49,9 +49,9 @@ pub view StandingsTable(pool: Pool, standings: Standings) {
     data_table.column("place", "Place", sortable: false),
     data_table.column("name", "Player"),
     data_table.column("points", "Points"),
-    data_table.column("best", "Best possible"),
-    data_table.column("champion_name", "Picked to win"),
-    data_table.column("ways", "Ways to finish first"),
+    data_table.column("best", "Best possible", cell_class: "best-column"),
+    data_table.column("champion_name", "Picked to win", cell_class: "champion-column"),
+    data_table.column("ways", "Ways to finish first", cell_class: "ways-column"),
     data_table.column("guess", "Guess", hidden: not pool.setup.has_tiebreaker),
     data_table.column("verdict", "Outlook"),
   ]
@@ -66,6 +66,10 @@ pub view StandingsTable(pool: Pool, standings: Standings) {
     class.played-out={standings.is_played_out()}
     cards={false}
   >
+    // A column's class only goes on its cells, and style.css has to find its heading too.
+    view header(index, column) {
+      <data_table.Header table={@table} index={index} column={column} class={column.cell_class}/>
+    }
     view cell(row, field) {
       match field {
         "place" => <span class="place" class.first={row.place == 1 and row.points > 0}>

@@ -22,7 +22,7 @@ test "the standings show each player's figures, after a restart too" with scenar
     expect column(tab, ".name") == "ann, bo, di, cy, ed" and column(tab, ".me .name") == "ann"
     expect column(tab, ".place") == "1, 2, 2, 4, 5"
     expect column(tab, ".points") == "4, 3, 3, 2, 1"
-    expect column(tab, "td:nth-child(4)") == "12, 11, 11, 8, 7"
+    expect column(tab, "td.best-column") == "12, 11, 11, 8, 7"
     expect column(tab, ".team") == "Ants, Cats, Ants, Goats, Eels"
     expect column(tab, ".ways") == "3 of 8, 3 of 8, 0 of 8, 2 of 8, 1 of 8"
     expect tab.attribute(css("tr:has(.me) .bar > span"), "style")?.contains("38%") == true
