@@ -16,7 +16,7 @@ import ../text_direction { direction_refused }
 
 const tiebreaker_label = "Break ties by the final's total score"
 
-fn fill_pool_form(tab: BrowserTab, setup: Setup) {
+pub fn fill_pool_form(tab: BrowserTab, setup: Setup) {
   tab.type("Pool name", setup.title)
   for team, name in setup.teams { tab.type("Team {team + 1}", name) }
 }
