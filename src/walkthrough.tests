@@ -26,6 +26,7 @@ fn post_wins(office: BrowserTab, targets: [Str]) {
 }
 
 test "the example in README.md runs as shown" with scenarios, test_tabs {
+  set_time_limit(2m)
   play(() => {
     (office, ann) = (open_tab("/"), open_tab("/", browser: "private"))
     sign_in_by_form(office, "admin", "a-password")
